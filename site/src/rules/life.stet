@@ -1,0 +1,73 @@
+// One person's night. This is the only file that can change anybody's plan.
+import ./ground { Light }
+import ./plan { Plan, Stop }
+import ./roads { Roads, Step }
+
+// Valleys, streets and houses are each numbered across the whole country.
+pub data Address { valley: Int, street: Int, house: Int }
+pub data Person { id: Int, name: Text, home: Address }
+
+// A change of plan, with the footstep at which the light met them.
+pub data Turn { hour: Int, step: Step, why: Text }
+
+pub type Life {
+  pub readonly person: Person,
+  pub readonly now: Stop,
+  pub readonly plan: Plan,
+  // The hour of the plan's first stop.
+  pub readonly since: Int,
+  pub readonly turns: List<Turn>,
+}
+
+pub fn Life.new(take person: Person, take plan: Plan) -> Life {
+  claim result.turns.is_empty()
+
+  Life { person, now: plan.stop_at(0, 0), plan, since: 0, turns: [] }
+}
+
+// Where they mean to be when this hour is over.
+pub fn Life.next_stop(self, hour: Int) -> Stop { @plan.stop_at(hour + 1, @since) }
+
+// The footsteps that they mean to take during this hour.
+pub fn Life.path(self, hour: Int, roads: Roads) -> List<Step> {
+  roads.path(@now.place, @next_stop(hour).place)
+}
+
+// Whether some footstep of this hour's path is out of doors and inside the light.
+pub spec fn is_reached(life: Life, hour: Int, light: Light?, roads: Roads) -> Bool {
+  light is some(beam)
+    and life.path(hour, roads).any(step => not step.is_indoors and beam.falls_on(step.at))
+}
+
+// Whether they spent the hour just as they had meant to, and still mean the same.
+pub spec fn keeps_plan(before: Life, after: Life, hour: Int) -> Bool {
+  identical(after, Life { ..before, now: before.next_stop(hour) })
+}
+
+// The same life an hour later. `light` is none if the clouds stayed shut.
+pub fn Life.after(self, hour: Int, light: Light?, roads: Roads) -> Life {
+  spec changes = is_reached(self, hour, light, roads) and @plan.forks.any(it => it.is_open(hour))
+  claim if not changes { keeps_plan(self, result, hour) }
+  claim if changes { result.turns.size == @turns.size + 1 }
+  claim if changes {
+    @plan.forks.any(it => it.is_open(hour) and identical(result.plan, it.plan))
+  }
+
+  claim identical(result.person, @person)
+
+  if light is some(beam)
+      and @path(hour, roads).first_where(step => step.is_lit_by(beam)) is some(step)
+      and @plan.forks.first_where(fork => fork.is_open(hour)) is some(fork) {
+    return Life {
+      person: @person,
+      now: fork.plan.stop_at(hour + 1, hour + 1),
+      plan: fork.plan,
+      since: hour + 1,
+      turns: @turns + [Turn { hour, step, why: fork.why }],
+    }
+  }
+
+  Life { ..self, now: @next_stop(hour) }
+}
+
+pub fn Life.turn_in(self, hour: Int) -> Turn? { @turns.first_where(turn => turn.hour == hour) }

@@ -1,0 +1,69 @@
+// Everybody's night, an hour at a time.
+import ./ground { Light, Point }
+import ./hours { Height, Hour, height_at, moonset }
+import ./life { Life, is_reached, keeps_plan }
+import ./roads { Roads }
+
+// One of the moon's choices, with how many paths its light reached.
+pub data Shining { light: Light?, reached: Int }
+
+pub type Night { pub readonly lives: List<Life>, pub readonly past: List<Shining> }
+  claim @past.size <= moonset
+
+pub fn Night.new(take lives: List<Life>) -> Night { Night { lives, past: [] } }
+
+pub fn Night.hour(self) -> Hour { @past.size }
+pub fn Night.height(self) -> Height { height_at(@hour()) }
+pub fn Night.is_over(self) -> Bool { @hour() == moonset }
+
+// The light that would fall this hour. With no aim, the clouds stay shut.
+pub fn Night.light_on(self, aim: Point?) -> Light? { aim.map(spot => @height().light_on(spot)) }
+
+// How many people's paths this hour the light would reach.
+pub fn Night.count_reached(self, light: Light?, roads: Roads) -> Int {
+  claim result == @lives.count(life => is_reached(life, @hour(), light, roads))
+
+  beam = light else return 0
+  @lives.count(life => life.path(@hour(), roads).any(step => step.is_lit_by(beam)))
+}
+
+// The night an hour later. Once the moon has set, nothing more happens.
+pub fn Night.after(self, aim: Point?, roads: Roads) -> Night {
+  spec light = @light_on(aim)
+  claim result.hour() == min(@hour() + 1, moonset)
+  claim result.lives.size == @lives.size
+  claim every i, life in @lives { identical(result.lives[i].person, life.person) }
+
+  // People change their plans only when the light reaches their path.
+  claim every i, life in @lives {
+    @is_over()
+      or is_reached(life, @hour(), light, roads)
+      or keeps_plan(life, result.lives[i], @hour())
+  }
+
+  // Nobody's night is disturbed by a moon who keeps the clouds shut.
+  claim if aim is none {
+    every i, life in @lives { identical(result.lives[i].plan, life.plan) }
+  }
+
+  if @is_over() { return copy self }
+  beam = @light_on(aim)
+  Night {
+    lives: @lives.map(life => life.after(@hour(), beam, roads)),
+    past: @past + [Shining { light: beam, reached: @count_reached(beam, roads) }],
+  }
+}
+
+// The night after each of these choices in turn.
+pub fn Night.after_each(self, aims: [Point?], roads: Roads) -> Night {
+  var night = self
+  for aim in aims { night = night.after(aim, roads) }
+  night
+}
+
+// How many people changed their plans during an hour that has passed.
+pub fn Night.count_turned(self, hour: Int) -> Int {
+  claim result == @lives.count(life => life.turns.any(turn => turn.hour == hour))
+
+  @lives.count(life => life.turn_in(hour) is not none)
+}

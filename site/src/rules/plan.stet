@@ -1,0 +1,23 @@
+// What someone means to do with the night, and what they would do if the light found them.
+import ./doing { Doing }
+import ./hours { Hour, moonset }
+import ./roads { StepId }
+
+// Where someone is when an hour strikes. `closely` is what the moon would see from near by, and is
+// empty for a stranger.
+pub data Stop { place: StepId, doing: Doing, closely: Text = "" }
+
+// A plan has a stop for each hour, and stays at the last of them until morning. `purpose` finishes
+// the sentence "They mean to …".
+pub data Plan { purpose: Text, stops: List<Stop>, morning: Stop, forks: List<Fork> = [] }
+  where stops.size > 0
+
+// The plan that takes over if the light comes in one of these hours. `why` is what it showed.
+pub data Fork { first: Hour, last: Hour, why: Text = "", plan: Plan }
+
+// The stop for an hour, if the plan's first stop was for the hour `since`.
+pub fn Plan.stop_at(self, hour: Int, since: Int) -> Stop {
+  if hour >= moonset { @morning } else { @stops[(hour - since).clamp(0, @stops.size - 1)] }
+}
+
+pub fn Fork.is_open(self, hour: Int) -> Bool { @first <= hour <= @last }
