@@ -27,37 +27,35 @@ pub fn Night.count_reached(self, light: Light?, roads: Roads) -> Int {
   @lives.count(life => life.path(@hour(), roads).any(step => step.is_lit_by(beam)))
 }
 
-// The night an hour later. Once the moon has set, nothing more happens.
-pub fn Night.after(self, aim: Point?, roads: Roads) -> Night {
-  spec light = @light_on(aim)
-  claim result.hour() == min(@hour() + 1, moonset)
-  claim result.lives.size == @lives.size
-  claim every i, life in @lives { identical(result.lives[i].person, life.person) }
+// Lets an hour go by. Once the moon has set, nothing more happens.
+pub fn Night.pass_hour(edit self, aim: Point?, roads: Roads) {
+  spec hour = old @hour()
+  spec light = old @light_on(aim)
+  claim @hour() == min(hour + 1, moonset)
+  claim @lives.size == old @lives.size
+  claim every i, life in old @lives { identical(@lives[i].person, life.person) }
 
   // People change their plans only when the light reaches their path.
-  claim every i, life in @lives {
-    @is_over()
-      or is_reached(life, @hour(), light, roads)
-      or keeps_plan(life, result.lives[i], @hour())
+  claim every i, life in old @lives {
+    hour == moonset or is_reached(life, hour, light, roads) or keeps_plan(life, @lives[i], hour)
   }
 
   // Nobody's night is disturbed by a moon who keeps the clouds shut.
   claim if aim is none {
-    every i, life in @lives { identical(result.lives[i].plan, life.plan) }
+    every i, life in old @lives { identical(@lives[i].plan, life.plan) }
   }
 
-  if @is_over() { return copy self }
+  if @is_over() { return }
   beam = @light_on(aim)
-  Night {
-    lives: @lives.map(life => life.after(@hour(), beam, roads)),
-    past: @past + [Shining { light: beam, reached: @count_reached(beam, roads) }],
-  }
+  shining = Shining { light: beam, reached: @count_reached(beam, roads) }
+  @lives = @lives.map(life => life.after(@hour(), beam, roads))
+  @past.push(shining)
 }
 
 // The night after each of these choices in turn.
-pub fn Night.after_each(self, aims: [Point?], roads: Roads) -> Night {
-  var night = self
-  for aim in aims { night = night.after(aim, roads) }
+pub fn Night.after(self, aims: [Point?], roads: Roads) -> Night {
+  var night = copy self
+  for aim in aims { night.pass_hour(aim, roads) }
   night
 }
 

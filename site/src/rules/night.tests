@@ -24,7 +24,7 @@ fn fisher() -> (Night, Roads) {
 
 fn after(aims: [Point?]) -> Night {
   (night, roads) = fisher()
-  night.after_each(aims, roads)
+  night.after(aims, roads)
 }
 
 test "light on the middle of a path turns someone at the first footstep that it touches" {
