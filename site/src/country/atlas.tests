@@ -1,0 +1,31 @@
+import ../rules/hours { Height }
+
+test "every street has houses, and Pump Lane comes first" {
+  expect atlas.streets[0].name == "Pump Lane" and atlas.houses[0].at == point(0, 0)
+  for street in 0..atlas.streets.size {
+    expect atlas.houses.count(house => house.address.street == street) >= 3
+  }
+}
+
+test "each place is where the table says, and under a roof if it says so" {
+  for place in Place.all {
+    step = atlas.roads.steps[atlas.step(place)]
+    expect step.at == place.at() and step.is_indoors == place.is_indoors
+  }
+}
+
+test "no way out of doors goes through a house" {
+  for step in atlas.roads.steps {
+    if not step.is_indoors { expect not atlas.roads.steps[step.back].is_indoors }
+  }
+}
+
+test "footsteps are too close for any light to fall between two of them" {
+  for step in atlas.roads.steps {
+    gap = step.at.distance(atlas.roads.at(step.back))
+    for height in Height.all {
+      is_in_sight = height.light_on(step.at).center == step.at
+      if is_in_sight { expect gap < 2 * height.light_radius }
+    }
+  }
+}
