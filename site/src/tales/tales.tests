@@ -1,0 +1,52 @@
+import ../country/atlas { atlas }
+import ../rules/ground { Point }
+import ../rules/held { Detail }
+import ../rules/life { Life, Person }
+import ../rules/night { Night }
+
+// Every night that the moon could give one person. Each hour she leaves them dark, or lights a
+// footstep of their path if there's one in her sight.
+fn every_night(night: Night) -> List<Night> {
+  if night.is_over() { return [night] }
+  life = night.lives[0]
+  var aims: List<Point?> = [none]
+  if life.plan.forks.any(fork => fork.is_open(night.hour())) {
+    step = life.path(night.hour(), atlas.roads)
+      .first_where(step => step.is_lit_by(night.height().light_on(step.at)))
+    if step is some(found) { aims.push(found.at) }
+  }
+
+  aims.flat_map(aim => every_night(night.after([aim], atlas.roads)))
+}
+
+fn plans_in(plan: Plan) -> List<Plan> { [plan] + plan.forks.flat_map(fork => plans_in(fork.plan)) }
+
+test "the moon can bring about every ending" (detail: Detail) {
+  tale = all()[detail.owner]
+  person = Person { id: 0, name: tale.first_name, home: atlas.houses[tale.house].address }
+  reached = every_night(Night([Life(person, tale.plan)])).map(it => it.lives[0].now.closely)
+  expect Set.of(reached) == Set.of(plans_in(tale.plan).map(plan => plan.morning.closely))
+}
+
+test "each detail belongs to the right person" {
+  expect Detail.all.map(detail => "{detail.name} {all()[detail.owner].first_name}") == [
+    "bell Joss", "jar Kit", "ticket Ida", "ribbon Nan", "matchbox Wilf", "fiddle Ezra",
+    "watch Martha",
+  ]
+}
+
+test "there are words for every hour that a detail can be held, and for every turn" (
+  detail: Detail,
+) {
+  first = all()[detail.owner].plan
+  expect first.stops.size == 8 and first.stops[detail.from..].all(stop => stop.closely != "")
+  for plan in plans_in(first) {
+    expect plan.morning.closely != ""
+    for fork in plan.forks {
+      expect fork.why != "" and fork.plan.stops.all(stop => stop.closely != "")
+
+      // Even after the earliest turn, no hour repeats the one before.
+      expect fork.plan.stops.size == 7 - fork.first
+    }
+  }
+}
