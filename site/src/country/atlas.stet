@@ -27,6 +27,7 @@ pub data Atlas {
 pub const atlas = survey()
 
 pub fn Atlas.step(self, place: Place) -> StepId { @places[Int(place)] }
+pub fn Way.is_public(self) -> Bool { @width == street_width }
 pub fn Street.middle(self) -> Point { @line[@line.size * 3 / 5] }
 
 const street_width = 44
@@ -53,6 +54,8 @@ fn survey() -> Atlas {
 
   for place in Place.all { map.places.push(map.lay_place(place)) }
   map.settle_pump_lane()
+  map.add_outlying_house("Smithy Bank", :her_kitchen)
+  map.add_outlying_house("Quarry Lane", :harle_farm)
   for street in 1..map.streets.size { map.settle(street, edit rng) }
   map
 }
@@ -127,6 +130,12 @@ fn Atlas.add_house(edit self, street: Int, at: Point, inside: StepId) {
   @houses.push(House { address, at, inside })
 }
 
+// A house that one of the tales visits.
+fn Atlas.add_outlying_house(edit self, street_name: Str, inside: Place) {
+  street = @streets.find_where(it => it.name == street_name) else panic("no such street")
+  @add_house(street, inside.at().moved(0, 10), @step(inside))
+}
+
 fn Atlas.build_house(edit self, street: Int, at: Point, gate: StepId) {
   path = [@roads.at(gate), at.moved(0, 44), at.moved(0, 10)]
   corner = @roads.lay(gate, path[1], stride_at(at))
@@ -165,7 +174,7 @@ fn Atlas.settle(edit self, street: Int, edit rng: Rng) {
 
 fn Atlas.has_room_at(self, at: Point) -> Bool {
   middle = at.moved(0, -40)
-  taken = @houses.map(house => house.at) + places.outbuildings + Valley.all.map(it => it.green())
+  taken = @houses.map(house => house.at) + [places.chapel] + Valley.all.map(it => it.green())
   is_clear_of(at, 260, taken)
     and is_clear_of(middle, 420, Valley.all.map(it => it.mere()))
     and @rivers.all(river => is_clear_of(middle, 170, river))

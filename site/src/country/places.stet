@@ -62,13 +62,7 @@ pub fn Place.at(self) -> Point { point(@x, @y) }
 pub const chapel = point(2130, -1130)
 pub const tarn = point(900, -2800)
 
-// Buildings that aren't on any street.
-pub const outbuildings: List<Point> = [
-  chapel,
-  point(2380, 280),
-  point(4650, -3000),
-  point(6380, 2930),
-]
+pub const halt = point(6380, 2930)
 
 const green = Valley.withydale.green()
 

@@ -1,0 +1,42 @@
+import ../rules/doing { Doing }
+import ../rules/hours { moonset }
+
+fn plans_in(plan: Plan) -> List<Plan> { [plan] + plan.forks.flat_map(fork => plans_in(fork.plan)) }
+
+fn every_plan() -> List<Plan> { world.moonrise.lives.flat_map(life => plans_in(life.plan)) }
+
+test "the Tolleys are alone in their kitchen, and no house has fewer than two people" {
+  lives = world.moonrise.lives
+  expect lives.filter(life => life.person.home.house == 0).map(life => life.person.name)
+    == ["Joss Tolley", "Kit Tolley", "Ida Tolley", "Nan Tolley"]
+  for house in atlas.houses {
+    expect lives.count(life => life.person.home == house.address) >= 2
+  }
+
+  for i, life in lives { expect life.person.id == i }
+}
+
+test "the houses that the tales visit have the people that they speak of" {
+  expect atlas.houses[6].inside == atlas.step(:her_kitchen)
+  expect atlas.houses[7].inside == atlas.step(:harle_farm)
+}
+
+test "whoever is said to be out of doors is, and whoever is said to be indoors is" {
+  for plan in every_plan() {
+    for stop in plan.stops + [plan.morning] {
+      expect stop.doing is not :indoors | :outdoors | :awake
+      expect stop.doing.is_outdoors != world.roads.steps[stop.place].is_indoors
+    }
+  }
+}
+
+test "every change of plan makes a difference to the rest of the night" {
+  for life in world.moonrise.lives {
+    for fork in life.plan.forks {
+      for hour in fork.first..=fork.last {
+        rest = List.filled_by(moonset - hour, i => hour + 1 + i)
+        expect rest.any(at => life.plan.stop_at(at, 0) != fork.plan.stop_at(at, hour + 1))
+      }
+    }
+  }
+}
