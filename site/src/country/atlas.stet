@@ -36,7 +36,7 @@ const houses_to_a_street = 5
 
 // The first is the house with the kitchen.
 const pump_lane_houses = [
-  point(0, 0), point(-390, 70), point(430, 90), point(-110, -330), point(410, -300),
+  point(0, 0), point(-390, 70), point(430, 90), point(-10, -350), point(410, -300),
   point(170, 470),
 ]
 
@@ -174,8 +174,8 @@ fn Atlas.settle(edit self, street: Int, edit rng: Rng) {
 
 fn Atlas.has_room_at(self, at: Point) -> Bool {
   middle = at.moved(0, -40)
-  taken = @houses.map(house => house.at) + [places.chapel] + Valley.all.map(it => it.green())
-  is_clear_of(at, 260, taken)
+  is_clear_of(at, 260, @houses.map(house => house.at) + [places.chapel])
+    and is_clear_of(middle, 400, Valley.all.map(it => it.green()))
     and is_clear_of(middle, 420, Valley.all.map(it => it.mere()))
     and @rivers.all(river => is_clear_of(middle, 170, river))
     and @ways.all(way => is_clear_of(middle, 115, way.line))

@@ -1,4 +1,3 @@
-import ../rules/doing { Doing }
 import ../rules/hours { moonset }
 
 fn plans_in(plan: Plan) -> List<Plan> { [plan] + plan.forks.flat_map(fork => plans_in(fork.plan)) }

@@ -52,7 +52,7 @@ pub table Place   | x: Int | y: Int | is_indoors: Bool {
   pass            | 4000   | 620    | false
   platform        | 6650   | 2900   | false
   carriage        | 6650   | 2990   | true
-  harle_road      | 2600   | -2100  | false
+  harle_road      | 3550   | -2100  | false
   harle_farm_gate | 4650   | -2950  | false
   harle_farm      | 4650   | -3010  | true
 }
@@ -79,10 +79,11 @@ pub const withydale_tracks: List<List<Point>> = [
   [point(-640, 300), Place.knoll_foot.at(), point(-1010, 280), Place.knoll.at()],
 ]
 
-// The two ways out of the valley.
+// The ways out of the valley.
 pub const withydale_roads: List<List<Point>> = [
   [Place.valley_end.at(), point(3400, 380), Place.pass.at()],
-  [Place.chapel_gate.at(), point(2500, -850), point(2520, -1500), Place.harle_road.at()],
+  [Place.chapel_gate.at(), point(2600, -900), point(3250, -1350), Place.harle_road.at()],
+  [point(-640, 300), point(-1200, 520), point(-2200, 300)],
 ]
 
 pub const rivers: List<List<Point>> = [
@@ -120,5 +121,6 @@ pub const coast: List<Point> = [
 
 pub const railway: List<Point> = [
   point(-26000, 3500), point(-11000, 5400), point(-3000, 4700), point(2800, 3350),
-  point(5600, 3080), point(7600, 2900), point(9600, 500), point(10900, -4500), point(11200, -22000),
+  point(5600, 3090), point(6700, 3030), point(7800, 2800), point(9600, 500), point(10900, -4500),
+  point(11200, -22000),
 ]
