@@ -26,3 +26,54 @@ body { background: var(--night) }
 
 .stage { position: relative; overflow: hidden }
 .stage canvas { position: absolute; inset: 0; width: 100%; height: 100% }
+
+.leaf {
+  overflow-y: auto;
+  padding: 2.4rem clamp(1.25rem, 3.2vw, 3rem) 0;
+  font: 1.16rem / 1.55 var(--serif);
+  scrollbar-color: var(--rule) transparent;
+}
+
+.leaf > * { animation: appear 1.4s ease-out }
+.leaf p { margin: 0 0 0.7em }
+
+@keyframes appear { from { opacity: 0 } }
+
+h1 {
+  margin: 0 0 1.6rem;
+  font: italic 400 clamp(1.9rem, 2.9vw, 2.6rem) / 1.1 var(--serif);
+  letter-spacing: 0;
+  color: var(--silver);
+}
+
+h1.small { font-size: 1rem; color: var(--faint) }
+
+.leaf hgroup {
+  display: flex;
+  flex-wrap: wrap;
+  align-items: baseline;
+  justify-content: space-between;
+  gap: 0 1rem;
+  margin-bottom: 1rem;
+  padding-bottom: 0.5rem;
+  border-bottom: 1px solid var(--rule);
+}
+
+.leaf h2 { margin: 0; font: 400 1.6rem / 1.2 var(--serif); letter-spacing: 0; outline: none }
+
+.leaf h3,
+.leaf hgroup p {
+  margin: 0;
+  font: 500 0.75rem / 1.5 var(--font-sans);
+  letter-spacing: 0.13em;
+  text-transform: uppercase;
+  color: var(--faint);
+}
+
+.opening::first-letter {
+  initial-letter: 2;
+  margin-right: 0.45rem;
+  color: var(--silver);
+}
+
+.summaries b { font-weight: 600; color: var(--silver) }

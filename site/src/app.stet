@@ -1,11 +1,20 @@
 import ./picture/stage { Stage }
 import ./reading
+import ./views/chapter
 
 view Page() {
+  live hour = reading.night.hour()
+
   <main class="book dark">
     <Stage/>
-    <article>
-      <h1>"The Moon Loses the Details"</h1>
+    <article key={@hour} class="leaf">
+      <h1 class.small={@hour > 0}>"The Moon Loses the Details"</h1>
+      <chapter.Heading/>
+      if @hour == 0 {
+        <chapter.KitchenTalk/>
+      } else {
+        <chapter.Summaries telling={reading.telling}/>
+      }
       <button class="primary" on.click={reading.pass_hour()}>"Rise"</button>
     </article>
   </main>

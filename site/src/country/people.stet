@@ -37,16 +37,16 @@ fn populate() -> World {
     add(edit lives, tale.first_name, atlas.houses[tale.house], tale.plan)
   }
 
-  // The tales speak of these four, so they have to be in the counts.
-  for (first_name, house) in [("Hester", 6), ("Maud", 6), ("Lucy", 7), ("Owen", 7)] {
-    add(edit lives, first_name, atlas.houses[house], errands.sit_up(atlas.houses[house]))
-  }
-
   for house in atlas.houses {
     if house.address.house is 0 | 6 | 7 { continue }
     for first_name in rng.sample(first_names, 2 + rng.below(3)) {
       add(edit lives, first_name, house, errands.stranger(house, edit roads, edit rng))
     }
+  }
+
+  // The tales speak of these four, so they have to be in the counts.
+  for (first_name, house) in [("Hester", 6), ("Maud", 6), ("Lucy", 7), ("Owen", 7)] {
+    add(edit lives, first_name, atlas.houses[house], errands.sit_up(atlas.houses[house]))
   }
 
   World { roads, moonrise: Night(lives) }

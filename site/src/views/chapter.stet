@@ -1,0 +1,28 @@
+// The words for one hour.
+import ../reading
+import ../rules/telling { Telling }
+import ../words/english { capitalized }
+import ../words/summaries
+import ../words/voice
+
+pub view Heading() {
+  <hgroup>
+    <h2 id="hour" tabindex="-1">{capitalized(voice.clock(reading.night.hour()))}</h2>
+    <p>{voice.in_sight(reading.night.height())}</p>
+  </hgroup>
+  <p class="opening">{voice.opening(reading.night.hour())}</p>
+}
+
+pub view KitchenTalk() {
+  <div class="talk">
+    for i, line in voice.kitchen_talk key i { <p>{line}</p> }
+  </div>
+}
+
+pub view Summaries(telling: Telling) {
+  <div class="summaries">
+    for i, summary in telling.summaries key i {
+      <p><b>{summaries.name_of(summary.group)}</b>{summaries.account_of(summary)}</p>
+    }
+  </div>
+}
