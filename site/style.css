@@ -28,13 +28,15 @@ body { background: var(--night) }
 .stage canvas { position: absolute; inset: 0; width: 100%; height: 100% }
 
 .leaf {
+  display: flex;
+  flex-direction: column;
   overflow-y: auto;
   padding: 2.4rem clamp(1.25rem, 3.2vw, 3rem) 0;
   font: 1.16rem / 1.55 var(--serif);
   scrollbar-color: var(--rule) transparent;
 }
 
-.leaf > * { animation: appear 1.4s ease-out }
+.leaf > * { flex: none; animation: appear 1.4s ease-out }
 .leaf p { margin: 0 0 0.7em }
 
 @keyframes appear { from { opacity: 0 } }
@@ -77,3 +79,45 @@ h1.small { font-size: 1rem; color: var(--faint) }
 }
 
 .summaries b { font-weight: 600; color: var(--silver) }
+.outcome { font-style: italic; color: var(--silver) }
+
+.leaf section { margin: 1.6rem 0 }
+.leaf .hint { margin: 0.3rem 0 0.8rem; font-size: 0.98rem; line-height: 1.4; color: var(--faint) }
+
+.stage.choosing #sky { cursor: crosshair; touch-action: none }
+
+.choices { display: flex; flex-wrap: wrap; gap: 0.45rem }
+
+.choices button {
+  border: 1px solid #3a4570;
+  border-radius: 2rem;
+  background: none;
+  font: 1rem var(--serif);
+  color: var(--ink);
+}
+
+.choices button:hover:enabled { border-color: var(--silver) }
+
+.choices button[aria-pressed="true"] {
+  border-color: var(--silver);
+  background: var(--silver);
+  color: var(--night);
+}
+
+/* The way on stays at the foot of the page, however much there is to read. */
+.onward {
+  position: sticky;
+  bottom: 0;
+  display: flex;
+  align-items: center;
+  justify-content: space-between;
+  gap: 1rem;
+  min-height: 5rem;
+  margin-top: auto;
+  border-top: 1px solid var(--rule);
+  background: var(--night);
+  box-shadow: 0 -0.6rem 1.2rem 0.4rem var(--night);
+}
+
+.leaf .onward p { margin: 0; font-size: 1rem; font-style: italic; line-height: 1.3; color: var(--silver) }
+.leaf button.primary { flex: none; padding: 0.65rem 1.2rem; border-radius: 2rem; font: 1.05rem var(--serif) }

@@ -1,6 +1,7 @@
 import ./picture/stage { Stage }
 import ./reading
 import ./views/chapter
+import ./views/clouds
 
 view Page() {
   live hour = reading.night.hour()
@@ -15,7 +16,10 @@ view Page() {
       } else {
         <chapter.Summaries telling={reading.telling}/>
       }
-      <button class="primary" on.click={reading.pass_hour()}>"Rise"</button>
+      if not reading.night.is_over() {
+        <clouds.Chooser/>
+        <clouds.Onward/>
+      }
     </article>
   </main>
 }

@@ -1,5 +1,5 @@
 import test_tabs { css, wait }
-import ./helpers { open_night, pass_hour }
+import ./helpers { open_night, pass_hour, pixel_of, shine, text_of }
 
 with test_tabs
 
@@ -33,4 +33,60 @@ test "at ten, two of the Tolleys are in the kitchen, and two have gone out" {
   pass_hour(tab)
   expect tab.texts(css(".summaries p"))[0]
     == "The Tolleys are four. Two are sitting up, one is looking for something and one is waiting in the dark."
+}
+
+test "the page says whose paths the light will reach, and afterward what it did" {
+  tab = open_night()
+  expect text_of(tab, ".onward p") == "The clouds are shut. Everyone will do just as they meant to."
+  tab.click("the roof")
+  expect text_of(tab, ".onward p") == "My light will fall on the roof, and reach nobody’s path."
+  tab.click("the doorstep")
+  expect text_of(tab, ".onward p")
+    == "My light will fall on the doorstep, and reach two people’s paths."
+  tab.click("the gate")
+  expect text_of(tab, ".onward p") == "My light will fall on the gate, and reach one person’s path."
+  expect text_of(tab, ".choices [aria-pressed=true]") == "the gate"
+
+  pass_hour(tab)
+  expect text_of(tab, ".outcome")
+    == "I let my light fall on the gate. It reached one person’s path, and one changed their plans."
+  expect tab.texts(css(".summaries p"))[0].ends_with("One has had a change of plan tonight.")
+  expect text_of(tab, ".choices [aria-pressed=true]") == "nowhere"
+}
+
+test "the clouds can be shut again" {
+  tab = open_night()
+  tab.click("the doorstep")
+  shine(tab, ["nowhere"])
+  expect text_of(tab, ".outcome") == "I kept the clouds shut, and nobody changed their plans."
+}
+
+test "the light is dragged over the picture, and clears the dark only where it is" {
+  tab = open_night()
+  (gate_x, gate_y) = pixel_of(tab, -58, 92)
+  (butt_x, butt_y) = pixel_of(tab, 118, 16)
+  tab.point_at(css("#sky"), gate_x, gate_y)
+  tab.pointer_down()
+  expect text_of(tab, ".onward p").contains("on the gate")
+  tab.point_at(css("#sky"), butt_x, butt_y)
+  tab.pointer_up()
+  tab.point_at(css("#sky"), gate_x, gate_y)
+  wait(3s)
+  expect text_of(tab, ".onward p").contains("on the water butt")
+  expect tab.color_at(css("#sky"), butt_x + 25.0, butt_y).a < 110
+  expect tab.color_at(css("#sky"), gate_x + 25.0, gate_y).a > 150
+}
+
+test "nothing can be changed, or pressed again, while the hour goes by" {
+  tab = open_night()
+  tab.click("the roof")
+  tab.double_click(css("#onward"))
+  expect tab.is_disabled("the gate") and tab.is_disabled("The hour goes by…")
+  (x, y) = pixel_of(tab, -58, 92)
+  tab.point_at(css("#sky"), x, y)
+  tab.pointer_down()
+  tab.pointer_up()
+  wait(20s)
+  expect text_of(tab, "h2") == "Ten o’clock" and tab.is_focused(css("#hour"))
+  expect text_of(tab, ".outcome") == "I let my light fall on the roof. It reached nobody’s path."
 }

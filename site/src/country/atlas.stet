@@ -60,12 +60,12 @@ fn survey() -> Atlas {
   map
 }
 
-// The nearest footstep that's out of doors, unless `may_be_indoors` is set.
-pub fn Atlas.nearest(self, spot: Point, may_be_indoors: Bool = false) -> StepId {
+// The nearest footstep that's out of doors.
+pub fn Atlas.nearest(self, spot: Point) -> StepId {
   var best = 0, least = Int.max_value()
   for step in @roads.steps {
     distance = step.at.squared_distance(spot)
-    if distance < least and (may_be_indoors or not step.is_indoors) {
+    if distance < least and not step.is_indoors {
       best = step.id
       least = distance
     }
@@ -115,11 +115,13 @@ fn Atlas.lay_valley(edit self, valley: Valley, edit rng: Rng) {
 fn stride_at(spot: Point) -> Int { (spot.distance(point(0, 0)) / 16).clamp(11, 70) }
 
 fn Atlas.lay_place(edit self, place: Place) -> StepId {
-  // The water butt is reached along the front of the house, and not across the garden.
-  from = if place == :water_butt {
-    @step(:doorstep)
-  } else {
-    @nearest(place.at(), may_be_indoors: place.is_indoors)
+  // Around the kitchen, the nearest footstep may be on the other side of a wall.
+  from = match place {
+    :water_butt | :by_the_door => @step(:doorstep)
+    :stool => @step(:by_the_door)
+    :far_chair | :loft => @step(:stool)
+    :stove_chair => @step(:far_chair)
+    else => @nearest(place.at())
   }
 
   @roads.lay(from, place.at(), stride_at(place.at()), is_indoors: place.is_indoors)

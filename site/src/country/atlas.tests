@@ -29,3 +29,10 @@ test "footsteps are too close for any light to fall between two of them" {
     }
   }
 }
+
+test "everyone leaves the kitchen by its door" {
+  for seat in [Place.by_the_door, :stool, :far_chair, :stove_chair, :loft] {
+    path = atlas.roads.path(atlas.step(seat), atlas.step(:water_butt))
+    expect path.first_where(step => not step.is_indoors)?.id == atlas.step(:doorstep)
+  }
+}

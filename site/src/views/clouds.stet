@@ -1,0 +1,53 @@
+// The choice of where the light falls, and the button that lets the hour go by.
+import ../country/spots { spots_at }
+import ../reading
+import ../words/light
+import ../words/voice
+
+pub view Chooser() {
+  <section class="chooser" aria-labelledby="chooser-title">
+    <h3 id="chooser-title">"Part the clouds"</h3>
+    <p class="hint">
+      "Touch the picture anywhere, or choose a place. The dotted lines are where people mean to walk"
+      " this hour, and they can only change their plans if I light one of those steps."
+    </p>
+    <div class="choices">
+      for spot in spots_at(reading.night.height()) {
+        <button
+          aria-pressed={reading.aim == spot.at}
+          disabled={not reading.is_choosing}
+          on.click={reading.aim_at(spot.at)}
+        >
+          {spot.name}
+        </button>
+      }
+      <button
+        aria-pressed={reading.aim is none}
+        disabled={not reading.is_choosing}
+        on.click={reading.aim_at(none)}
+      >
+        "nowhere"
+      </button>
+    </div>
+  </section>
+}
+
+pub view Onward() {
+  live next = min(reading.night.hour() + 1, 8)
+
+  <footer class="onward">
+    <p role="status">{light.forecast(reading.light, reading.night.height(), reading.reached)}</p>
+    <button
+      id="onward"
+      class="primary"
+      disabled={not reading.is_choosing}
+      on.click={reading.pass_hour()}
+    >
+      if reading.coming is not none {
+        "The hour goes by…"
+      } else {
+        "{if @next <= 4 { "Rise" } else { "Sink" }} to {voice.clock(@next)}"
+      }
+    </button>
+  </footer>
+}

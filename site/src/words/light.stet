@@ -1,0 +1,32 @@
+// What the moon says about her light, before it falls and after.
+import ../country/spots { whereabouts }
+import ../rules/ground { Light }
+import ../rules/hours { Height, Hour, height_at }
+import ../rules/night { Night }
+import ./english { counted, number }
+
+fn paths(reached: Int) -> Text {
+  if reached == 0 {
+    "nobody’s path"
+  } else {
+    "{counted(reached, "person’s path", "people’s paths")}"
+  }
+}
+
+pub fn forecast(light: Light?, height: Height, reached: Int) -> Text {
+  beam = light else return "The clouds are shut. Everyone will do just as they meant to."
+  "My light will fall {whereabouts(beam, height)}, and reach {paths(reached)}."
+}
+
+// What came of the choice in an hour that has passed.
+pub fn outcome(night: Night, hour: Hour) -> Text {
+  shining = night.past[hour]
+  beam = shining.light else return "I kept the clouds shut, and nobody changed their plans."
+  fell =
+    "I let my light fall {whereabouts(beam, height_at(hour))}. It reached {paths(shining.reached)}"
+  match night.count_turned(hour) {
+    _ if shining.reached == 0 => "{fell}."
+    0 => "{fell}, but nobody changed their plans."
+    turned => "{fell}, and {number(turned)} changed their plans."
+  }
+}
