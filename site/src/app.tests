@@ -1,4 +1,4 @@
-import test_tabs { css, wait }
+import test_tabs { TestColor, css, wait }
 import ./helpers { open_night, pass_hour, pixel_of, shine, text_of }
 
 with test_tabs
@@ -89,4 +89,17 @@ test "nothing can be changed, or pressed again, while the hour goes by" {
   wait(20s)
   expect text_of(tab, "h2") == "Ten o’clock" and tab.is_focused(css("#hour"))
   expect text_of(tab, ".outcome") == "I let my light fall on the roof. It reached nobody’s path."
+}
+
+test "the footsteps in the light are drawn white, and those outside it aren't" {
+  tab = open_night()
+  (x, y) = pixel_of(tab, 108, 24)
+  wait(3s)
+  expect tab.color_at(css("#sky"), x, y).b < 200
+  tab.click("the water butt")
+  wait(3s)
+  expect tab.color_at(css("#sky"), x, y) == TestColor { r: 255, g: 255, b: 255, a: 255 }
+  tab.click("the gate")
+  wait(3s)
+  expect tab.color_at(css("#sky"), x, y).b < 200
 }

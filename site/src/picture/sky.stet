@@ -5,7 +5,7 @@ import random
 import ./brush { Pen, box, disc, glow, shape, stroke }
 import ./camera { Camera, ease, mix }
 
-// The gap as it's drawn, in pixels. It glides after the light, and `openness` goes from 0 to 1.
+// The gap as it's drawn, in pixels. `openness` goes from 0 to 1.
 pub data Gap { x: F64, y: F64, radius: F64, openness: F64 }
 
 const tile_size = 160

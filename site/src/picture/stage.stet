@@ -1,23 +1,24 @@
 // The two canvases, and the loop that keeps them painted. The land is only painted when the camera
 // moves, and everything that lives or drifts is on the canvas above it.
 import browser
+import ../country/people { world }
 import ../reading
-import ../rules/ground { Light }
-import ../rules/hours { moonset }
 import ./brush { Pen }
-import ./camera { Camera, mix }
+import ./camera { Camera }
+import ./frame { Frame, Motion }
 import ./land
+import ./scene { scene_of }
 import ./sky
 
 const seconds_to_climb = 2.4
 
-// Where the picture has got to, which trails behind the hour. See `Camera.new`.
-var altitude = F64(Int(reading.night.height()))
+// The walkers arrive a little before the hour is up.
+const seconds_to_walk = 0.9 * F64(reading.hour_length.ms()) / 1000.0
 
+var motion = Motion { altitude: F64(Int(reading.night.height())) }
 var is_dragging = false
 
-// The things that glide from frame to frame.
-data Motion { seconds: F64 = 0.0, light: Light? = none, openness: F64 = 0.0 }
+live scene = scene_of(reading.night, reading.coming, world.roads)
 
 fn is_still() -> Bool { Window.matches_media("(prefers-reduced-motion: reduce)") }
 
@@ -29,16 +30,22 @@ fn approach(value: F64, goal: F64, most: F64) -> F64 {
   }
 }
 
-fn advance(edit motion: Motion, seconds: F64) {
+fn advance(seconds: F64) {
   goal = F64(Int(reading.night.height()))
-  @altitude =
-    approach(@altitude, goal, seconds / seconds_to_climb * max(1.0, (goal - @altitude).abs()))
-  if not is_still() { motion.seconds += seconds }
-
-  // A gap that's closing stays where it was.
-  if reading.light is some(light) { motion.light = light }
-  motion.openness =
-    approach(motion.openness, if reading.light is none { 0.0 } else { 1.0 }, 2.0 * seconds)
+  climb = seconds / seconds_to_climb * max(1.0, (goal - @motion.altitude).abs())
+  is_open = reading.light is not none
+  is_passing = reading.coming is not none
+  @motion = Motion {
+    altitude: approach(@motion.altitude, goal, climb),
+    seconds: if is_still() { 0.0 } else { @motion.seconds + seconds },
+    gap: if is_open { reading.light } else { @motion.gap },
+    openness: approach(@motion.openness, if is_open { 1.0 } else { 0.0 }, 2.0 * seconds),
+    progress: if is_passing {
+      approach(@motion.progress, 1.0, seconds / seconds_to_walk)
+    } else {
+      0.0
+    },
+  }
 }
 
 // Gives the canvas a pixel for each of the screen's, wipes it, and returns a pen for it.
@@ -58,7 +65,7 @@ fn fresh_pen(canvas: HTMLCanvasElement, camera: Camera) -> Pen? {
 }
 
 fn camera_for(canvas: HTMLCanvasElement) -> Camera {
-  Camera(@altitude, F64(canvas.client_width), F64(canvas.client_height))
+  Camera(@motion.altitude, F64(canvas.client_width), F64(canvas.client_height))
 }
 
 fn keep_land(canvas: HTMLCanvasElement) {
@@ -75,35 +82,26 @@ fn keep_land(canvas: HTMLCanvasElement) {
 
 fn keep_sky(canvas: HTMLCanvasElement) {
   clouds = sky.make_clouds(canvas.get_context("2d") else return) else return
-  var motion = Motion {}
   var last_frame = await Window.next_frame()
   loop {
     camera = camera_for(canvas)
-    if fresh_pen(canvas, camera) is some(pen) { paint_sky(pen, camera, clouds, motion) }
+    if fresh_pen(canvas, camera) is some(pen) {
+      frame.paint(pen, camera, clouds, Frame {
+        hour: reading.night.hour(),
+        scene: @scene,
+        light: reading.light,
+        motion: @motion,
+      })
+    }
+
     now = await Window.next_frame()
-    advance(edit motion, (now - last_frame) / 1000.0)
+    advance((now - last_frame) / 1000.0)
     last_frame = now
   }
 }
 
-fn paint_sky(pen: Pen, camera: Camera, clouds: CanvasPattern, motion: Motion) {
-  hour = reading.night.hour()
-  sky.paint_dark(pen, camera, if hour == moonset { (1.0 - @altitude).clamp(0.0, 1.0) } else { 0.0 })
-  sky.paint_clouds(pen, camera, clouds, motion.seconds)
-  if motion.light is some(light) and motion.openness > 0.0 {
-    gap = sky.Gap {
-      x: camera.left_of(light.center),
-      y: camera.top_of(light.center),
-      radius: F64(light.radius) * camera.scale,
-      openness: motion.openness,
-    }
-
-    sky.paint_gap(pen, gap, 1.0 - F64(hour) / 4.0)
-  }
-}
-
 fn aim(event: PointerEvent) {
-  reading.aim_at(Camera(@altitude, event.width, event.height).ground_at(event.x, event.y))
+  reading.aim_at(Camera(@motion.altitude, event.width, event.height).ground_at(event.x, event.y))
 }
 
 pub view Stage() {

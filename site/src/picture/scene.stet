@@ -1,0 +1,78 @@
+// What there is to draw of the people in one hour, worked out from their lives.
+import ../rules/doing { Doing }
+import ../rules/life { Life }
+import ../rules/night { Night }
+import ../rules/roads { Roads, Step }
+import ./camera { ease, mix }
+
+// `turn` is the position in the route at which the light changes their mind, if it does.
+pub data Walker { id: Int, doing: Doing, has_turned: Bool, route: List<Step>, turn: Int? = none }
+
+pub data Scene {
+  walkers: List<Walker>,
+  // Every footstep out of doors that somebody means to take this hour.
+  footsteps: List<Step>,
+  // The houses where somebody is up.
+  lit_houses: List<Int>,
+}
+
+// `coming` is the same night an hour later, once the light has been chosen.
+pub fn scene_of(night: Night, coming: Night?, roads: Roads) -> Scene {
+  var walkers = List<Walker>(), footsteps = Map<Int, Step>(), lit_houses = Set<Int>()
+  for id, life in night.lives {
+    path = life.path(night.hour(), roads)
+    for step in path {
+      if not step.is_indoors and not night.is_over() { footsteps[step.id] = step }
+    }
+
+    if life.now.doing is :sitting_up | :baking { lit_houses.add(life.person.home.house) }
+    walker = Walker { id, doing: life.now.doing, has_turned: life.turns.size > 0, route: path }
+    walkers.push(
+      if coming is some(later) {
+        walker.turned(later.lives[id], night.hour(), roads)
+      } else {
+        walker
+      }
+    )
+  }
+
+  Scene { walkers, footsteps: footsteps.values(), lit_houses: lit_houses.keys() }
+}
+
+// Someone who changes their plan walks as far as the light, and goes on from there.
+fn Walker.turned(self, later: Life, hour: Int, roads: Roads) -> Walker {
+  turn = later.turn_in(hour) else return self
+  at = @route.find_where(step => step.id == turn.step.id) else panic("a turn is on the path")
+  Walker { ..self, route: @route[..at] + roads.path(turn.step.id, later.now.place), turn: at }
+}
+
+// The part of the hour that someone spends standing in the light, before they turn.
+pub const pause_begins = 0.35
+pub const pause_ends = 0.55
+
+// Where a walker is, with `progress` from 0 to 1 through the hour.
+pub data Position { x: F64, y: F64, is_indoors: Bool, is_moving: Bool }
+
+pub fn Walker.position(self, progress: F64) -> Position {
+  last = F64(@route.size - 1)
+  along = if @turn is some(turn) {
+    F64(turn) * ease(progress / pause_begins)
+      + (last - F64(turn)) * ease((progress - pause_ends) / (1.0 - pause_ends))
+  } else {
+    last * ease(progress)
+  }
+
+  from = @route[along.floor().to_int_clamped(0, @route.size - 1)]
+  to = @route[along.ceil().to_int_clamped(0, @route.size - 1)]
+  part = along - along.floor()
+  Position {
+    x: mix(F64(from.at.x), F64(to.at.x), part),
+    y: mix(F64(from.at.y), F64(to.at.y), part),
+    is_indoors: from.is_indoors and to.is_indoors,
+    is_moving: part > 0.0,
+  }
+}
+
+pub fn Walker.has_turned_by(self, progress: F64) -> Bool {
+  @has_turned or (@turn is not none and progress >= pause_begins)
+}

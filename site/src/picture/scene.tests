@@ -1,0 +1,34 @@
+import ../country/people { world }
+import ../rules/ground { Point, point }
+
+fn spot_of(position: Position) -> Point {
+  point(position.x.to_int_clamped(-99999, 99999), position.y.to_int_clamped(-99999, 99999))
+}
+
+test "everyone walks from where they were to where they'll be, and turns only in the light" (
+  hour: u8,
+  east: i8,
+  south: i8,
+) {
+  night = world.moonrise.after(List.filled(Int(hour) % 8, none), world.roads)
+  reach = night.height().sight
+  aim = point(Int(east) * reach / 200, Int(south) * reach / 200)
+  later = night.after([aim], world.roads)
+
+  for walker in scene_of(night, later, world.roads).walkers {
+    expect spot_of(walker.position(0.0)) == world.roads.at(night.lives[walker.id].now.place)
+    expect spot_of(walker.position(1.0)) == world.roads.at(later.lives[walker.id].now.place)
+    expect walker.has_turned_by(1.0) == (later.lives[walker.id].turns.size > 0)
+    if walker.turn is not none {
+      expect night.height().light_on(aim).falls_on(spot_of(walker.position(0.45)))
+    }
+  }
+}
+
+test "a window is dark only if nobody at home is awake" {
+  night = world.moonrise.after(List.filled(4, none), world.roads)
+  lit = scene_of(night, none, world.roads).lit_houses
+
+  // At one o'clock all four Tolleys are out, and Hester is waiting up.
+  expect not lit.has(0) and lit.has(6)
+}
