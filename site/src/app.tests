@@ -32,7 +32,7 @@ test "at ten, two of the Tolleys are in the kitchen, and two have gone out" {
   tab = open_night()
   pass_hour(tab)
   expect tab.texts(css(".summaries p"))[0]
-    == "The Tolleys are four. Two are sitting up, one is looking for something and one is waiting in the dark."
+    == "The Tolleys, whose kitchen it is, are four. Two are sitting up, one is looking for something and one is waiting in the dark."
 }
 
 test "the page says whose paths the light will reach, and afterward what it did" {

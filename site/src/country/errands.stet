@@ -35,71 +35,70 @@ fn bed(house: House) -> Spell {
   Spell { place: house.inside, doing: :asleep, until: moonset + 1 }
 }
 
-fn fireside(house: House, until: Int) -> Spell {
-  Spell { place: house.inside, doing: :sitting_up, until }
+fn up(house: House, doing: Doing, until: Int) -> Spell {
+  Spell { place: house.inside, doing, until }
 }
 
-pub fn sit_up(house: House) -> Plan { plan_of("sit up all night", [fireside(house, moonset + 1)]) }
+pub fn sit_up(house: House) -> Plan {
+  plan_of("sit up all night", [up(house, :sitting_up, moonset + 1)])
+}
 
-// A plan for someone who lives in this house. It may lay a few footsteps to a spot of their own.
+const pastimes: List<Doing> = [:sitting_up, :reading, :mending, :at_cards, :nursing]
+
+// A plan for someone who lives in this house. It may lay a few footsteps to spots of their own.
 pub fn stranger(house: House, edit roads: Roads, edit rng: Rng) -> Plan {
+  pastime = pastimes[rng.below(pastimes.size)]
   match rng.below(20) {
-    0..=6 => outing(Errand.all[rng.below(Errand.all.size)], house, edit roads, edit rng)
-    7 => plan_of("be up early to bake", [
-      Spell { ..bed(house), until: 5 + rng.below(3) },
-      Spell { ..bed(house), doing: :baking },
-    ])
-    8 => plan_of("finish a book", [fireside(house, 4 + rng.below(4)), bed(house)])
-    else => plan_of("go to bed", [fireside(house, rng.below(4)), bed(house)])
+    0..=6 => outing(house, up(house, pastime, 1 + rng.below(3)), edit roads, edit rng)
+    7 | 8 => {
+      nap = Spell { ..bed(house), until: 5 + rng.below(3) }
+      plan_of("be up early to bake", [nap, up(house, :baking, moonset + 1)])
+    }
+    9..=11 => plan_of("stay up late", [up(house, pastime, 4 + rng.below(4)), bed(house)])
+    else => plan_of("go to bed", [up(house, pastime, rng.below(4)), bed(house)])
   }
 }
 
-fn outing(errand: Errand, house: House, edit roads: Roads, edit rng: Rng) -> Plan {
+fn outing(house: House, evening: Spell, edit roads: Roads, edit rng: Rng) -> Plan {
+  errand = Errand.all[rng.below(Errand.all.size)]
   valley = Valley.all[house.address.valley]
-  (dark_place, lit_place) = places_for(errand, valley, house, edit roads, edit rng)
-  leaves = 1 + rng.below(3)
-  returns = leaves + 4 + rng.below(2)
+  returns = evening.until + 4 + rng.below(2)
 
-  there = Spell { place: dark_place, doing: errand.doing, until: returns }
+  var spells: List<Spell> = [evening]
+  for hour in evening.until..returns {
+    place = dark_place(errand, valley, edit roads, edit rng)
+    spells.push(Spell { place, doing: errand.doing, until: hour + 1 })
+  }
+
+  place = lit_place(errand, house, edit roads, edit rng)
   lit = plan_of(errand.lit_purpose, [
-    Spell { place: lit_place, doing: errand.lit_doing, until: 3 },
+    Spell { place, doing: errand.lit_doing, until: 3 },
     bed(house),
   ])
 
   // Once someone is on their way home to bed, the light has nothing to offer.
   fork = Fork { first: 0, last: returns - 2, plan: lit }
-  Plan { ..plan_of(errand.purpose, [fireside(house, leaves), there, bed(house)]), forks: [fork] }
+  Plan { ..plan_of(errand.purpose, spells + [bed(house)]), forks: [fork] }
 }
 
-// Where an errand takes someone in the dark, and where it takes them in the light.
-fn places_for(
-  errand: Errand,
-  valley: Valley,
-  house: House,
-  edit roads: Roads,
-  edit rng: Rng,
-) -> (StepId, StepId) {
+// Somewhere that an errand might take someone for an hour, in the dark.
+fn dark_place(errand: Errand, valley: Valley, edit roads: Roads, edit rng: Rng) -> StepId {
   match errand {
-    :eels => (
-      spot(valley.mere().moved(rng.below(440) - 220, -205), 12, edit roads, edit rng),
-      house.inside,
-    )
-    :hay => (
-      spot(valley.meadow(), 80, edit roads, edit rng),
-      spot(valley.meadow().moved(130, 150), 190, edit roads, edit rng),
-    )
-    :stray => {
-      place = spot(valley.fell(), 330, edit roads, edit rng)
-      (place, place)
-    }
-    :stroll => (
-      on_the_road(valley, 900, edit rng),
-      spot(valley.green().moved(0, 60), 110, edit roads, edit rng),
-    )
-    :cart => {
-      place = on_the_road(valley, 2900, edit rng)
-      (place, place)
-    }
+    :eels => spot(valley.mere().moved(rng.below(560) - 280, -205), 12, edit roads, edit rng)
+    :hay => spot(valley.meadow(), 150, edit roads, edit rng)
+    :stray => spot(valley.fell().moved(0, 200), 330, edit roads, edit rng)
+    :stroll => on_the_road(valley, 1000, edit rng)
+    :cart => on_the_road(valley, 2900, edit rng)
+  }
+}
+
+fn lit_place(errand: Errand, house: House, edit roads: Roads, edit rng: Rng) -> StepId {
+  valley = Valley.all[house.address.valley]
+  match errand {
+    :eels => house.inside
+    :hay => spot(valley.meadow().moved(130, 150), 190, edit roads, edit rng)
+    :stroll => spot(valley.green().moved(0, 60), 130, edit roads, edit rng)
+    :stray | :cart => dark_place(errand, valley, edit roads, edit rng)
   }
 }
 

@@ -118,11 +118,12 @@ fn Scenery.plant_woods(edit self, taken: [Point], edit rng: Rng) {
     is_wood = patchiness(at, 820.0) > 0.95 and from_a_green(at) < 6500
     is_hedgerow = rng.below(100)
       < (if at.distance(point(0, 0)) < 900 { 70 } else if from_a_green(at) < 2300 { 11 } else { 0 })
+    size = (if is_wood { 66 } else { 44 }) + rng.below(26)
     if (is_wood or is_hedgerow)
-        and is_free(at.moved(0, -60), 125, taken)
+        and is_free(at.moved(0, -size), size + 85, taken)
         and is_inland(at, 600)
         and @hills.all(hill => not hill.covers(at, 0)) {
-      @trees.push(Mound { at, size: (if is_wood { 66 } else { 44 }) + rng.below(26) })
+      @trees.push(Mound { at, size })
     }
   }
 

@@ -25,7 +25,7 @@ pub fn scene_of(night: Night, coming: Night?, roads: Roads) -> Scene {
       if not step.is_indoors and not night.is_over() { footsteps[step.id] = step }
     }
 
-    if life.now.doing is :sitting_up | :baking { lit_houses.add(life.person.home.house) }
+    if is_up_at_home(life.now.doing) { lit_houses.add(life.person.home.house) }
     walker = Walker { id, doing: life.now.doing, has_turned: life.turns.size > 0, route: path }
     walkers.push(
       if coming is some(later) {
@@ -37,6 +37,10 @@ pub fn scene_of(night: Night, coming: Night?, roads: Roads) -> Scene {
   }
 
   Scene { walkers, footsteps: footsteps.values(), lit_houses: lit_houses.keys() }
+}
+
+fn is_up_at_home(doing: Doing) -> Bool {
+  not doing.is_outdoors and doing is not :asleep | :visiting | :on_the_train
 }
 
 // Someone who changes their plan walks as far as the light, and goes on from there.

@@ -16,7 +16,7 @@ pub fn make_clouds(pen: Pen) -> CanvasPattern? {
   lattice = List.filled_by(64 * 64, _ => rng.float())
   tile = OffscreenCanvas(tile_size, tile_size)
   tile_pen = try tile.get_context("2d")
-  tile_pen.fill_style = "#8e9cc8"
+  tile_pen.fill_style = "#8496d2"
   for y in 0..tile_size {
     for x in 0..tile_size {
       (across, down) = (F64(x) / F64(tile_size), F64(y) / F64(tile_size))
@@ -87,7 +87,7 @@ pub fn paint_gap(pen: Pen, gap: Gap, slant: F64) {
   pen.translate(x, y)
   pen.rotate(0.9 * slant)
   paint_beam(pen, radius)
-  glow(pen, "205 222 255", 0.34, 0, 0, 1.7 * radius)
+  glow(pen, "205 222 255", 0.42, 0, 0, 1.7 * radius)
   pen.begin_path()
   pen.arc(0, 0, radius, 0, tau)
   stroke(pen, "rgb(225 236 255 / 0.6)", 1)
@@ -98,10 +98,10 @@ fn paint_beam(pen: Pen, radius: F64) {
   length = 7.0 * radius
   fade = pen.create_linear_gradient(0, 0, 0, -length)
   fade.add_color_stop(0, "rgb(205 222 255 / 0)")
-  fade.add_color_stop(0.14, "rgb(205 222 255 / 0.06)")
+  fade.add_color_stop(0.14, "rgb(205 222 255 / 0.03)")
   fade.add_color_stop(1, "rgb(205 222 255 / 0)")
   pen.fill_style = fade
-  for part in [1.0, 0.85, 0.6] {
+  for part in [1.0, 0.92, 0.83, 0.72, 0.6, 0.45, 0.3] {
     pen.fill_rect(-radius * part, -length, 2.0 * radius * part, length)
   }
 }

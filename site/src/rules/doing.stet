@@ -5,6 +5,10 @@ import ./hours { Height }
 pub table Doing | words: Str              | is_outdoors: Bool {
   asleep        | "asleep"                | false
   sitting_up    | "sitting up"            | false
+  reading       | "reading"               | false
+  mending       | "mending"               | false
+  at_cards      | "playing patience"      | false
+  nursing       | "nursing a cold"        | false
   baking        | "baking"                | false
   visiting      | "under another roof"    | false
   on_the_train  | "on the mail train"     | false
@@ -21,8 +25,8 @@ pub table Doing | words: Str              | is_outdoors: Bool {
   awake         | "awake"                 | false
 }
 
-// Over the valleys the moon can only tell indoors from out, and over the whole country she can only
-// tell sleeping from waking.
+// Over the streets the moon can't see into rooms, over the valleys she can only tell indoors from
+// out, and over the whole country she can only tell sleeping from waking.
 pub fn Doing.seen_from(self, height: Height) -> Doing {
   // A blurred word is still true.
   claim (result == :asleep) == (self == :asleep)
@@ -33,6 +37,7 @@ pub fn Doing.seen_from(self, height: Height) -> Doing {
     _ if self == :asleep => :asleep
     :country => :awake
     :valleys => if @is_outdoors { :outdoors } else { :indoors }
+    :streets if not @is_outdoors => :indoors
     else => self
   }
 }

@@ -29,7 +29,7 @@ fn counts_at(hour: Int) -> List<Text> {
 
 test "each hour takes in more people, and says less about them" {
   expect counts_at(1) == ["1 asleep, 1 fishing", "1 baking"]
-  expect counts_at(2) == ["1 asleep, 1 baking, 1 fishing", "1 mowing"]
+  expect counts_at(2) == ["1 asleep, 1 fishing, 1 indoors", "1 mowing"]
   expect counts_at(3) == ["1 asleep, 1 indoors, 2 outdoors", "1 asleep"]
   expect counts_at(4) == ["3 asleep, 3 awake"]
   expect counts_at(7) == counts_at(1)

@@ -17,7 +17,12 @@ pub fn name_of(group: Group) -> Text {
 // What stands between a group's name and its size. These say nothing of what anyone is doing.
 fn link(group: Group) -> Str {
   match group {
-    :house(_) => " are"
+    :house(0) => ", whose kitchen it is, are"
+    :house(1) => ", nearest the pump, are"
+    :house(2) => ", on the corner, are"
+    :house(3) => ", up the back lane, are"
+    :house(4) => ", across from them, are"
+    :house(_) => ", on the way to the orchard, are"
     :street(0) => ", with its crooked chimneys, has"
     :street(1) => ", going soberly uphill, has"
     :street(2) => ", which smells of cold iron, has"
@@ -32,7 +37,8 @@ fn link(group: Group) -> Str {
 // The rest of the paragraph that begins with the group's name.
 pub fn account_of(summary: Summary) -> Text {
   size = "{link(summary.group)} {number(summary.people)}"
-  "{size}{what_they_do(summary)}{who_has_turned(summary)}"
+  noun = if summary.group is :house(_) { "" } else { " people" }
+  "{size}{noun}{what_they_do(summary)}{who_has_turned(summary)}"
 }
 
 fn what_they_do(summary: Summary) -> Text {
@@ -54,7 +60,7 @@ test "a summary reads as a few sentences" {
   asleep = Count { doing: :asleep, people: 2 }
   fishing = Count { doing: :fishing, people: 1 }
   expect account_of(Summary { group: :house(1), people: 2, counts: [asleep], turned: 0 })
-    == " are two, and both of them are asleep."
+    == ", nearest the pump, are two, and both of them are asleep."
   expect account_of(Summary { group: :everyone, people: 3, counts: [fishing, asleep], turned: 1 })
-    == " holds three. Two are asleep and one is fishing. One has had a change of plan tonight."
+    == " holds three people. Two are asleep and one is fishing. One has had a change of plan tonight."
 }

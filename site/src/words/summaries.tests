@@ -62,7 +62,7 @@ fn check(summary: Summary, night: Night) {
     .replace("both of them", "two")
     .replace(", and", ".")
   found = numbers_in(account)
-  expect found[0] == (members.size, "")
+  expect found[0].0 == members.size
   for (count, words) in found[1..] {
     expect count == members.count(life => is_so(life, words.trim()))
   }
