@@ -38,8 +38,8 @@ test "at ten, two of the Tolleys are in the kitchen, and two have gone out" {
 test "the page says whose paths the light will reach, and afterward what it did" {
   tab = open_night()
   expect text_of(tab, ".onward p") == "The clouds are shut. Everyone will do just as they meant to."
-  tab.click("the roof")
-  expect text_of(tab, ".onward p") == "My light will fall on the roof, and reach nobody’s path."
+  tab.click("the chimney")
+  expect text_of(tab, ".onward p") == "My light will fall on the chimney, and reach nobody’s path."
   tab.click("the doorstep")
   expect text_of(tab, ".onward p")
     == "My light will fall on the doorstep, and reach two people’s paths."
@@ -79,7 +79,7 @@ test "the light is dragged over the picture, and clears the dark only where it i
 
 test "nothing can be changed, or pressed again, while the hour goes by" {
   tab = open_night()
-  tab.click("the roof")
+  tab.click("the chimney")
   tab.double_click(css("#onward"))
   expect tab.is_disabled("the gate") and tab.is_disabled("The hour goes by…")
   (x, y) = pixel_of(tab, -58, 92)
@@ -88,7 +88,7 @@ test "nothing can be changed, or pressed again, while the hour goes by" {
   tab.pointer_up()
   wait(20s)
   expect text_of(tab, "h2") == "Ten o’clock" and tab.is_focused(css("#hour"))
-  expect text_of(tab, ".outcome") == "I let my light fall on the roof. It reached nobody’s path."
+  expect text_of(tab, ".outcome") == "I let my light fall on the chimney. It reached nobody’s path."
 }
 
 test "the footsteps in the light are drawn white, and those outside it aren't" {
@@ -102,4 +102,16 @@ test "the footsteps in the light are drawn white, and those outside it aren't" {
   tab.click("the gate")
   wait(3s)
   expect tab.color_at(css("#sky"), x, y).b < 200
+}
+
+test "the Tolleys can be seen in their kitchen only while the moon is low" {
+  tab = open_night()
+  (x, y) = pixel_of(tab, 26, -20)
+  wait(2s)
+
+  // This is the green of Ida's dress.
+  expect tab.color_at(css("#sky"), x, y) == TestColor { r: 63, g: 125, b: 107, a: 255 }
+  pass_hour(tab)
+  wait(4s)
+  expect tab.color_at(css("#sky"), x, y).a < 255
 }

@@ -107,11 +107,12 @@ fn spot(around: Point, spread: Int, edit roads: Roads, edit rng: Rng) -> StepId 
   roads.lay(atlas.nearest(at), at, 55)
 }
 
-// Somewhere on a public road, no more than `range` from the valley's green.
+const public_roads = atlas.ways.filter(way => way.is_public()).flat_map(way => way.line)
+
+// Somewhere on a public road, from half of `range` to all of it away from the valley's green.
 fn on_the_road(valley: Valley, range: Int, edit rng: Rng) -> StepId {
-  spots = atlas.ways
-    .filter(way => way.is_public())
-    .flat_map(way => way.line)
-    .filter(at => range / 2 < at.distance(valley.green()) <= range)
-  atlas.nearest(spots[rng.below(spots.size)])
+  loop {
+    at = public_roads[rng.below(public_roads.size)]
+    if range / 2 < at.distance(valley.green()) <= range { return atlas.nearest(at) }
+  }
 }

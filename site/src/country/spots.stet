@@ -17,7 +17,7 @@ pub fn spots_at(height: Height) -> List<Spot> {
       spot("the doorstep", Place.doorstep.at().moved(0, 10)),
       spot("the gate", point(-58, 92)),
       spot("the water butt", Place.water_butt.at().moved(10, -8)),
-      spot("the roof", point(30, -135)),
+      spot("the chimney", point(80, -160)),
     ]
     :households => atlas.houses
         .filter(house => house.address.street == 0)

@@ -20,7 +20,7 @@ pub fn paint_windows(pen: Pen, camera: Camera, scene: Scene) {
     house = atlas.houses[number]
     if not camera.shows(house.at, 200) { continue }
     brush.at(pen, house.at, () => {
-      glow(pen, "255 170 80", 0.3, 0, -30, 130.0 + 4.0 / camera.scale)
+      glow(pen, "255 170 80", 0.26, 0, -30, 115.0 + 4.0 / camera.scale)
       for x in buildings.windows_of(number) {
         box(pen, "#ffc46b", x, -46, 24, 22)
         box(pen, "#6b4a35", x + 11.0, -46, 2, 22)

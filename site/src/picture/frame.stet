@@ -3,8 +3,10 @@ import browser
 import ../rules/ground { Light }
 import ../rules/hours { Hour, height_at, moonset }
 import ./brush { Pen }
-import ./camera { Camera }
+import ./camera { Camera, ease }
 import ./crowd
+import ./figures
+import ./kitchen
 import ./labels
 import ./scene { Scene }
 import ./sky
@@ -23,21 +25,53 @@ pub data Motion {
 
 pub data Frame { hour: Hour, scene: read Scene, light: Light?, motion: Motion }
 
+// The Tolleys are the first people, in the order of these names.
+const family = ["Joss", "Kit", "Ida", "Nan"]
+
 pub fn paint(pen: Pen, camera: Camera, clouds: CanvasPattern, frame: Frame) {
+  // This is 1 while the moon is low enough to see faces, and fades as she leaves.
+  closeness = 1.0 - ease((frame.motion.altitude - 0.15) / 0.35)
   paint_sky(pen, camera, clouds, frame)
 
   brush.enter_ground(pen, camera)
   crowd.paint_windows(pen, camera, frame.scene)
   pen.global_alpha = 1.0 - frame.motion.progress
   crowd.paint_footsteps(pen, camera, frame.scene, frame.light)
-  pen.global_alpha = 1
   for walker in frame.scene.walkers {
+    pen.global_alpha = if walker.id < family.size { 1.0 - closeness } else { 1.0 }
     crowd.paint_walker(pen, camera, walker, frame.motion.progress)
   }
 
+  pen.global_alpha = closeness
+  if closeness > 0.0 { paint_kitchen(pen, camera, frame) }
   pen.restore()
 
+  if gap_of(camera, frame.motion) is some(gap) { sky.paint_rim(pen, gap) }
+  if closeness == 1.0 and frame.motion.progress == 0.0 { paint_names(pen, camera, frame) }
   labels.paint_places(pen, camera, height_at(frame.hour), frame.motion.altitude)
+}
+
+fn paint_kitchen(pen: Pen, camera: Camera, frame: Frame) {
+  progress = frame.motion.progress
+  kitchen.paint_room(pen, frame.hour, frame.motion.seconds)
+  for walker in frame.scene.walkers[..family.size] {
+    at = walker.position(progress)
+    if walker.turn is not none { crowd.paint_ripple(pen, camera, at, progress) }
+    pen.save()
+    pen.translate(at.x, at.y)
+    if at.faces_west { pen.scale(-1, 1) }
+    figures.tolley(pen, walker.id, crowd.stride_of(at, progress))
+    pen.restore()
+  }
+
+  for token in frame.scene.tokens { kitchen.paint_token(pen, token) }
+}
+
+fn paint_names(pen: Pen, camera: Camera, frame: Frame) {
+  for id, name in family {
+    feet = frame.scene.walkers[id].route[0].at.moved(0, 15)
+    labels.write(pen, camera, name, "#ffe9bd", camera.left_of(feet), camera.top_of(feet))
+  }
 }
 
 fn paint_sky(pen: Pen, camera: Camera, clouds: CanvasPattern, frame: Frame) {
@@ -48,9 +82,11 @@ fn paint_sky(pen: Pen, camera: Camera, clouds: CanvasPattern, frame: Frame) {
     if frame.hour == moonset { max(1.0 - motion.altitude, 0.0) } else { 0.0 },
   )
   sky.paint_clouds(pen, camera, clouds, motion.seconds)
-  if motion.gap is some(light) and motion.openness > 0.0 {
-    (x, y) = (camera.left_of(light.center), camera.top_of(light.center))
-    gap = sky.Gap { x, y, radius: F64(light.radius) * camera.scale, openness: motion.openness }
-    sky.paint_gap(pen, gap, 1.0 - F64(frame.hour) / 4.0)
-  }
+  if gap_of(camera, motion) is some(gap) { sky.paint_gap(pen, gap, 1.0 - F64(frame.hour) / 4.0) }
+}
+
+fn gap_of(camera: Camera, motion: Motion) -> sky.Gap? {
+  light = try motion.gap
+  (x, y) = (camera.left_of(light.center), camera.top_of(light.center))
+  sky.Gap { x, y, radius: F64(light.radius) * camera.scale, openness: motion.openness }
 }

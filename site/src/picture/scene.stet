@@ -2,6 +2,7 @@
 import ../rules/doing { Doing }
 import ../rules/life { Life }
 import ../rules/night { Night }
+import ../rules/plan { Token }
 import ../rules/roads { Roads, Step }
 import ./camera { ease, mix }
 
@@ -14,6 +15,7 @@ pub data Scene {
   footsteps: List<Step>,
   // The houses where somebody is up.
   lit_houses: List<Int>,
+  tokens: List<Token>,
 }
 
 // `coming` is the same night an hour later, once the light has been chosen.
@@ -36,7 +38,8 @@ pub fn scene_of(night: Night, coming: Night?, roads: Roads) -> Scene {
     )
   }
 
-  Scene { walkers, footsteps: footsteps.values(), lit_houses: lit_houses.keys() }
+  tokens = night.lives.map(life => life.plan.token).filter(it => night.is_over() and it != :nothing)
+  Scene { walkers, footsteps: footsteps.values(), lit_houses: lit_houses.keys(), tokens }
 }
 
 fn is_up_at_home(doing: Doing) -> Bool {
@@ -55,7 +58,7 @@ pub const pause_begins = 0.35
 pub const pause_ends = 0.55
 
 // Where a walker is, with `progress` from 0 to 1 through the hour.
-pub data Position { x: F64, y: F64, is_indoors: Bool, is_moving: Bool }
+pub data Position { x: F64, y: F64, is_indoors: Bool, is_moving: Bool, faces_west: Bool }
 
 pub fn Walker.position(self, progress: F64) -> Position {
   last = F64(@route.size - 1)
@@ -74,6 +77,7 @@ pub fn Walker.position(self, progress: F64) -> Position {
     y: mix(F64(from.at.y), F64(to.at.y), part),
     is_indoors: from.is_indoors and to.is_indoors,
     is_moving: part > 0.0,
+    faces_west: if part > 0.0 { to.at.x < from.at.x } else { from.is_indoors and from.at.x > 0 },
   }
 }
 

@@ -44,7 +44,7 @@ fn noise(lattice: [F64], across: F64, down: F64, columns: Int, rows: Int) -> F64
 pub fn paint_dark(pen: Pen, camera: Camera, dawn: F64) {
   (x, y) = (camera.width / 2.0, camera.height / 2.0)
   dark = pen.create_radial_gradient(x, y, 0.5 * min(x, y), x, y, x.hypot(y))
-  dark.add_color_stop(0, "rgb(9 13 40 / {mix(0.6, 0.3, dawn)})")
+  dark.add_color_stop(0, "rgb(10 16 56 / {mix(0.6, 0.3, dawn)})")
   dark.add_color_stop(1, "rgb(8 11 32 / {mix(0.88, 0.55, dawn)})")
   pen.fill_style = dark
   pen.fill_rect(0, 0, camera.width, camera.height)
@@ -57,7 +57,7 @@ pub fn paint_dark(pen: Pen, camera: Camera, dawn: F64) {
 // comes in above, so that she always seems to be rising through them.
 pub fn paint_clouds(pen: Pen, camera: Camera, clouds: CanvasPattern, seconds: F64) {
   level = (max(camera.width, camera.height) / camera.scale).log2()
-  cover = mix(0.16, 0.4, ease((level - 8.5) / 3.0))
+  cover = mix(0.1, 0.4, ease((level - 8.5) / 3.0))
   for layer in [level.floor(), level.floor() + 1.0] {
     zoom = 1.5 * (2.0).pow(layer) * camera.scale / F64(tile_size)
     x = camera.width / 2.0 - camera.x * camera.scale + zoom * (0.7 * seconds + 53.0 * layer)
@@ -88,10 +88,14 @@ pub fn paint_gap(pen: Pen, gap: Gap, slant: F64) {
   pen.rotate(0.9 * slant)
   paint_beam(pen, radius)
   glow(pen, "205 222 255", 0.42, 0, 0, 1.7 * radius)
-  pen.begin_path()
-  pen.arc(0, 0, radius, 0, tau)
-  stroke(pen, "rgb(225 236 255 / 0.6)", 1)
   pen.restore()
+}
+
+// The exact edge of the light.
+pub fn paint_rim(pen: Pen, gap: Gap) {
+  pen.begin_path()
+  pen.arc(gap.x, gap.y, gap.radius, 0, tau)
+  stroke(pen, "rgb(225 236 255 / {0.55 * gap.openness})", 1)
 }
 
 fn paint_beam(pen: Pen, radius: F64) {

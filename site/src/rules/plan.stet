@@ -7,10 +7,18 @@ import ./roads { StepId }
 // empty for a stranger.
 pub data Stop { place: StepId, doing: Doing, closely: Text = "" }
 
+// What a plan leaves to be seen in the kitchen by morning.
+pub type Token = nothing | ewe_indoors | ewe_outside | jar | egg_cups | mushrooms | note | bag
+
 // A plan has a stop for each hour, and stays at the last of them until morning. `purpose` finishes
 // the sentence "They mean to …".
-pub data Plan { purpose: Text, stops: List<Stop>, morning: Stop, forks: List<Fork> = [] }
-  where stops.size > 0
+pub data Plan {
+  purpose: Text,
+  stops: List<Stop>,
+  morning: Stop,
+  token: Token = :nothing,
+  forks: List<Fork> = [],
+} where stops.size > 0
 
 // The plan that takes over if the light comes in one of these hours. `why` is what it showed.
 pub data Fork { first: Hour, last: Hour, why: Text = "", plan: Plan }

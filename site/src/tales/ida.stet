@@ -5,6 +5,7 @@ import ./tale { stop }
 pub fn plan() -> Plan {
   Plan {
     purpose: "slip away to the three o’clock train",
+    token: :note,
     stops: [
       stop(:far_chair, :sitting_up, """
         It’s up Ida’s sleeve: Coldwater to the city, three in the morning, one way.
@@ -76,6 +77,7 @@ pub fn plan() -> Plan {
 fn front_door() -> Plan {
   Plan {
     purpose: "wait up, and leave by daylight",
+    token: :bag,
     stops: [
       stop(:far_chair, :sitting_up, """
         It’s on the kitchen table, face up, where anyone could see it. Ida has put the note in the
@@ -130,6 +132,7 @@ fn stay() -> Plan {
 fn letter() -> Plan {
   Plan {
     purpose: "write a proper letter, and take a later train",
+    token: :note,
     stops: [
       stop(:platform, :resting, """
         Ida is using it as a ruler. She has the bag on her knees for a desk, and is on her third

@@ -6,6 +6,7 @@ import ./tale { stop }
 pub fn plan() -> Plan {
   Plan {
     purpose: "search the fell for the old ewe",
+    token: :ewe_outside,
     stops: [
       stop(:by_the_door, :sitting_up, """
         Joss found it on a hedge this afternoon. He keeps a thumb on the clapper.
@@ -70,6 +71,7 @@ pub fn plan() -> Plan {
 fn tracks() -> Plan {
   Plan {
     purpose: "follow the hoofprints, as far as the chapel gate",
+    token: :ewe_indoors,
     stops: [
       stop(:bridge, :searching, """
         Joss finds a wisp of wool on the bridge. He has begun to guess where she’s gone, and is
@@ -114,6 +116,7 @@ fn tracks() -> Plan {
 fn grave() -> Plan {
   Plan {
     purpose: "go in to his father’s grave",
+    token: :ewe_indoors,
     stops: [
       stop(:chapel_yard, :resting, """
         Duchess is lying on the newest grave, chewing. Joss has sat down on the other side of it.
@@ -164,6 +167,7 @@ fn rest() -> Plan {
 fn followed() -> Plan {
   Plan {
     purpose: "bring Duchess home",
+    token: :ewe_indoors,
     stops: [
       stop(:lane_top, :resting, """
         Joss is sitting in the lane with his arms round a sheep, calling her every name he knows.
