@@ -6,6 +6,7 @@
   --night: #0b1024;
   --lamp: #f0cf8e;
   --silver: #cfe0ff;
+  --rose: #ffb9c4;
   --ink: #e6e4dc;
   --faint: #a3abc4;
   --rule: #283052;
@@ -24,7 +25,7 @@ body { background: var(--night) }
   color: var(--ink);
 }
 
-.stage { position: relative; overflow: hidden }
+.picture { position: relative; overflow: hidden }
 .stage canvas { position: absolute; inset: 0; width: 100%; height: 100% }
 
 .leaf {
@@ -81,7 +82,7 @@ h1.small { font-size: 1rem; color: var(--faint) }
 .summaries b { font-weight: 600; color: var(--silver) }
 .outcome { font-style: italic; color: var(--silver) }
 
-.leaf section { margin: 1.6rem 0 }
+.leaf section { margin: 0.8rem 0 1rem }
 .leaf .hint { margin: 0.3rem 0 0.8rem; font-size: 0.98rem; line-height: 1.4; color: var(--faint) }
 
 .stage.choosing #sky { cursor: crosshair; touch-action: none }
@@ -104,20 +105,28 @@ h1.small { font-size: 1rem; color: var(--faint) }
   color: var(--night);
 }
 
-/* The way on stays at the foot of the page, however much there is to read. */
-.onward {
-  position: sticky;
-  bottom: 0;
-  display: flex;
-  align-items: center;
-  justify-content: space-between;
-  gap: 1rem;
-  min-height: 5rem;
-  margin-top: auto;
-  border-top: 1px solid var(--rule);
-  background: var(--night);
-  box-shadow: 0 -0.6rem 1.2rem 0.4rem var(--night);
+.choices.warm { --silver: var(--rose) }
+.choices button:disabled:not([aria-pressed="true"]) { opacity: 0.45 }
+.leaf .room { margin: 0.6rem 0 0; font-style: italic }
+
+.glimpse { display: grid; grid-template-columns: 1.2rem 1fr; gap: 0.7rem; margin-top: 0.9rem; animation: appear 0.8s }
+.glimpse > svg { width: 1.1rem; height: 1.1rem; margin-top: 0.2rem; color: var(--rose) }
+.glimpse h4 { margin: 0; font: italic 1rem / 1.5 var(--serif); color: var(--rose) }
+.leaf .glimpse p { margin: 0 0 0.2em; color: #f6e3d2 }
+.leaf .why, .leaf .glimpse .why { font-style: italic; color: var(--silver) }
+
+.forecast {
+  position: absolute;
+  inset: auto 0 0;
+  margin: 0;
+  padding: 2rem 1rem 1rem;
+  background: linear-gradient(transparent, rgb(8 11 32 / 0.85) 70%);
+  font: italic 1.12rem / 1.3 var(--serif);
+  text-align: center;
+  text-wrap: balance;
+  color: var(--silver);
+  pointer-events: none;
 }
 
-.leaf .onward p { margin: 0; font-size: 1rem; font-style: italic; line-height: 1.3; color: var(--silver) }
+.onward { display: flex; flex-wrap: wrap; align-items: center; gap: 0.6rem 1rem; padding-bottom: 2.4rem }
 .leaf button.primary { flex: none; padding: 0.65rem 1.2rem; border-radius: 2rem; font: 1.05rem var(--serif) }

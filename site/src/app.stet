@@ -2,12 +2,16 @@ import ./picture/stage { Stage }
 import ./reading
 import ./views/chapter
 import ./views/clouds
+import ./views/details
 
 view Page() {
   live hour = reading.night.hour()
 
   <main class="book dark">
-    <Stage/>
+    <div class="picture">
+      <Stage/>
+      if not reading.night.is_over() { <clouds.Forecast/> }
+    </div>
     <article key={@hour} class="leaf">
       <h1 class.small={@hour > 0}>"The Moon Loses the Details"</h1>
       <chapter.Heading/>
@@ -17,6 +21,7 @@ view Page() {
         <chapter.Summaries telling={reading.telling}/>
       }
       if not reading.night.is_over() {
+        <details.Details/>
         <clouds.Chooser/>
         <clouds.Onward/>
       }

@@ -37,21 +37,21 @@ test "at ten, two of the Tolleys are in the kitchen, and two have gone out" {
 
 test "the page says whose paths the light will reach, and afterward what it did" {
   tab = open_night()
-  expect text_of(tab, ".onward p") == "The clouds are shut. Everyone will do just as they meant to."
+  expect text_of(tab, ".forecast") == "The clouds are shut. Everyone will do just as they meant to."
   tab.click("the chimney")
-  expect text_of(tab, ".onward p") == "My light will fall on the chimney, and reach nobody’s path."
+  expect text_of(tab, ".forecast") == "My light will fall on the chimney, and reach nobody’s path."
   tab.click("the doorstep")
-  expect text_of(tab, ".onward p")
+  expect text_of(tab, ".forecast")
     == "My light will fall on the doorstep, and reach two people’s paths."
   tab.click("the gate")
-  expect text_of(tab, ".onward p") == "My light will fall on the gate, and reach one person’s path."
-  expect text_of(tab, ".choices [aria-pressed=true]") == "the gate"
+  expect text_of(tab, ".forecast") == "My light will fall on the gate, and reach one person’s path."
+  expect text_of(tab, ".chooser [aria-pressed=true]") == "the gate"
 
   pass_hour(tab)
   expect text_of(tab, ".outcome")
     == "I let my light fall on the gate. It reached one person’s path, and one changed their plans."
   expect tab.texts(css(".summaries p"))[0].ends_with("One has had a change of plan tonight.")
-  expect text_of(tab, ".choices [aria-pressed=true]") == "nowhere"
+  expect text_of(tab, ".chooser [aria-pressed=true]") == "nowhere"
 }
 
 test "the clouds can be shut again" {
@@ -67,12 +67,12 @@ test "the light is dragged over the picture, and clears the dark only where it i
   (butt_x, butt_y) = pixel_of(tab, 118, 16)
   tab.point_at(css("#sky"), gate_x, gate_y)
   tab.pointer_down()
-  expect text_of(tab, ".onward p").contains("on the gate")
+  expect text_of(tab, ".forecast").contains("on the gate")
   tab.point_at(css("#sky"), butt_x, butt_y)
   tab.pointer_up()
   tab.point_at(css("#sky"), gate_x, gate_y)
   wait(3s)
-  expect text_of(tab, ".onward p").contains("on the water butt")
+  expect text_of(tab, ".forecast").contains("on the water butt")
   expect tab.color_at(css("#sky"), butt_x + 25.0, butt_y).a < 110
   expect tab.color_at(css("#sky"), gate_x + 25.0, gate_y).a > 150
 }
@@ -114,4 +114,60 @@ test "the Tolleys can be seen in their kitchen only while the moon is low" {
   pass_hour(tab)
   wait(4s)
   expect tab.color_at(css("#sky"), x, y).a < 255
+}
+
+test "three details can be held, and a fourth only by letting one go" {
+  tab = open_night()
+  expect text_of(tab, ".room") == "I have room for three." and not tab.is_visible("a fiddle")
+  for thing in ["a jam jar", "a sheep’s bell", "a black ribbon"] { tab.click(thing) }
+  expect text_of(tab, ".room") == "My hands are full. I can let go of one to take another."
+  expect tab.is_disabled("a railway ticket")
+
+  pass_hour(tab)
+  expect tab.is_disabled("a fiddle")
+  tab.click("a sheep’s bell")
+  tab.click("a fiddle")
+  pass_hour(tab)
+  expect text_of(tab, ".glimpse h4") == "A jam jar | A black ribbon | A fiddle"
+  expect tab.count(css(".details button")) == 0
+}
+
+test "from high up, only those who carry a held detail are ever named" {
+  tab = open_night()
+  tab.click("a railway ticket")
+  for place in [
+    "the doorstep", "the Dunnocks’", "nowhere", "the pass", "Withydale", "the fell", "Pump Lane",
+  ] {
+    shine(tab, [place])
+    tab.click(css(".chooser button:first-child"))
+    screen = tab.screen()
+    expect screen.contains("Ida")
+    for name in ["Joss", "Kit", "Nan", "Wilf", "Ezra", "Martha"] {
+      expect not screen.contains(name)
+    }
+  }
+}
+
+test "a held detail says when the light will find its owner, and what it showed them" {
+  tab = open_night()
+  tab.click("a sheep’s bell")
+  tab.click("the doorstep")
+  expect text_of(tab, ".forecast").ends_with("reach two people’s paths, Joss’s among them.")
+  tab.click("the water butt")
+  expect text_of(tab, ".forecast").ends_with("reach one person’s path.")
+  tab.click("the gate")
+  expect text_of(tab, ".forecast").ends_with("reach one person’s path: Joss’s.")
+
+  pass_hour(tab)
+  expect text_of(tab, ".why").starts_with("My light showed Joss a line of small")
+  expect text_of(tab, ".glimpse p:last-child")
+    .starts_with("Joss finds a wisp of wool on the bridge.")
+  pass_hour(tab)
+  expect tab.count(css(".why")) == 0
+}
+
+test "a moon who holds nothing is told so" {
+  tab = open_night()
+  shine(tab, ["nowhere", "nowhere"])
+  expect text_of(tab, ".details p") == "Nothing. I came up empty-handed."
 }

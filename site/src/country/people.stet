@@ -1,5 +1,6 @@
 // Everybody in the country, as they are at moonrise.
 import random { Rng }
+import ../rules/held { Detail }
 import ../rules/life { Life, Person }
 import ../rules/night { Night }
 import ../rules/plan { Plan }
@@ -26,6 +27,11 @@ fn words(text: Str) -> List<Text> { text.words().list().map(word => "{word}") }
 
 pub fn surname(house: Int) -> Str { surnames[house % surnames.size] }
 
+// The first name of whoever carries a detail.
+pub fn first_name(detail: Detail) -> Text {
+  world.moonrise.lives[detail.owner].person.name.cut(' ').0
+}
+
 // `roads` are the atlas's, with the few footsteps that lead to each stranger's own spot.
 pub data World { roads: Roads, moonrise: Night }
 
@@ -39,20 +45,20 @@ fn populate() -> World {
 
   for house in atlas.houses {
     if house.address.house is 0 | 6 | 7 { continue }
-    for first_name in rng.sample(first_names, 2 + rng.below(3)) {
-      add(edit lives, first_name, house, errands.stranger(house, edit roads, edit rng))
+    for name in rng.sample(first_names, 2 + rng.below(3)) {
+      add(edit lives, name, house, errands.stranger(house, edit roads, edit rng))
     }
   }
 
   // The tales speak of these four, so they have to be in the counts.
-  for (first_name, house) in [("Hester", 6), ("Maud", 6), ("Lucy", 7), ("Owen", 7)] {
-    add(edit lives, first_name, atlas.houses[house], errands.sit_up(atlas.houses[house]))
+  for (name, house) in [("Hester", 6), ("Maud", 6), ("Lucy", 7), ("Owen", 7)] {
+    add(edit lives, name, atlas.houses[house], errands.sit_up(atlas.houses[house]))
   }
 
   World { roads, moonrise: Night(lives) }
 }
 
-fn add(edit lives: List<Life>, first_name: Str, house: House, take plan: Plan) {
-  name = "{first_name} {surname(house.address.house)}"
+fn add(edit lives: List<Life>, given_name: Str, house: House, take plan: Plan) {
+  name = "{given_name} {surname(house.address.house)}"
   lives.push(Life(Person { id: lives.size, name, home: house.address }, plan))
 }

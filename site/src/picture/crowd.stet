@@ -68,6 +68,11 @@ pub fn paint_walker(pen: Pen, camera: Camera, walker: Walker, progress: F64) {
   pen.restore()
 }
 
+// How many pixels above its feet the middle of a person is drawn.
+pub fn middle_of_figure(camera: Camera) -> F64 {
+  if camera.scale < figure_scale { 0.0 } else { 20.0 * camera.scale }
+}
+
 pub fn stride_of(at: Position, progress: F64) -> F64 {
   if at.is_moving { (progress * 60.0).sin() } else { 0.0 }
 }

@@ -1,6 +1,7 @@
 // One frame of all that lies over the land, from the clouds up.
 import browser
 import ../rules/ground { Light }
+import ../rules/held { Detail }
 import ../rules/hours { Hour, height_at, moonset }
 import ./brush { Pen }
 import ./camera { Camera, ease }
@@ -8,6 +9,7 @@ import ./crowd
 import ./figures
 import ./kitchen
 import ./labels
+import ./markers
 import ./scene { Scene }
 import ./sky
 
@@ -23,7 +25,7 @@ pub data Motion {
   progress: F64 = 0.0,
 }
 
-pub data Frame { hour: Hour, scene: read Scene, light: Light?, motion: Motion }
+pub data Frame { hour: Hour, scene: read Scene, held: List<Detail>, light: Light?, motion: Motion }
 
 // The Tolleys are the first people, in the order of these names.
 const family = ["Joss", "Kit", "Ida", "Nan"]
@@ -36,6 +38,7 @@ pub fn paint(pen: Pen, camera: Camera, clouds: CanvasPattern, frame: Frame) {
   brush.enter_ground(pen, camera)
   crowd.paint_windows(pen, camera, frame.scene)
   pen.global_alpha = 1.0 - frame.motion.progress
+  markers.paint_paths(pen, camera, frame.scene, frame.held)
   crowd.paint_footsteps(pen, camera, frame.scene, frame.light)
   for walker in frame.scene.walkers {
     pen.global_alpha = if walker.id < family.size { 1.0 - closeness } else { 1.0 }
@@ -49,6 +52,9 @@ pub fn paint(pen: Pen, camera: Camera, clouds: CanvasPattern, frame: Frame) {
   if gap_of(camera, frame.motion) is some(gap) { sky.paint_rim(pen, gap) }
   if closeness == 1.0 and frame.motion.progress == 0.0 { paint_names(pen, camera, frame) }
   labels.paint_places(pen, camera, height_at(frame.hour), frame.motion.altitude)
+  if closeness == 0.0 {
+    markers.paint_rings(pen, camera, frame.scene, frame.held, frame.motion.progress)
+  }
 }
 
 fn paint_kitchen(pen: Pen, camera: Camera, frame: Frame) {

@@ -89,6 +89,7 @@ fn keep_sky(canvas: HTMLCanvasElement) {
       frame.paint(pen, camera, clouds, Frame {
         hour: reading.night.hour(),
         scene: @scene,
+        held: reading.held.details,
         light: reading.light,
         motion: @motion,
       })

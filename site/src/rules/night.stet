@@ -19,6 +19,13 @@ pub fn Night.is_over(self) -> Bool { @hour() == moonset }
 // The light that would fall this hour. With no aim, the clouds stay shut.
 pub fn Night.light_on(self, aim: Point?) -> Light? { aim.map(spot => @height().light_on(spot)) }
 
+// Whether the light would reach one person's path this hour.
+pub fn Night.reaches(self, id: Int, light: Light?, roads: Roads) -> Bool {
+  claim result == is_reached(@lives[id], @hour(), light, roads)
+
+  light is some(beam) and @lives[id].path(@hour(), roads).any(step => step.is_lit_by(beam))
+}
+
 // How many people's paths this hour the light would reach.
 pub fn Night.count_reached(self, light: Light?, roads: Roads) -> Int {
   claim result == @lives.count(life => is_reached(life, @hour(), light, roads))

@@ -48,8 +48,8 @@ pub fn plan() -> Plan {
         last: 2,
         plan: front_door(),
         why: """
-          It fell on Ida’s bag. The broken strap had been mended, in her father’s big stitches. He
-          had known for weeks, and she turned back to say goodbye.
+          My light fell on Ida’s bag. The broken strap had been mended, in her father’s big
+          stitches. He had known for weeks, and she turned back to say goodbye.
           """,
       },
       Fork {
@@ -57,8 +57,8 @@ pub fn plan() -> Plan {
         last: 3,
         plan: stay(),
         why: """
-          Ida had counted on the dark. When it lifted she looked back, and there was the way home,
-          with every stone that she knew in it. She sat down.
+          Ida had counted on the dark. When my light came she looked back, and there was the way
+          home, with every stone that she knew in it. She sat down.
           """,
       },
       Fork {
@@ -66,8 +66,8 @@ pub fn plan() -> Plan {
         last: 5,
         plan: letter(),
         why: """
-          It was bright enough to write by. Ida found a pencil, and decided that there would be
-          other trains.
+          My light was bright enough to write by. Ida found a pencil, and decided that there would
+          be other trains.
           """,
       },
     ],

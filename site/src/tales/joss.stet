@@ -42,8 +42,8 @@ pub fn plan() -> Plan {
         last: 1,
         plan: tracks(),
         why: """
-          It showed Joss a line of small hoofprints. They went toward the bridge, and not the fell
-          at all, so he followed them.
+          My light showed Joss a line of small hoofprints. They went toward the bridge, and not the
+          fell at all, so he followed them.
           """,
       },
       Fork {
@@ -51,8 +51,8 @@ pub fn plan() -> Plan {
         last: 5,
         plan: rest(),
         why: """
-          It showed Joss how much hill there was, and that he could not search it all. He gave up,
-          for the first time since spring.
+          My light showed Joss how much hill there was, and that he could not search it all. He gave
+          up, for the first time since spring.
           """,
       },
       Fork {
@@ -60,8 +60,8 @@ pub fn plan() -> Plan {
         last: 7,
         plan: followed(),
         why: """
-          It gave Joss a shadow, and there was a second shadow just behind it, rounder than his. He
-          turned round.
+          My light gave Joss a shadow, and there was a second shadow just behind it, rounder than
+          his. He turned round.
           """,
       },
     ],
@@ -105,8 +105,8 @@ fn tracks() -> Plan {
         last: 4,
         plan: grave(),
         why: """
-          Joss had been telling himself that it was too dark to go into a chapel yard. Then he could
-          see every stitch in his boots, and had no excuse.
+          Joss had been telling himself that it was too dark to go into a chapel yard. By my light
+          he could see every stitch in his boots, and had no excuse.
           """,
       },
     ],

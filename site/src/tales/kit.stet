@@ -37,8 +37,8 @@ pub fn plan() -> Plan {
         last: 1,
         plan: caught(),
         why: """
-          It put a small white moon in Kit’s jar. He had the lid on in an instant, and ran to hide
-          it from the sky.
+          My light put a small white moon in Kit’s jar. He had the lid on in an instant, and ran to
+          hide it from the sky.
           """,
       },
       Fork {
@@ -46,7 +46,7 @@ pub fn plan() -> Plan {
         last: 5,
         plan: mushrooms(),
         why: """
-          It fell so wide that Kit saw I would never go in a jar. He poured out the water, and
+          My light fell so wide that Kit saw I would never go in a jar. He poured out the water, and
           looked about for something smaller and white.
           """,
       },
@@ -55,8 +55,8 @@ pub fn plan() -> Plan {
         last: 7,
         plan: at_last(),
         why: """
-          It dropped into Kit’s jar when he had quite stopped hoping. He didn’t dare reach for the
-          lid.
+          My light dropped into Kit’s jar when he had quite stopped hoping. He didn’t dare reach for
+          the lid.
           """,
       },
     ],

@@ -45,8 +45,8 @@ pub fn plan() -> Plan {
         last: 4,
         plan: told(),
         why: """
-          It was the kind of night on which Abel used to walk her to the orchard. Nan said so, out
-          loud, and found that she might be able to say the rest.
+          My light made it the kind of night on which Abel used to walk her to the orchard. Nan said
+          so, out loud, and found that she might be able to say the rest.
           """,
       },
       Fork {
@@ -54,8 +54,8 @@ pub fn plan() -> Plan {
         last: 7,
         plan: one_hive(),
         why: """
-          It showed Nan one bee on her sleeve, who had been shut out and had come along with her.
-          She couldn’t very well leave it like that.
+          My light showed Nan one bee on her sleeve, who had been shut out and had come along with
+          her. She couldn’t very well leave it like that.
           """,
       },
     ],

@@ -36,8 +36,8 @@ pub fn wilf() -> Plan {
         last: 5,
         plan: wilf_knocks(),
         why: """
-          It lit Wilf up in his other collar, for anyone to see. Since it would be all round the
-          valley by breakfast, he thought he had better knock.
+          My light lit Wilf up in his other collar, for anyone to see. Since it would be all round
+          the valley by breakfast, he thought he had better knock.
           """,
       },
     ],
@@ -98,8 +98,8 @@ pub fn ezra() -> Plan {
         last: 4,
         plan: ezra_plays(),
         why: """
-          It made the ground look like a floor that had been cleared for dancing. Ezra thought there
-          might be one slow tune left that needed only two fingers.
+          My light made the ground look like a floor that had been cleared for dancing. Ezra thought
+          there might be one slow tune left that needed only two fingers.
           """,
       },
     ],
@@ -163,7 +163,7 @@ pub fn martha() -> Plan {
         first: 1,
         last: 3,
         plan: martha_runs(),
-        why: "It gave Martha a good look at the road, and she picked up her skirts and ran.",
+        why: "My light gave Martha a good look at the road, and she picked up her skirts and ran.",
       },
     ],
   }

@@ -32,11 +32,17 @@ pub view Chooser() {
   </section>
 }
 
+// This lies over the picture, so it can be seen however the light is aimed.
+pub view Forecast() {
+  <p class="forecast" role="status">
+    {light.forecast(reading.light, reading.night.height(), reading.reached, reading.held_reached)}
+  </p>
+}
+
 pub view Onward() {
   live next = min(reading.night.hour() + 1, 8)
 
   <footer class="onward">
-    <p role="status">{light.forecast(reading.light, reading.night.height(), reading.reached)}</p>
     <button
       id="onward"
       class="primary"

@@ -1,9 +1,11 @@
 // What the moon says about her light, before it falls and after.
+import ../country/people { first_name }
 import ../country/spots { whereabouts }
 import ../rules/ground { Light }
+import ../rules/held { Detail }
 import ../rules/hours { Height, Hour, height_at }
 import ../rules/night { Night }
-import ./english { counted, number }
+import ./english { counted, listed, number }
 
 fn paths(reached: Int) -> Text {
   if reached == 0 {
@@ -13,9 +15,14 @@ fn paths(reached: Int) -> Text {
   }
 }
 
-pub fn forecast(light: Light?, height: Height, reached: Int) -> Text {
+// `known` are the held details whose owners are among those reached.
+pub fn forecast(light: Light?, height: Height, reached: Int, known: [Detail]) -> Text {
   beam = light else return "The clouds are shut. Everyone will do just as they meant to."
-  "My light will fall {whereabouts(beam, height)}, and reach {paths(reached)}."
+  will_fall = "My light will fall {whereabouts(beam, height)}, and reach {paths(reached)}"
+  if known.is_empty() { return "{will_fall}." }
+
+  whose = listed(known.map(detail => "{first_name(detail)}’s"))
+  if known.size == reached { "{will_fall}: {whose}." } else { "{will_fall}, {whose} among them." }
 }
 
 // What came of the choice in an hour that has passed.
