@@ -44,3 +44,9 @@ pub action pass_hour() {
   @coming = none
   Window.focus("hour")
 }
+
+pub fn start_over() {
+  @aims = []
+  @held = Held()
+  Window.focus("hour")
+}

@@ -44,12 +44,13 @@ fn noise(lattice: [F64], across: F64, down: F64, columns: Int, rows: Int) -> F64
 pub fn paint_dark(pen: Pen, camera: Camera, dawn: F64) {
   (x, y) = (camera.width / 2.0, camera.height / 2.0)
   dark = pen.create_radial_gradient(x, y, 0.5 * min(x, y), x, y, x.hypot(y))
-  dark.add_color_stop(0, "rgb(10 16 56 / {mix(0.6, 0.3, dawn)})")
-  dark.add_color_stop(1, "rgb(8 11 32 / {mix(0.88, 0.55, dawn)})")
+  tint = "{mix(10.0, 52.0, dawn)} {mix(15.0, 26.0, dawn)} {mix(52.0, 104.0, dawn)}"
+  dark.add_color_stop(0, "rgb({tint} / {mix(0.6, 0.42, dawn)})")
+  dark.add_color_stop(1, "rgb({tint} / {mix(0.9, 0.66, dawn)})")
   pen.fill_style = dark
   pen.fill_rect(0, 0, camera.width, camera.height)
   if dawn > 0.0 {
-    glow(pen, "255 168 140", 0.6 * dawn, camera.width, 0, 1.2 * camera.width)
+    glow(pen, "255 160 130", 0.85 * dawn, camera.width, 0, 1.2 * camera.width)
   }
 }
 
@@ -98,14 +99,10 @@ pub fn paint_rim(pen: Pen, gap: Gap) {
   stroke(pen, "rgb(225 236 255 / {0.55 * gap.openness})", 1)
 }
 
+// A long, thin glow that leans away from the gap, toward the moon.
 fn paint_beam(pen: Pen, radius: F64) {
-  length = 7.0 * radius
-  fade = pen.create_linear_gradient(0, 0, 0, -length)
-  fade.add_color_stop(0, "rgb(205 222 255 / 0)")
-  fade.add_color_stop(0.14, "rgb(205 222 255 / 0.03)")
-  fade.add_color_stop(1, "rgb(205 222 255 / 0)")
-  pen.fill_style = fade
-  for part in [1.0, 0.92, 0.83, 0.72, 0.6, 0.45, 0.3] {
-    pen.fill_rect(-radius * part, -length, 2.0 * radius * part, length)
-  }
+  pen.save()
+  pen.scale(1, 3.4)
+  glow(pen, "205 222 255", 0.3, 0, -0.8 * radius, 1.25 * radius)
+  pen.restore()
 }

@@ -1,6 +1,7 @@
 // The choice of where the light falls, and the button that lets the hour go by.
 import ../country/spots { spots_at }
 import ../reading
+import ../rules/hours { moonset }
 import ../words/light
 import ../words/voice
 
@@ -8,8 +9,11 @@ pub view Chooser() {
   <section class="chooser" aria-labelledby="chooser-title">
     <h3 id="chooser-title">"Part the clouds"</h3>
     <p class="hint">
-      "Touch the picture anywhere, or choose a place. The dotted lines are where people mean to walk"
-      " this hour, and they can only change their plans if I light one of those steps."
+      "Touch the picture anywhere, or choose a place."
+      if reading.night.hour() <= 2 {
+        " The dotted lines are where people mean to walk this hour. If I light one of those steps,"
+        " they may think again. Not everybody wants to be seen."
+      }
     </p>
     <div class="choices">
       for spot in spots_at(reading.night.height()) {
@@ -40,20 +44,15 @@ pub view Forecast() {
 }
 
 pub view Onward() {
-  live next = min(reading.night.hour() + 1, 8)
+  live next = min(reading.night.hour() + 1, moonset)
+  live verb = if @next <= moonset / 2 { "Rise" } else { "Sink" }
 
-  <footer class="onward">
-    <button
-      id="onward"
-      class="primary"
-      disabled={not reading.is_choosing}
-      on.click={reading.pass_hour()}
-    >
-      if reading.coming is not none {
-        "The hour goes by…"
-      } else {
-        "{if @next <= 4 { "Rise" } else { "Sink" }} to {voice.clock(@next)}"
-      }
-    </button>
-  </footer>
+  <button
+    id="onward"
+    class="primary"
+    disabled={not reading.is_choosing}
+    on.click={reading.pass_hour()}
+  >
+    if reading.coming is none { "{@verb} to {voice.clock(@next)}" } else { "The hour goes by…" }
+  </button>
 }

@@ -42,7 +42,7 @@ pub fn opening(hour: Hour) -> Str {
       """
     4 => """
       Here is the top of the night. I have seven valleys and the edge of the sea, and it is very
-      beautiful, and I could not tell you one name. There is sleeping, and there is waking. I am
+      beautiful, and nobody lives there in particular. There is sleeping, and there is waking. I am
       never so sure of my figures as when I’ve forgotten what they are figures of.
       """
     5 => """
@@ -71,10 +71,10 @@ pub const kitchen_talk = [
     """,
   """
     “Duchess followed your father about like a debt,” says Nan. She is drying a cup that’s already
-    dry. “The man’s coming for the hives at six. I’ll stop them up tonight.”
+    dry. “The man’s coming for Abel’s hives at six. I’ll stop them up tonight.”
     """,
   """
-    “Have you told them about Grandad?” says Kit. “You have to tell bees. Nan, if you had the moon
+    “Have you told them Grandad’s dead?” says Kit. “You have to tell bees. Nan, if you had the moon
     in your room, would you be able to sleep then?”
     """,
   "“I expect so. What do you want with that jar?”",

@@ -1,0 +1,26 @@
+// The last page.
+import ../country/people { first_name }
+import ../reading
+import ../words/morning { Ending }
+import ./details { DetailIcon }
+
+pub view Endings() {
+  for ending in morning.endings(reading.night, reading.held) { <Tale ending={ending}/> }
+  <section class="farewell">
+    if morning.lost(reading.held) is some(lost) { <p class="lost">{lost}</p> }
+    <p class="total">{morning.farewell(reading.night)}</p>
+    <p>"Somebody turns down the lamp. Good night, or good morning. Good night."</p>
+  </section>
+}
+
+view Tale(ending: Ending) {
+  <section class="ending {ending.detail.name}">
+    <h3><DetailIcon detail={ending.detail}/>{first_name(ending.detail)}</h3>
+    for i, cause in ending.causes key i {
+      <p class="cause">{cause.choice}</p>
+      <p class="why">{cause.why}</p>
+    }
+    if ending.kept is some(kept) { <p class="cause">{kept}</p> }
+    <p class="scene">{ending.scene}</p>
+  </section>
+}
