@@ -129,7 +129,7 @@ h1.small { font-size: 1rem; color: var(--faint) }
 }
 
 .onward { display: flex; flex-wrap: wrap; align-items: center; gap: 0.6rem 1rem; padding-bottom: 2.4rem }
-.leaf button.primary { flex: none; padding: 0.65rem 1.2rem; border-radius: 2rem; font: 1.05rem var(--serif) }
+.onward button { flex: none; padding: 0.65rem 1.2rem; border-radius: 2rem; font: 1.05rem var(--serif) }
 
 .leaf .ending h3 { display: flex; align-items: center; gap: 0.5rem; margin-bottom: 0.4rem; color: var(--rose) }
 .leaf .cause { margin-bottom: 0.4em; font-size: 1rem; line-height: 1.4; color: var(--faint) }

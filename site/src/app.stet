@@ -1,3 +1,4 @@
+import widgets/dialog
 import ./picture/stage { Stage }
 import ./reading
 import ./views/chapter
@@ -20,6 +21,7 @@ view Page() {
       <chapter.Heading/>
       if reading.night.is_over() { <Moonset/> } else { <Choosing/> }
     </article>
+    <dialog.ConfirmDialog/>
   </main>
 }
 
@@ -31,7 +33,21 @@ view Choosing() {
   }
   <details.Details/>
   <clouds.Chooser/>
-  <footer class="onward"><clouds.Onward/></footer>
+  <footer class="onward">
+    <clouds.Onward/>
+    if reading.night.hour() > 0 {
+      <button class="ghost" on.click={ask_to_start_over()}>"Start over"</button>
+    }
+  </footer>
+}
+
+action ask_to_start_over() {
+  skip if running
+
+  detail = "The moon will go back to nine o’clock, and this night will be forgotten."
+  if await dialog.confirm("Start the night over?", detail: detail, accept: "Go back to moonrise") {
+    reading.start_over()
+  }
 }
 
 view Moonset() {

@@ -1,4 +1,6 @@
 // How far the reader has got, and what they are about to choose.
+import json { Json }
+import storage
 import ./country/people { world }
 import ./rules/ground { Point }
 import ./rules/held { Detail, Held }
@@ -8,9 +10,12 @@ import ./rules/telling { tell }
 // How long the people take to walk an hour's paths.
 pub const hour_length = 4s
 
-var aims = List<Point?>()
+// Only the choices are saved. The night is worked out again from them, by the rules.
+data Bookmark { aims: List<Point?> = [], held: Held = Held() }
+Bookmark is Json
 
-pub var held = Held()
+// If another tab turns the page, this one follows it.
+live bookmark = storage.slot("bookmark", Bookmark {}, on.outside_change: forget_this_hour())
 
 // Where the clouds are to part this hour.
 pub var aim: Point? = none
@@ -18,6 +23,8 @@ pub var aim: Point? = none
 // The night an hour later, while this hour is being played out.
 pub var coming: Night? = none
 
+live aims = @bookmark.value.aims
+pub live held = @bookmark.value.held
 pub live night = world.moonrise.after(@aims, world.roads)
 pub live telling = tell(@night, @held)
 pub live light = @night.light_on(@aim)
@@ -30,23 +37,31 @@ pub fn aim_at(spot: Point?) {
 }
 
 pub fn toggle(detail: Detail) {
-  if @is_choosing { @held.toggle(detail, @night.hour()) }
+  hour = @night.hour()
+  if @is_choosing { @bookmark.change(it => it.held.toggle(detail, hour)) }
 }
 
 pub action pass_hour() {
   skip if running
 
   if not @is_choosing { return }
+  chosen = @aims + [@aim]
   @coming = @night.after([@aim], world.roads)
   await sleep(hour_length)
-  @aims.push(@aim)
+  @bookmark.change(it => it.aims = copy chosen)
   @aim = none
   @coming = none
   Window.focus("hour")
 }
 
+fn forget_this_hour() {
+  pass_hour.stop()
+  @aim = none
+  @coming = none
+}
+
 pub fn start_over() {
-  @aims = []
-  @held = Held()
+  forget_this_hour()
+  @bookmark.set(Bookmark {})
   Window.focus("hour")
 }
