@@ -136,3 +136,10 @@ h1.small { font-size: 1rem; color: var(--faint) }
 .leaf .ending .why { margin-bottom: 0.4em }
 .scene { color: #f6e3d2 }
 .farewell { padding-top: 1.4rem; border-top: 1px solid var(--rule) }
+
+dialog { background: #121936; color: var(--ink) }
+.register { width: min(36rem, 100vw - 1.5rem); max-width: none }
+.register header { display: flex; align-items: center; justify-content: space-between }
+.register label { font: italic 1.1rem var(--serif) }
+.register .entry { min-height: 6.2em; margin: 0; font: 1.05rem / 1.45 var(--serif); color: var(--silver) }
+.register [role="tree"] { height: min(24rem, 42dvh); font: 0.95rem var(--font-sans) }

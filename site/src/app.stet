@@ -5,6 +5,7 @@ import ./views/chapter
 import ./views/clouds
 import ./views/details
 import ./views/endings
+import ./views/register { Register }
 
 view Page() {
   live hour = reading.night.hour()
@@ -51,8 +52,12 @@ action ask_to_start_over() {
 }
 
 view Moonset() {
+  var is_looking_beneath = false
+
   <endings.Endings/>
   <footer class="onward">
     <button class="primary" on.click={reading.start_over()}>"Rise again"</button>
+    <button class="ghost" on.click={@is_looking_beneath = true}>"Look beneath the numbers"</button>
   </footer>
+  if @is_looking_beneath { <Register on.close={@is_looking_beneath = false}/> }
 }

@@ -54,7 +54,7 @@ fn choice(night: Night, turn: Turn, name: Str) -> Text {
 pub fn lost(held: Held) -> Text? {
   things = Detail.all.filter(it => not family.has(it) and not held.has(it)).map(it => "{it.thing}")
   if things.is_empty() { return none }
-  "Once I saw {listed(things)} going out into the lane. I didn’t hold on, so I can’t tell you."
+  "I once saw {listed(things)} going out into the lane. I didn’t hold on, so that’s all I know."
 }
 
 pub fn farewell(night: Night) -> Text {

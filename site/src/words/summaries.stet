@@ -22,7 +22,8 @@ fn link(group: Group) -> Str {
     :house(2) => ", on the corner, are"
     :house(3) => ", up the back lane, are"
     :house(4) => ", across from them, are"
-    :house(_) => ", on the way to the orchard, are"
+    :house(5) => ", on the way to the orchard, are"
+    :house(_) => " are"
     :street(0) => ", with its crooked chimneys, has"
     :street(1) => ", going soberly uphill, has"
     :street(2) => ", which smells of cold iron, has"

@@ -1,0 +1,73 @@
+// The lives beneath the summaries, for a reader who wants to check the moon's sums afterward.
+import extra/viewers/trees { Item }
+import ../country/atlas { atlas }
+import ../rules/hours { Height }
+import ../rules/life { Life }
+import ../rules/night { Night }
+import ../rules/summary { Group, summarize }
+import ./summaries
+import ./voice
+
+fn id_of(group: Group) -> Text {
+  match group {
+    :house(house) => "house {house}"
+    :street(street) => "street {street}"
+    :valley(valley) => "valley {valley}"
+    :everyone => "everyone"
+  }
+}
+
+fn parts_of(group: Group) -> List<Group> {
+  homes = atlas.houses.map(house => house.address).filter(home => group.has(home))
+  parts: List<Group> = homes.filter_map(home => match group {
+    :everyone => Group.valley(home.valley)
+    :valley(_) => Group.street(home.street)
+    :street(_) => Group.house(home.house)
+    :house(_) => none
+  })
+
+  Set.of(parts).keys()
+}
+
+// A group, with the groups in it, and so on down to its people. The way to the kitchen starts open.
+pub fn outline(night: Night, group: Group = :everyone) -> Item {
+  members = night.lives.filter(life => group.has(life.person.home))
+  Item {
+    id: id_of(group),
+    label: summaries.name_of(group),
+    detail: "{members.size} people",
+    starts_open: group.has(atlas.houses[0].address),
+    children: if group is :house(_) {
+      members.map(life => Item {
+        id: "person {life.person.id}",
+        label: life.person.name,
+        detail: life.now.doing.words,
+      })
+    } else {
+      parts_of(group).map(part => outline(night, group: part))
+    },
+  }
+}
+
+// What can be said of the item with this id. A group is told as it would be from its own height.
+pub fn entry(night: Night, id: Str) -> Text {
+  (kind, rest) = id.cut(' ')
+  number = rest?.to_int() else 0
+  match kind {
+    "person" => person_entry(night.lives[number])
+    "house" => group_entry(night, :house(number), :households)
+    "street" => group_entry(night, :street(number), :streets)
+    "valley" => group_entry(night, :valley(number), :valleys)
+    else => group_entry(night, :everyone, :country)
+  }
+}
+
+fn group_entry(night: Night, group: Group, height: Height) -> Text {
+  "{summaries.name_of(group)}{summaries.account_of(summarize(night.lives, group, height))}"
+}
+
+fn person_entry(life: Life) -> Text {
+  now = "{life.person.name} is {life.now.doing.words}."
+  turn = life.turns.last() else return "{now} The plan for tonight is to {life.plan.purpose}."
+  "{now} Since the light at {voice.clock(turn.hour)}, the plan has been to {life.plan.purpose}."
+}
