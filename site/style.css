@@ -25,7 +25,8 @@ body { background: var(--night) }
   color: var(--ink);
 }
 
-.picture { position: relative; overflow: hidden }
+.picture { position: relative; display: grid; grid-template-rows: minmax(0, 1fr) auto }
+.stage { position: relative }
 .stage canvas { position: absolute; inset: 0; width: 100%; height: 100% }
 
 .leaf {
@@ -43,13 +44,14 @@ body { background: var(--night) }
 @keyframes appear { from { opacity: 0 } }
 
 h1 {
-  margin: 0 0 1.6rem;
+  margin: 0 0 1.3rem;
   font: italic 400 clamp(1.9rem, 2.9vw, 2.6rem) / 1.1 var(--serif);
   letter-spacing: 0;
   color: var(--silver);
 }
 
 h1.small { font-size: 1rem; color: var(--faint) }
+.leaf p.blurb { margin: -0.8rem 0 1.4rem }
 
 .leaf hgroup {
   display: flex;
@@ -115,17 +117,18 @@ h1.small { font-size: 1rem; color: var(--faint) }
 .leaf .glimpse p { margin: 0 0 0.2em; color: #f6e3d2 }
 .leaf .why, .leaf .glimpse .why { font-style: italic; color: var(--silver) }
 
+/* Its height is fixed, so that the picture doesn't move as the words change. */
 .forecast {
-  position: absolute;
-  inset: auto 0 0;
+  display: grid;
+  place-content: center;
+  height: 3.4rem;
   margin: 0;
-  padding: 2rem 1rem 1rem;
-  background: linear-gradient(transparent, rgb(8 11 32 / 0.85) 70%);
-  font: italic 1.12rem / 1.3 var(--serif);
+  padding: 0 1rem;
+  background: #070b1b;
+  font: italic 1.1rem / 1.2 var(--serif);
   text-align: center;
   text-wrap: balance;
   color: var(--silver);
-  pointer-events: none;
 }
 
 .onward { display: flex; flex-wrap: wrap; align-items: center; gap: 0.6rem 1rem; padding-bottom: 2.4rem }
@@ -143,3 +146,37 @@ dialog { background: #121936; color: var(--ink) }
 .register label { font: italic 1.1rem var(--serif) }
 .register .entry { min-height: 6.2em; margin: 0; font: 1.05rem / 1.45 var(--serif); color: var(--silver) }
 .register [role="tree"] { height: min(24rem, 42dvh); font: 0.95rem var(--font-sans) }
+
+.dial { position: absolute; top: 1rem; right: 1rem; width: clamp(5.5rem, 17%, 9.5rem); overflow: visible; pointer-events: none }
+.dial path { fill: none; stroke: rgb(207 224 255 / 0.3) }
+.dial .mark { fill: #7783ad }
+.dial .mark.passed { fill: var(--silver) }
+.dial .moon { transition: rotate 4s ease-in-out; filter: drop-shadow(0 0 7px #e8efff) }
+.dial .face { fill: #f7f4e4 }
+.dial .sea { fill: #d9d8cc }
+
+.key { display: flex; flex-wrap: wrap; gap: 0.1rem 1.1rem; margin: 0.8rem 0 0; padding: 0; list-style: none; font-size: 0.92rem; color: var(--faint) }
+.key li { margin: 0 }
+.key li::before { content: ""; display: inline-block; width: 0.55rem; height: 0.55rem; margin-right: 0.4rem; border-radius: 50% }
+.key .unchanged::before { background: #ffd98f }
+.key .changed::before { background: #8fe3ff }
+.key .held::before { outline: 1.5px solid var(--rose) }
+
+/* On a narrow screen the picture stays at the top, and the words scroll under it. */
+@media (max-width: 52rem) and (orientation: portrait) {
+  .book { grid-template: min(100vw + 3rem, 50dvh) minmax(0, 1fr) / minmax(0, 1fr) }
+  .leaf { padding-top: 1.2rem; font-size: 1.08rem }
+  h1 { margin-bottom: 1.2rem; font-size: 1.7rem }
+  h1.small { position: absolute; clip-path: inset(50%) }
+  .dial { top: 0.3rem; right: 0.3rem }
+  .picture { border-bottom: 1px solid var(--rule) }
+}
+
+@media (max-width: 52rem) {
+  .forecast { height: 3.1rem; padding: 0 0.5rem; font-size: 0.88rem; line-height: 1.1 }
+}
+
+@media (prefers-reduced-motion: reduce) {
+  .leaf > *, .glimpse { animation: none }
+  .dial .moon { transition: none }
+}

@@ -4,6 +4,7 @@ import ./reading
 import ./views/chapter
 import ./views/clouds
 import ./views/details
+import ./views/dial { Dial }
 import ./views/endings
 import ./views/register { Register }
 
@@ -13,12 +14,18 @@ view Page() {
   <main class="book dark">
     <div class="picture">
       <Stage/>
-      if not reading.night.is_over() { <clouds.Forecast/> }
+      <Dial hour={reading.coming?.hour() else @hour}/>
+      <clouds.Forecast/>
     </div>
 
     // The key gives each hour a fresh page, scrolled to its top.
     <article key={@hour} class="leaf">
       <h1 class.small={@hour > 0}>"The Moon Loses the Details"</h1>
+      if @hour == 0 {
+        <p class="hint blurb">
+          "A bedtime story in which you are the moon. Read each hour, and then choose where to shine."
+        </p>
+      }
       <chapter.Heading/>
       if reading.night.is_over() { <Moonset/> } else { <Choosing/> }
     </article>

@@ -38,7 +38,7 @@ test "at ten, two of the Tolleys are in the kitchen, and two have gone out" {
 
 test "the page says whose paths the light will reach, and afterward what it did" {
   tab = open_night()
-  expect text_of(tab, ".forecast") == "The clouds are shut. Everyone will do just as they meant to."
+  expect text_of(tab, ".forecast") == "The clouds are shut. Until I part them, no plan will change."
   tab.click("the chimney")
   expect text_of(tab, ".forecast") == "My light will fall on the chimney, and reach nobody’s path."
   tab.click("the doorstep")
@@ -294,4 +294,17 @@ test "after moonset, the register repeats what the moon said, and shows who it w
     == "Joss Tolley is sitting up. The plan for tonight is to search the fell for the old ewe."
   tab.click("Close")
   expect tab.count(css(".register")) == 0
+}
+
+test "on a phone the picture is above the words, and a touch aims the light" {
+  tab = open_night()
+  tab.resize(390, 800)
+  expect not tab.overflows_horizontally(css("html"))
+    and not tab.overflows_horizontally(css(".leaf"))
+  expect not tab.bounding_box(css("#sky")).overlaps(tab.bounding_box(css(".leaf")))
+  (x, y) = pixel_of(tab, -58, 92)
+  tab.finger_down(css("#sky"), x, y)
+  tab.cancel_touch()
+  tab.point_at(css("#sky"), 5.0, 5.0)
+  expect text_of(tab, ".forecast").contains("on the gate")
 }

@@ -49,6 +49,7 @@ fn grow() -> Scenery {
       places.tarn.moved(170, 0),
       places.halt,
       point(0, -170),
+      point(-170, -230),
     ]
   by_x = taken.sorted_by(spot => spot.x)
   land.raise_hills(by_x, edit rng)

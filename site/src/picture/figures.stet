@@ -22,6 +22,19 @@ pub fn tolley(pen: Pen, id: Int, stride: F64) {
   }
 }
 
+// What each of them has in hand at moonrise.
+pub fn detail(pen: Pen, id: Int) {
+  match id {
+    0 => shape(pen, "#e2b955", [7.4, -21, 8.6, -28, 11.4, -28, 12.6, -21])
+    1 => {
+      box(pen, "rgb(190 225 245 / 0.9)", 7.5, -22, 5.5, 7.5)
+      box(pen, "#d7b14e", 7.3, -23.2, 5.9, 1.4)
+    }
+    2 => shape(pen, "#fff3c4", [6, -24.6, 11, -23, 10.2, -20.4, 5.2, -22])
+    else => line(pen, "#17141f", 1.1, [9.5, -19, 11, -15, 9.4, -12, 11, -9])
+  }
+}
+
 fn legs(pen: Pen, color: Str, height: F64, stride: F64) {
   for side in [-1.0, 1.0] {
     foot = side * (2.4 + 3.5 * stride)

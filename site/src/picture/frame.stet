@@ -67,6 +67,7 @@ fn paint_kitchen(pen: Pen, camera: Camera, frame: Frame) {
     pen.translate(at.x, at.y)
     if at.faces_west { pen.scale(-1, 1) }
     figures.tolley(pen, walker.id, crowd.stride_of(at, progress))
+    if frame.hour == 0 { figures.detail(pen, walker.id) }
     pen.restore()
   }
 

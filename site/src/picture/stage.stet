@@ -3,6 +3,7 @@
 import browser
 import ../country/people { world }
 import ../reading
+import ../words/voice
 import ./brush { Pen }
 import ./camera { Camera }
 import ./frame { Frame, Motion }
@@ -111,7 +112,7 @@ pub view Stage() {
     <canvas
       id="sky"
       role="img"
-      aria-label="The country, as the moon sees it"
+      aria-label="{voice.in_sight(reading.night.height())}, as the moon sees it"
       on.mount={await keep_sky(element)}
       on.pointerdown={
         @is_dragging = event.button == 0

@@ -33,13 +33,22 @@ pub view Chooser() {
         "nowhere"
       </button>
     </div>
+    <ul class="key" aria-label="Key to the picture">
+      <li class="unchanged">"someone out of doors"</li>
+      <li class="changed">"has changed plans"</li>
+      <li class="held">"held"</li>
+    </ul>
   </section>
 }
 
-// This lies over the picture, so it can be seen however the light is aimed.
+// This is a caption to the picture, so it can be seen however the light is aimed.
 pub view Forecast() {
   <p class="forecast" role="status">
-    {light.forecast(reading.light, reading.night.height(), reading.reached, reading.held_reached)}
+    if reading.night.is_over() {
+      "I have no more light to give."
+    } else {
+      {light.forecast(reading.light, reading.night.height(), reading.reached, reading.held_reached)}
+    }
   </p>
 }
 

@@ -17,7 +17,7 @@ fn paths(reached: Int) -> Text {
 
 // `known` are the held details whose owners are among those reached.
 pub fn forecast(light: Light?, height: Height, reached: Int, known: [Detail]) -> Text {
-  beam = light else return "The clouds are shut. Everyone will do just as they meant to."
+  beam = light else return "The clouds are shut. Until I part them, no plan will change."
   will_fall = "My light will fall {whereabouts(beam, height)}, and reach {paths(reached)}"
   if known.is_empty() { return "{will_fall}." }
 
