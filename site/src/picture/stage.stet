@@ -13,6 +13,9 @@ import ./sky
 
 const seconds_to_climb = 2.4
 
+// A page may be read for minutes, so while little moves, few frames are painted.
+const resting_gap = 50ms
+
 // The walkers arrive a little before the hour is up.
 const seconds_to_walk = 0.9 * F64(reading.hour_length.ms()) / 1000.0
 
@@ -22,6 +25,14 @@ var is_dragging = false
 live scene = scene_of(reading.night, reading.coming, world.roads)
 
 fn is_still() -> Bool { Window.matches_media("(prefers-reduced-motion: reduce)") }
+
+// Whether nothing is moving but the clouds and the smoke.
+fn is_resting() -> Bool {
+  @motion.altitude == F64(Int(reading.night.height()))
+    and @motion.openness == (if reading.light is none { 0.0 } else { 1.0 })
+    and reading.coming is none
+    and not @is_dragging
+}
 
 fn approach(value: F64, goal: F64, most: F64) -> F64 {
   if is_still() or (goal - value).abs() <= most {
@@ -65,37 +76,32 @@ fn fresh_pen(canvas: HTMLCanvasElement, camera: Camera) -> Pen? {
   pen
 }
 
-fn camera_for(canvas: HTMLCanvasElement) -> Camera {
-  Camera(@motion.altitude, F64(canvas.client_width), F64(canvas.client_height))
+fn paint_sky(canvas: HTMLCanvasElement, camera: Camera, clouds: CanvasPattern) {
+  pen = fresh_pen(canvas, camera) else return
+  frame.paint(pen, camera, clouds, Frame {
+    hour: reading.night.hour(),
+    scene: @scene,
+    held: reading.held.details,
+    light: reading.light,
+    motion: @motion,
+  })
 }
 
-fn keep_land(canvas: HTMLCanvasElement) {
-  var painted: (Camera, F64)? = none
-  loop {
-    _ = await Window.next_frame()
-    camera = camera_for(canvas)
-    if painted != (camera, window.device_pixel_ratio) and fresh_pen(canvas, camera) is some(pen) {
-      land.paint(pen, camera)
-      painted = (camera, window.device_pixel_ratio)
-    }
-  }
-}
-
-fn keep_sky(canvas: HTMLCanvasElement) {
-  clouds = sky.make_clouds(canvas.get_context("2d") else return) else return
+fn animate(sky_canvas: HTMLCanvasElement) {
+  land_canvas = document.element("canvas#land")
+  clouds = sky.make_clouds(sky_canvas.get_context("2d") else return) else return
+  var land_painted: (Camera, F64)? = none
   var last_frame = await Window.next_frame()
   loop {
-    camera = camera_for(canvas)
-    if fresh_pen(canvas, camera) is some(pen) {
-      frame.paint(pen, camera, clouds, Frame {
-        hour: reading.night.hour(),
-        scene: @scene,
-        held: reading.held.details,
-        light: reading.light,
-        motion: @motion,
-      })
+    camera = Camera(@motion.altitude, F64(sky_canvas.client_width), F64(sky_canvas.client_height))
+    fit = (camera, window.device_pixel_ratio)
+    if land_painted != fit and fresh_pen(land_canvas, camera) is some(pen) {
+      land.paint(pen, camera)
+      land_painted = fit
     }
 
+    paint_sky(sky_canvas, camera, clouds)
+    if is_resting() { await sleep(resting_gap) }
     now = await Window.next_frame()
     advance((now - last_frame) / 1000.0)
     last_frame = now
@@ -108,12 +114,12 @@ fn aim(event: PointerEvent) {
 
 pub view Stage() {
   <div class="stage" class.choosing={reading.is_choosing}>
-    <canvas id="land" aria-hidden="true" on.mount={await keep_land(element)}></canvas>
+    <canvas id="land" aria-hidden="true"></canvas>
     <canvas
       id="sky"
       role="img"
       aria-label="{voice.in_sight(reading.night.height())}, as the moon sees it"
-      on.mount={await keep_sky(element)}
+      on.mount={await animate(element)}
       on.pointerdown={
         @is_dragging = event.button == 0
         if @is_dragging { aim(event) }
