@@ -1,0 +1,51 @@
+import test_tabs { css, wait }
+import ./helpers { open_night, shine, text_of }
+
+with test_tabs
+
+test "a reader who falls asleep finds their place again" {
+  tab = open_night()
+  tab.click("a jam jar")
+  shine(tab, ["the water butt", "the pump"])
+  page = text_of(tab, ".leaf")
+  tab.reload()
+  expect text_of(tab, ".leaf") == page and text_of(tab, "h2") == "Eleven o’clock"
+}
+
+test "two tabs that pass the same hour at once pass it only once" {
+  (first, second) = (open_night(), open_night())
+  first.click("the gate")
+  first.click(css("#onward"))
+  wait(1s)
+  second.click("the chimney")
+  second.click(css("#onward"))
+  wait(8s)
+  for tab in [first, second] {
+    expect text_of(tab, "h2") == "Ten o’clock" and text_of(tab, ".outcome").contains("on the gate")
+    expect tab.is_enabled("Rise to eleven o’clock")
+  }
+}
+
+test "a bookmark that was tampered with can't break the rules" {
+  tab = open_night()
+  tab.store(
+    :local,
+    "bookmark",
+    `{"aims":[null],"held":{"details":["bell","jar","ticket","ribbon"]}}`,
+  )
+  tab.reload()
+  expect text_of(tab, "h2") == "Nine o’clock" and tab.count(css(".glimpse")) == 0
+
+  tab.store(:local, "bookmark", `{"aims":[{"x":9000000000000000,"y":0}]}`)
+  tab.reload()
+  expect text_of(tab, ".outcome")
+    == "I let my light fall east of the water butt. It reached nobody’s path."
+}
+
+test "the night goes on when nothing can be saved" {
+  tab = open_night()
+  tab.set_storage_full(true)
+  tab.click("a jam jar")
+  shine(tab, ["nowhere", "nowhere"])
+  expect text_of(tab, "h2") == "Eleven o’clock" and tab.count(css(".glimpse")) == 1
+}

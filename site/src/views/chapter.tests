@@ -1,0 +1,28 @@
+import test_tabs { css }
+import ../helpers { open_night, pass_hour }
+
+with test_tabs
+
+test "the prose draws back from people to households, streets and valleys, and returns" {
+  set_time_limit(2m)
+  tab = open_night()
+  expect tab.has_text(css(".talk"), "The hens need grit")
+
+  lane: List<Text> = [
+    "The Tolleys", "The Dunnocks", "The Sallows", "The Okes", "The Pardews", "The Garlands",
+  ]
+  valley: List<Text> = ["Pump Lane", "Chapel Row", "Smithy Bank", "Mill Street"]
+  valleys: List<Text> = ["Withydale", "Coldwater", "High Harle"]
+  hours: List<List<Text>> = [lane, valley, valleys, ["The country"], valleys, valley, lane]
+  for names in hours {
+    pass_hour(tab)
+    expect tab.texts(css(".summaries b")) == names
+  }
+}
+
+test "at ten, two of the Tolleys are in the kitchen, and two have gone out" {
+  tab = open_night()
+  pass_hour(tab)
+  expect tab.texts(css(".summaries p"))[0]
+    == "The Tolleys, whose kitchen it is, are four. Two are sitting up, one is looking for something and one is waiting in the dark."
+}

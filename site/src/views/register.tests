@@ -1,0 +1,25 @@
+import test_tabs { css }
+import ../helpers { open_night, pass_hour, shine, text_of }
+
+with test_tabs
+
+test "after moonset, the register repeats what the moon said, and shows who it was about" {
+  set_time_limit(2m)
+  tab = open_night()
+  shine(tab, ["the gate", "nowhere"])
+  pump_lane_at_eleven = tab.texts(css(".summaries p"))[0]
+  for _ in 0..6 { pass_hour(tab) }
+
+  tab.click("Look beneath the numbers")
+  tab.type("Hour", "2")
+  tab.click(css("[role=treeitem]", showing: "Pump Lane"))
+  expect text_of(tab, ".entry") == pump_lane_at_eleven
+  tab.click(css("[role=treeitem]", showing: "Joss Tolley"))
+  expect text_of(tab, ".entry")
+    == "Joss Tolley is waiting in the dark. Since the light at nine o’clock, the plan has been to follow the hoofprints, as far as the chapel gate."
+  tab.type("Hour", "0")
+  expect text_of(tab, ".entry")
+    == "Joss Tolley is sitting up. The plan for tonight is to search the fell for the old ewe."
+  tab.click("Close")
+  expect tab.count(css(".register")) == 0
+}
