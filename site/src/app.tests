@@ -29,3 +29,8 @@ test "on a phone the picture is above the words, and a touch aims the light" {
   tab.point_at(css("#sky"), 5.0, 5.0)
   expect text_of(tab, ".forecast").contains("on the gate")
 }
+
+test "pressing things at random breaks nothing" {
+  set_time_limit(2m)
+  open_night().run_random_steps(60)
+}

@@ -1,5 +1,5 @@
-import test_tabs { TestColor, css, wait }
-import ../helpers { open_night, pass_hour, pixel_of, text_of }
+import test_tabs { BrowserTab, TestColor, css, wait }
+import ../helpers { open_night, pass_hour, pixel_of, shine, text_of }
 
 with test_tabs
 
@@ -51,4 +51,50 @@ test "the Tolleys can be seen in their kitchen only while the moon is low" {
   pass_hour(tab)
   wait(4s)
   expect tab.color_at(css("#sky"), x, y).a < 255
+}
+
+// Where a point on the ground is drawn at eleven o'clock, when 4,600 units fit the picture.
+fn pixel_at_eleven(tab: BrowserTab, x: Int, y: Int) -> (F64, F64) {
+  box = tab.bounding_box(css("#sky"))
+  scale = min(box.width, box.height) / 4600.0
+  (box.width / 2.0 + F64(x - 850) * scale, box.height / 2.0 + F64(y + 50) * scale)
+}
+
+fn color_at_eleven(tab: BrowserTab, x: Int, y: Int) -> (Int, Int, Int) {
+  (left, top) = pixel_at_eleven(tab, x, y)
+  color = tab.color_at(css("#sky"), left, top)
+  (color.r, color.g, color.b)
+}
+
+// Whether any pixel on a line to the left of this point is the rose of a held detail's ring.
+fn is_ringed(tab: BrowserTab, x: Int, y: Int) -> Bool {
+  List
+    .filled_by(20, i => color_at_eleven(tab, x - 50 - 4 * i, y))
+    .any(((r, g, b)) => r > 190 and g + 8 < b < r)
+}
+
+test "people are drawn where they are, blue if they have turned, and ringed only if held" {
+  set_time_limit(2m)
+  tab = open_night()
+  tab.click("a jam jar")
+  shine(tab, ["the water butt", "nowhere"])
+  wait(4s)
+
+  // Joss is at the fold, as he meant to be. Kit caught the moon, and has taken it to the oak.
+  expect color_at_eleven(tab, 180, -1080) == (255, 217, 143) and not is_ringed(tab, 180, -1080)
+  expect color_at_eleven(tab, 1090, 400) == (143, 227, 255) and is_ringed(tab, 1090, 400)
+
+  // In the dark, he would have been at the foot of the knoll.
+  expect color_at_eleven(tab, -820, 330) != (255, 217, 143)
+}
+
+test "with reduced motion the picture holds still, and arrives at once" {
+  tab = open_night()
+  tab.set_reduced_motion(true)
+  shine(tab, ["nowhere", "nowhere"])
+  wait(1s)
+  expect color_at_eleven(tab, 180, -1080) == (255, 217, 143)
+  clouds = List.filled_by(5, i => color_at_eleven(tab, 400 * i, -2000))
+  wait(15s)
+  expect List.filled_by(5, i => color_at_eleven(tab, 400 * i, -2000)) == clouds
 }

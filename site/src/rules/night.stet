@@ -21,6 +21,7 @@ pub fn Night.light_on(self, aim: Point?) -> Light? { aim.map(spot => @height().l
 
 // Whether the light would reach one person's path this hour.
 pub fn Night.reaches(self, id: Int, light: Light?, roads: Roads) -> Bool {
+  require 0 <= id < @lives.size
   claim result == is_reached(@lives[id], @hour(), light, roads)
 
   light is some(beam) and @lives[id].path(@hour(), roads).any(step => step.is_lit_by(beam))
@@ -45,6 +46,21 @@ pub fn Night.pass_hour(edit self, aim: Point?, roads: Roads) {
   // People change their plans only when the light reaches their path.
   claim every i, life in old @lives {
     hour == moonset or is_reached(life, hour, light, roads) or keeps_plan(life, @lives[i], hour)
+  }
+
+  // And the light does turn those that it reaches, if their story has a turn for that hour.
+  claim every i, life in old @lives {
+    if hour < moonset
+        and is_reached(life, hour, light, roads)
+        and life.plan.forks.any(it => it.is_open(hour)) {
+      @lives[i].turns.size == life.turns.size + 1
+    }
+  }
+
+  // The record of the hour has the light that fell, and how many paths it reached.
+  claim if hour < moonset { @past[hour].light == light }
+  claim if hour < moonset {
+    @past[hour].reached == (old @lives).count(it => is_reached(it, hour, light, roads))
   }
 
   // Nobody's night is disturbed by a moon who keeps the clouds shut.

@@ -46,11 +46,15 @@ pub fn Roads.lay(
 // Every footstep from one place to another, including both. For someone who stays where they are,
 // it's the one that they stand on.
 pub fn Roads.path(self, from: StepId, to: StepId) -> List<Step> {
+  claim result.size > 0 and result[0].id == from and result[result.size - 1].id == to
+
   var outward = List<Step>(), inward = List<Step>()
   var near = @steps[from], far = @steps[to]
 
   // The later of two footsteps can't be where their ways join, so that one steps back.
   while near.id != far.id {
+    invariant (outward.first() else near).id == from and (inward.first() else far).id == to
+
     if near.id > far.id {
       outward.push(near)
       near = @steps[near.back]

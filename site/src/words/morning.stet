@@ -20,6 +20,9 @@ const family: List<Detail> = [:bell, :ribbon, :ticket, :jar]
 
 // The kitchen is close, so all four are seen. The neighbours are seen only if they were held.
 pub fn endings(night: Night, held: Held) -> List<Ending> {
+  claim every it in result { family.has(it.detail) or held.has(it.detail) }
+  claim every it in result { it.scene == night.lives[it.detail.owner].now.closely }
+
   neighbours = held.details.filter(detail => not family.has(detail))
   (family + neighbours).map(detail => ending(night, detail))
 }
