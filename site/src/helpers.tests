@@ -24,6 +24,15 @@ pub fn shine(tab: BrowserTab, places: [Str]) {
 
 pub fn text_of(tab: BrowserTab, selector: Str) -> Text { tab.texts(css(selector)).join(" | ") }
 
+// Opens the night after these choices, which are given as they are saved.
+pub fn open_bookmark(saved: Str) -> BrowserTab {
+  tab = open_night()
+  tab.store(:local, "bookmark", saved)
+  tab.reload()
+  wait(2s)
+  tab
+}
+
 // Where a point on the ground is drawn. At moonrise the picture is 320 units across its shorter
 // side, and centered 40 units above the foot of the house.
 pub fn pixel_of(tab: BrowserTab, x: Int, y: Int) -> (F64, F64) {

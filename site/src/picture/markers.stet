@@ -15,7 +15,10 @@ const rose = "#ffa9b8"
 pub fn paint_paths(pen: Pen, camera: Camera, scene: Scene, held: [Detail]) {
   pen.begin_path()
   for detail in held {
-    outdoors = scene.walkers[detail.owner].route.filter(step => not step.is_indoors)
+    // The way on from a turn isn't shown, since it's no plan of theirs until they reach the light.
+    walker = scene.walkers[detail.owner]
+    meant = walker.route[..=(walker.turn else walker.route.size - 1)]
+    outdoors = meant.filter(step => not step.is_indoors)
     if outdoors.size > 1 { brush.add_line(pen, outdoors.map(step => step.at)) }
   }
 

@@ -1,3 +1,4 @@
+import ../country/atlas { atlas }
 import ../country/people { world }
 import ../rules/ground { Point, point }
 
@@ -25,10 +26,14 @@ test "everyone walks from where they were to where they'll be, and turns only in
   }
 }
 
-test "a window is dark only if nobody at home is awake" {
-  night = world.moonrise.after(List.filled(4, none), world.roads)
-  lit = scene_of(night, none, world.roads).lit_houses
+test "a window is lit just when somebody who lives there is awake behind it" (hour: u8) {
+  night = world.moonrise.after(List.filled(Int(hour) % 9, none), world.roads)
+  up = night.lives.filter(life => {
+    step = world.roads.steps[life.now.place]
+    is_at_home = step.is_indoors and step.at.distance(atlas.houses[life.person.home.house].at) < 100
+    is_at_home and life.now.doing != :asleep
+  })
 
-  // At one o'clock all four Tolleys are out, and Hester is waiting up.
-  expect not lit.has(0) and lit.has(6)
+  expect Set.of(scene_of(night, none, world.roads).lit_houses)
+    == Set.of(up.map(life => life.person.home.house))
 }

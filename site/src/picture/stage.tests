@@ -1,5 +1,5 @@
 import test_tabs { BrowserTab, TestColor, css, wait }
-import ../helpers { open_night, pass_hour, pixel_of, shine, text_of }
+import ../helpers { open_bookmark, open_night, pass_hour, pixel_of, shine, text_of }
 
 with test_tabs
 
@@ -26,6 +26,12 @@ test "the light is dragged over the picture, and clears the dark only where it i
   expect text_of(tab, ".forecast").contains("on the water butt")
   expect tab.color_at(css("#sky"), butt_x + 25.0, butt_y).a < 110
   expect tab.color_at(css("#sky"), gate_x + 25.0, gate_y).a > 150
+
+  // The light's radius is 26, so the ground is dark again 30 units from its middle.
+  (near_x, near_y) = pixel_of(tab, 118, 16 + 21)
+  (far_x, far_y) = pixel_of(tab, 118, 16 + 30)
+  expect tab.color_at(css("#sky"), near_x, near_y).a < 110
+  expect tab.color_at(css("#sky"), far_x, far_y).a > 150
 }
 
 test "the footsteps in the light are drawn white, and those outside it aren't" {
@@ -98,3 +104,45 @@ test "with reduced motion the picture holds still, and arrives at once" {
   wait(15s)
   expect List.filled_by(5, i => color_at_eleven(tab, 400 * i, -2000)) == clouds
 }
+
+fn color_in_kitchen(tab: BrowserTab, x: Int, y: Int) -> (Int, Int, Int) {
+  (left, top) = pixel_of(tab, x, y)
+  color = tab.color_at(css("#sky"), left, top)
+  (color.r, color.g, color.b)
+}
+
+test "the kitchen at moonset shows who and what came home" {
+  wool = (243, 238, 226)
+  dress = (63, 125, 107)
+  dark = open_bookmark(`{"aims":[null,null,null,null,null,null,null,null]}`)
+  expect color_in_kitchen(dark, -112, 104) == wool and color_in_kitchen(dark, -50, -12) != wool
+  expect color_in_kitchen(dark, 26, -20) != dress
+  dark.close()
+
+  // Joss is shown the hoofprints, and Ida her mended strap.
+  lit = open_bookmark(
+    `{"aims":[{"x":-58,"y":92},null,{"x":2700,"y":480},null,null,null,null,null]}`
+  )
+  expect color_in_kitchen(lit, -112, 104) != wool and color_in_kitchen(lit, -50, -12) == wool
+  expect color_in_kitchen(lit, 26, -20) == dress
+}
+
+test "the Tolleys' window goes dark when they have all gone out" {
+  expect color_at_eleven(open_bookmark(`{"aims":[null,null]}`), -18, -30).0 > 200
+
+  // Three o'clock is seen from the same height as eleven.
+  expect color_at_eleven(open_bookmark(`{"aims":[null,null,null,null,null,null]}`), -18, -30).0
+    < 120
+}
+
+test "a path is picked out in rose only if it belongs to a held detail" {
+  // Nan's way to the orchard passes the foot of the lane.
+  for (detail, is_hers) in [("ribbon", true), ("ticket", false)] {
+    tab = open_bookmark(`{"aims":[null,null],"held":{"details":["` + detail + `"]}}`)
+    expect is_rose(color_at_eleven(tab, -14, 560)) == is_hers
+    tab.close()
+  }
+}
+
+// Footsteps are gold and the ground is blue, so neither has both more red and more blue than green.
+fn is_rose(color: (Int, Int, Int)) -> Bool { color.0 > color.1 + 30 and color.2 > color.1 }

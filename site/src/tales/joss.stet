@@ -34,7 +34,7 @@ pub fn plan() -> Plan {
     morning: stop(:by_the_door, :sitting_up, """
       Joss sets the bell on the dresser. “I looked everywhere,” he says, and Nan says she knows he
       did. He will be sorry for about another hour. Out in the lane, where nobody has looked yet,
-      something that has followed that bell for miles is eating the hedge.
+      something that has followed that bell for miles is eating the fence.
       """),
     forks: [
       Fork {

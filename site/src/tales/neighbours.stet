@@ -155,8 +155,9 @@ pub fn martha() -> Plan {
         """),
     ],
     morning: stop(:harle_farm, :visiting, """
-      Martha Oke was too late, and the baby at Harle farm was delivered by its father, who has only
-      ever done lambs. Everyone is well. He will be telling it for the rest of his life.
+      Martha Oke was too late, and the baby at Harle farm, who has missed my counting too, was
+      delivered by a father who has only ever done lambs. Everyone is well. He will be telling it
+      for the rest of his life.
       """),
     forks: [
       Fork {

@@ -14,7 +14,13 @@ test "the prose draws back from people to households, streets and valleys, and r
   valley: List<Text> = ["Pump Lane", "Chapel Row", "Smithy Bank", "Mill Street"]
   valleys: List<Text> = ["Withydale", "Coldwater", "High Harle"]
   hours: List<List<Text>> = [lane, valley, valleys, ["The country"], valleys, valley, lane]
-  for names in hours {
+  onward = [
+    "Rise to ten o’clock", "Rise to eleven o’clock", "Rise to midnight", "Rise to one o’clock",
+    "Sink to two o’clock", "Sink to three o’clock", "Sink to four o’clock",
+  ]
+
+  for hour, names in hours {
+    expect tab.is_enabled(onward[hour])
     pass_hour(tab)
     expect tab.texts(css(".summaries b")) == names
   }
