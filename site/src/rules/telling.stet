@@ -1,5 +1,5 @@
-// All that the moon may say about people while she is above the kitchen. The prose of those hours
-// is written from a Telling, and never sees a life.
+// All that the moon may say of what people are doing while she is above the kitchen: a summary of
+// each group in sight, and a glimpse of each detail that she holds.
 import ./held { Detail, Held }
 import ./hours { Height }
 import ./life { Address, Life }
