@@ -34,10 +34,12 @@ have got to.
 
 **Only the details that you hold are reported closely from high up.**
 
-- Proved: no more than three are held, and they can't be changed after ten o'clock. The close
-  reports that are worked out for an hour are for just the held details, and each is its owner's
-  passage for that hour. At moonset, an ending is given only for the family or for a held detail.
-- Only tested: that the page names nobody else from high up, and rings nobody else in the picture.
+- Proved: no more than three are held, and a change that's asked for after ten o'clock is refused.
+  The close reports that are worked out for an hour are for just the held details, and each is its
+  owner's passage for that hour. At moonset, an ending is given only for the family or for a held
+  detail.
+- Only tested: that the page offers no such change after ten, names nobody else from high up, and
+  rings nobody else in the picture.
 
 **People change their plans only when the light reaches their path.** A path is the footsteps that
 someone means to take this hour, or the one that they stand on. Light doesn't get under a roof.
