@@ -1,21 +1,17 @@
 // How far the reader has got, and what they are about to choose.
-import json { Json }
 import storage
 import ./country/people { world }
+import ./rules/bookmark { Bookmark }
 import ./rules/ground { Point }
-import ./rules/held { Detail, Held }
+import ./rules/held { Detail }
 import ./rules/night { Night }
 import ./rules/telling { tell }
 
 // How long the people take to walk an hour's paths.
 pub const hour_length = 4s
 
-// Only the choices are saved. The night is worked out again from them, by the rules.
-data Bookmark { aims: List<Point?> = [], held: Held = Held() }
-Bookmark is Json
-
 // If another tab turns the page, this one follows it.
-live bookmark = storage.slot("bookmark", Bookmark {}, on.outside_change: forget_this_hour())
+live bookmark = storage.slot("bookmark", Bookmark(), on.outside_change: forget_this_hour())
 
 // Where the clouds are to part this hour.
 pub var aim: Point? = none
@@ -42,18 +38,17 @@ pub fn aim_at(spot: Point?) {
 }
 
 pub fn toggle(detail: Detail) {
-  hour = @night.hour()
-  if @is_choosing { @bookmark.change(it => it.held.toggle(detail, hour)) }
+  if @is_choosing { @bookmark.change(it => it.toggle(detail)) }
 }
 
 pub action pass_hour() {
   skip if running
 
   if not @is_choosing { return }
-  chosen = @aims + [@aim]
-  @coming = @night.after([@aim], world.roads)
+  (earlier, chosen) = (@aims, @aim)
+  @coming = @night.after([chosen], world.roads)
   await sleep(hour_length)
-  @bookmark.change(it => it.aims = copy chosen)
+  @bookmark.change(it => it.pass_hour(earlier, chosen))
   @aim = none
   @coming = none
   Window.focus("hour")
@@ -67,6 +62,6 @@ fn forget_this_hour() {
 
 pub fn start_over() {
   forget_this_hour()
-  @bookmark.set(Bookmark {})
+  @bookmark.set(Bookmark())
   Window.focus("hour")
 }

@@ -1,5 +1,5 @@
 import test_tabs { css, wait }
-import ./helpers { open_night, shine, text_of }
+import ./helpers { open_bookmark, open_night, pass_hour, shine, text_of }
 
 with test_tabs
 
@@ -40,6 +40,41 @@ test "a bookmark that was tampered with can't break the rules" {
   tab.reload()
   expect text_of(tab, ".outcome")
     == "I let my light fall east of the water butt. It reached nobody’s path."
+}
+
+test "a bookmark can't hold a detail that hasn't been seen yet" {
+  early = open_bookmark(`{"aims":[],"held":{"details":["fiddle"]}}`)
+  expect text_of(early, "h2") == "Nine o’clock" and early.count(css(".glimpse")) == 0
+  expect text_of(early, ".room") == "I have room for three."
+  early.close()
+
+  in_time = open_bookmark(`{"aims":[null],"held":{"details":["fiddle"]}}`)
+  expect text_of(in_time, ".glimpse p").starts_with("Ezra Sallow can no longer close his fingers")
+}
+
+// In the next three, another tab saves while this one is frozen, and so doesn't hear of it.
+test "a tab that missed a fresh start can't take a detail that hasn't been seen yet" {
+  tab = open_bookmark(`{"aims":[null]}`)
+  tab.store(:local, "bookmark", `{"aims":[],"held":{"details":["jar"]}}`, is_heard: false)
+  tab.click("a fiddle")
+  expect text_of(tab, "h2") == "Nine o’clock" and text_of(tab, ".glimpse h4") == "A jam jar"
+}
+
+test "a tab that was left at ten can't change the details of a night that has gone higher" {
+  tab = open_bookmark(`{"aims":[null]}`)
+  tab.store(:local, "bookmark", `{"aims":[null,null,null,null]}`, is_heard: false)
+  tab.click("a fiddle")
+  expect text_of(tab, "h2") == "One o’clock" and tab.count(css(".glimpse")) == 0
+}
+
+test "a tab that was left behind can't undo the choices of a later one" {
+  tab = open_night()
+  tab.store(:local, "bookmark", `{"aims":[null,null,null]}`, is_heard: false)
+  shine(tab, ["the gate"])
+  expect text_of(tab, "h2") == "Midnight" and not text_of(tab, ".summaries").contains("change of")
+
+  pass_hour(tab)
+  expect text_of(tab, "h2") == "One o’clock"
 }
 
 test "the night goes on when nothing can be saved" {
