@@ -25,10 +25,13 @@ pub fn Point.toward(self, other: Point, part: Int, whole: Int) -> Point {
 
 pub data Light { center: Point, radius: Int }
 
+pub spec fn Light.covers(self, spot: Point) -> Bool {
+  (east, south) = (spot.x - @center.x, spot.y - @center.y)
+  east * east + south * south <= @radius * @radius
+}
+
 pub fn Light.falls_on(self, spot: Point) -> Bool {
-  spec east = spot.x - @center.x
-  spec south = spot.y - @center.y
-  claim result == (east * east + south * south <= @radius * @radius)
+  claim result == @covers(spot)
 
   @center.squared_distance(spot) <= @radius * @radius
 }

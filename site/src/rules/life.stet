@@ -20,23 +20,32 @@ pub type Life {
 }
 
 pub fn Life.new(take person: Person, take plan: Plan) -> Life {
-  claim result.turns.is_empty()
+  claim result.turns.is_empty() and result.since == 0 and result.now == plan.stops[0]
+  claim identical(result.person, person) and identical(result.plan, plan)
 
   Life { person, now: plan.stop_at(0, 0), plan, since: 0, turns: [] }
 }
 
 // Where they mean to be when this hour is over.
-pub fn Life.next_stop(self, hour: Int) -> Stop { @plan.stop_at(hour + 1, @since) }
+pub fn Life.next_stop(self, hour: Int) -> Stop {
+  spec next = hour - @since + 1
+  claim if hour >= 7 { result == @plan.morning }
+  claim if hour < 7 and next >= 0 { result == @plan.stops[min(next, @plan.stops.size - 1)] }
+
+  @plan.stop_at(hour + 1, @since)
+}
 
 // The footsteps that they mean to take during this hour.
 pub fn Life.path(self, hour: Int, roads: Roads) -> List<Step> {
+  claim result.first()?.id == @now.place and result.last()?.id == @next_stop(hour).place
+
   roads.path(@now.place, @next_stop(hour).place)
 }
 
 // Whether some footstep of this hour's path is out of doors and inside the light.
 pub spec fn is_reached(life: Life, hour: Int, light: Light?, roads: Roads) -> Bool {
   light is some(beam)
-    and life.path(hour, roads).any(step => not step.is_indoors and beam.falls_on(step.at))
+    and life.path(hour, roads).any(step => not step.is_indoors and beam.covers(step.at))
 }
 
 // Whether they spent the hour just as they had meant to, and still mean the same.
@@ -44,10 +53,25 @@ pub spec fn keeps_plan(before: Life, after: Life, hour: Int) -> Bool {
   identical(after, Life { ..before, now: before.next_stop(hour) })
 }
 
+// Whether they turned just once in this hour, at the first footstep of their path that was lit. The
+// reason and the new plan come from the same fork, which is the first that's open.
+pub spec fn takes_turn(before: Life, after: Life, hour: Int, light: Light?, roads: Roads) -> Bool {
+  beam = light else return false
+  step = before.path(hour, roads).first_where(it => not it.is_indoors and beam.covers(it.at))
+    else return false
+  fork = before.plan.forks.first_where(it => it.is_open(hour)) else return false
+
+  after.turns == before.turns + [Turn { hour, step, why: fork.why }]
+    and identical(after.plan, fork.plan)
+    and after.since == hour + 1
+    and after.now == if hour + 1 < 8 { fork.plan.stops[0] } else { fork.plan.morning }
+}
+
 // The same life an hour later. `light` is none if the clouds stayed shut.
 pub fn Life.after(self, hour: Int, light: Light?, roads: Roads) -> Life {
   spec changes = is_reached(self, hour, light, roads) and @plan.forks.any(it => it.is_open(hour))
   claim if not changes { keeps_plan(self, result, hour) }
+  claim if changes { takes_turn(self, result, hour, light, roads) }
   claim if changes { result.turns.size == @turns.size + 1 }
   claim if changes {
     @plan.forks.any(it => it.is_open(hour) and identical(result.plan, it.plan))
@@ -70,4 +94,9 @@ pub fn Life.after(self, hour: Int, light: Light?, roads: Roads) -> Life {
   Life { ..self, now: @next_stop(hour) }
 }
 
-pub fn Life.turn_in(self, hour: Int) -> Turn? { @turns.first_where(turn => turn.hour == hour) }
+pub fn Life.turn_in(self, hour: Int) -> Turn? {
+  claim (result is none) == @turns.all(turn => turn.hour != hour)
+  claim if result is some(turn) { turn.hour == hour and @turns.has(turn) }
+
+  @turns.first_where(turn => turn.hour == hour)
+}

@@ -1,7 +1,7 @@
 // Everybody's night, an hour at a time.
 import ./ground { Light, Point }
 import ./hours { Height, Hour, height_at, moonset }
-import ./life { Life, is_reached, keeps_plan }
+import ./life { Life, Turn, is_reached, keeps_plan, takes_turn }
 import ./roads { Roads }
 
 // One of the moon's choices, with how many paths its light reached.
@@ -9,8 +9,35 @@ pub data Shining { light: Light?, reached: Int }
 
 pub type Night { pub readonly lives: List<Life>, pub readonly past: List<Shining> }
   claim @past.size <= moonset
+  // However a night came about, nobody in it has changed plans in the dark, or under a roof.
+  claim every life in @lives {
+    every turn in life.turns { was_lit(turn, @past) }
+  }
+  // Each person's turns are in order, and no two are in the same hour.
+  claim every life in @lives {
+    every j in 0..life.turns.size {
+      every i in 0..j { life.turns[i].hour < life.turns[j].hour }
+    }
+  }
+  // In no hour did more people change their plans than the light is said to have reached.
+  claim every hour, shining in @past {
+    @lives.count(life => life.turns.any(turn => turn.hour == hour)) <= shining.reached
+  }
 
-pub fn Night.new(take lives: List<Life>) -> Night { Night { lives, past: [] } }
+// Whether a turn was taken in an hour that has passed, out of doors and inside that hour's light.
+pub spec fn was_lit(turn: Turn, past: [Shining]) -> Bool {
+  0 <= turn.hour < past.size
+    and past[turn.hour].light is some(beam)
+    and not turn.step.is_indoors
+    and beam.covers(turn.step.at)
+}
+
+pub fn Night.new(take lives: List<Life>) -> Night {
+  require lives.all(life => life.turns.is_empty())
+  claim identical(result.lives, lives) and result.past.is_empty()
+
+  Night { lives, past: [] }
+}
 
 pub fn Night.hour(self) -> Hour { @past.size }
 pub fn Night.height(self) -> Height { height_at(@hour()) }
@@ -54,6 +81,7 @@ pub fn Night.pass_hour(edit self, aim: Point?, roads: Roads) {
         and is_reached(life, hour, light, roads)
         and life.plan.forks.any(it => it.is_open(hour)) {
       @lives[i].turns.size == life.turns.size + 1
+        and takes_turn(life, @lives[i], hour, light, roads)
     }
   }
 
@@ -62,6 +90,10 @@ pub fn Night.pass_hour(edit self, aim: Point?, roads: Roads) {
   claim if hour < moonset {
     @past[hour].reached == (old @lives).count(it => is_reached(it, hour, light, roads))
   }
+
+  // What has happened stays as it was.
+  claim @past[..hour] == old @past
+  claim if hour == moonset { identical(self, old self) }
 
   // Nobody's night is disturbed by a moon who keeps the clouds shut.
   claim if aim is none {

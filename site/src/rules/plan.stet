@@ -25,7 +25,16 @@ pub data Fork { first: Hour, last: Hour, why: Text = "", plan: Plan }
 
 // The stop for an hour, if the plan's first stop was for the hour `since`.
 pub fn Plan.stop_at(self, hour: Int, since: Int) -> Stop {
+  spec elapsed = hour - since
+  claim if hour >= 8 { result == @morning }
+  claim if hour < 8 and 0 <= elapsed < @stops.size { result == @stops[elapsed] }
+  claim if hour < 8 and elapsed >= @stops.size { result == @stops.last() }
+
   if hour >= moonset { @morning } else { @stops[(hour - since).clamp(0, @stops.size - 1)] }
 }
 
-pub fn Fork.is_open(self, hour: Int) -> Bool { @first <= hour <= @last }
+pub fn Fork.is_open(self, hour: Int) -> Bool {
+  claim result == not (hour < @first or hour > @last)
+
+  @first <= hour <= @last
+}
