@@ -27,10 +27,19 @@ pub table height_at(hour: Hour) -> Height {
 claim every hour in 0..4 { height_at(hour).sight < height_at(hour + 1).sight }
 claim every hour in 0..=moonset { height_at(hour) == height_at(moonset - hour) }
 
+// Her light widens as she climbs, but is never a third as wide as what she sees, so she must
+// choose.
+claim every hour in 0..4 {
+  height_at(hour).light_radius < height_at(hour + 1).light_radius
+}
+
+claim every height: Height { 0 < 3 * height.light_radius < height.sight }
+
 pub fn Height.middle(self) -> Point { point(@middle_x, @middle_y) }
 
 // The light that falls if the clouds part over `aim`, or as near to it as the moon can see.
 pub fn Height.light_on(self, aim: Point) -> Light {
+  claim result.radius == @light_radius
   claim (result.center.x - @middle_x).abs() <= @sight
   claim (result.center.y - @middle_y).abs() <= @sight
   claim if (aim.x - @middle_x).abs() <= @sight and (aim.y - @middle_y).abs() <= @sight {
@@ -43,3 +52,8 @@ pub fn Height.light_on(self, aim: Point) -> Light {
 }
 
 expect Height.people.light_on(point(9000, 0)) == Light { center: point(160, 0), radius: 26 }
+expect Height.streets.light_on(point(-9000, 9000)).center == point(-1450, 2250)
+
+// Saved nights are played again by these sizes, so changing one changes what a reader has been
+// told.
+expect Height.all.map(it => it.light_on(point(0, 0)).radius) == [26, 120, 480, 1400, 2800]

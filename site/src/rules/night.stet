@@ -9,6 +9,10 @@ pub data Shining { light: Light?, reached: Int }
 
 pub type Night { pub readonly lives: List<Life>, pub readonly past: List<Shining> }
   claim @past.size <= moonset
+  // Each hour's light was the size for that hour's height.
+  claim every hour, shining in @past {
+    if shining.light is some(beam) { beam.radius == height_at(hour).light_radius }
+  }
   // However a night came about, nobody in it has changed plans in the dark, or under a roof.
   claim every life in @lives {
     every turn in life.turns { was_lit(turn, @past) }
@@ -43,8 +47,18 @@ pub fn Night.hour(self) -> Hour { @past.size }
 pub fn Night.height(self) -> Height { height_at(@hour()) }
 pub fn Night.is_over(self) -> Bool { @hour() == moonset }
 
+// The light that a choice gives in this hour.
+spec fn light_for(aim: Point?, hour: Int) -> Light? {
+  spot = try aim
+  height_at(hour).light_on(spot)
+}
+
 // The light that would fall this hour. With no aim, the clouds stay shut.
-pub fn Night.light_on(self, aim: Point?) -> Light? { aim.map(spot => @height().light_on(spot)) }
+pub fn Night.light_on(self, aim: Point?) -> Light? {
+  claim result == light_for(aim, @past.size)
+
+  aim.map(spot => @height().light_on(spot))
+}
 
 // Whether the light would reach one person's path this hour.
 pub fn Night.reaches(self, id: Int, light: Light?, roads: Roads) -> Bool {
@@ -69,6 +83,10 @@ pub fn Night.pass_hour(edit self, aim: Point?, roads: Roads) {
   claim @hour() == min(hour + 1, moonset)
   claim @lives.size == old @lives.size
   claim every i, life in old @lives { identical(@lives[i].person, life.person) }
+
+  claim every i, life in old @lives {
+    hour == moonset or identical(@lives[i], life.after(hour, light, roads))
+  }
 
   // People change their plans only when the light reaches their path.
   claim every i, life in old @lives {
@@ -107,10 +125,60 @@ pub fn Night.pass_hour(edit self, aim: Point?, roads: Roads) {
   @past.push(shining)
 }
 
+// One life after these choices, of which the first was made in the hour `start`.
+spec fn lived(life: Life, start: Hour, aims: [Point?], roads: Roads) -> Life {
+  if aims.is_empty() { return life }
+  last = aims.size - 1
+  earlier = lived(life, start, aims[..last], roads)
+  if start + last >= 8 { return earlier }
+  earlier.after(start + last, light_for(aims[last], start + last), roads)
+}
+
 // The night after each of these choices in turn.
 pub fn Night.after(self, aims: [Point?], roads: Roads) -> Night {
+  spec start = @past.size
+  claim result.past.size == min(start + aims.size, 8) and result.past[..start] == @past
+  claim every hour in start..result.past.size {
+    result.past[hour].light == light_for(aims[hour - start], hour)
+  }
+
+  claim result.lives.size == @lives.size
+  claim every i, life in @lives { identical(result.lives[i], lived(life, start, aims, roads)) }
+
+  // Each hour's count is of the paths as they were when that hour struck.
+  claim every hour in start..result.past.size {
+    result.past[hour].reached == @lives.count(life => {
+      then = lived(life, start, aims[..hour - start], roads)
+      is_reached(then, hour, result.past[hour].light, roads)
+    })
+  }
+
+  // Whoever has no turn to show for it is just where they had meant to be, and still means the
+  // same.
+  claim every i, life in @lives {
+    if result.past.size > start and result.lives[i].turns.size == life.turns.size {
+      keeps_plan(life, result.lives[i], result.past.size - 1)
+    }
+  }
+
+  // Shut clouds turn nobody.
+  claim if aims.all(aim => aim is none) {
+    every i, life in @lives { result.lives[i].turns == life.turns }
+  }
+
   var night = copy self
-  for aim in aims { night.pass_hour(aim, roads) }
+  for aim in aims {
+    invariant if night.past.size == start { identical(night, self) }
+    invariant every i, life in @lives { night.lives[i].turns.size >= life.turns.size }
+    invariant every i, life in @lives {
+      if night.past.size > start and night.lives[i].turns.size == life.turns.size {
+        keeps_plan(life, night.lives[i], night.past.size - 1)
+      }
+    }
+
+    night.pass_hour(aim, roads)
+  }
+
   night
 }
 
