@@ -37,7 +37,7 @@ pub fn Life.next_stop(self, hour: Int) -> Stop {
 
 // The footsteps that they mean to take during this hour.
 pub fn Life.path(self, hour: Int, roads: Roads) -> List<Step> {
-  claim result.first()?.id == @now.place and result.last()?.id == @next_stop(hour).place
+  claim roads.is_way(result, @now.place, @next_stop(hour).place)
 
   roads.path(@now.place, @next_stop(hour).place)
 }

@@ -122,6 +122,17 @@ pub fn Night.pass_hour(edit self, aim: Point?, roads: Roads) {
   beam = @light_on(aim)
   shining = Shining { light: beam, reached: @count_reached(beam, roads) }
   @lives = @lives.map(life => life.after(@hour(), beam, roads))
+  prove every i, life in old @lives {
+    if @lives[i].turns.any(turn => turn.hour == hour) { is_reached(life, hour, light, roads) }
+  }
+
+  prove every earlier in 0..hour {
+    every i, life in old @lives {
+      @lives[i].turns.any(turn => turn.hour == earlier)
+        == life.turns.any(turn => turn.hour == earlier)
+    }
+  }
+
   @past.push(shining)
 }
 

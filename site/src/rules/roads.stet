@@ -43,10 +43,35 @@ pub fn Roads.lay(
   back
 }
 
+// Whether these footsteps go from one place to another along the roads, with no jump and no repeat.
+// In a tree, only one list does.
+pub spec fn Roads.is_way(self, way: [Step], from: StepId, to: StepId) -> Bool {
+  opaque
+
+  way.first()?.id == from
+    and way.last()?.id == to
+    and way.all(step => @steps.get(step.id) == step)
+    and (every i in 1..way.size { way[i].back == way[i - 1].id or way[i - 1].back == way[i].id })
+    and are_distinct(way)
+}
+
+spec fn are_distinct(steps: [Step]) -> Bool {
+  every j in 0..steps.size {
+    every i in 0..j { steps[i].id != steps[j].id }
+  }
+}
+
+// Whether each of these footsteps leads back to the next, and the last of them to `end`.
+spec fn leads_back(steps: [Step], end: Step) -> Bool {
+  (every i in 1..steps.size { steps[i - 1].back == steps[i].id })
+    and (steps.last()?.back else end.id) == end.id
+}
+
 // Every footstep from one place to another, including both. For someone who stays where they are,
 // it's the one that they stand on.
 pub fn Roads.path(self, from: StepId, to: StepId) -> List<Step> {
   claim result.size > 0 and result[0].id == from and result[result.size - 1].id == to
+  claim @is_way(result, from, to)
 
   var outward = List<Step>(), inward = List<Step>()
   var near = @steps[from], far = @steps[to]
@@ -54,6 +79,20 @@ pub fn Roads.path(self, from: StepId, to: StepId) -> List<Step> {
   // The later of two footsteps can't be where their ways join, so that one steps back.
   while near.id != far.id {
     invariant (outward.first() else near).id == from and (inward.first() else far).id == to
+    invariant @steps.get(near.id) == near and @steps.get(far.id) == far
+    invariant leads_back(outward, near) and leads_back(inward, far)
+    invariant every step in outward {
+      @steps.get(step.id) == step and step.id > max(near.id, far.id)
+    }
+
+    invariant every step in inward {
+      @steps.get(step.id) == step and step.id > max(near.id, far.id)
+    }
+
+    invariant are_distinct(outward) and are_distinct(inward)
+    invariant every a in outward {
+      every b in inward { a.id != b.id }
+    }
 
     if near.id > far.id {
       outward.push(near)
