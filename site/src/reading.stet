@@ -5,7 +5,7 @@ import ./rules/bookmark { Bookmark }
 import ./rules/ground { Point }
 import ./rules/held { Detail }
 import ./rules/night { Night }
-import ./rules/telling { tell }
+import ./rules/telling { held_in_light, tell }
 
 // How long the people take to walk an hour's paths.
 pub const hour_length = 4s
@@ -25,7 +25,7 @@ pub live night = world.moonrise.after(@aims, world.roads)
 pub live telling = tell(@night, @held)
 pub live light = @night.light_on(@aim)
 pub live reached = @night.count_reached(@light, world.roads)
-pub live held_reached = @held.details.filter(it => @night.reaches(it.owner, @light, world.roads))
+pub live held_reached = held_in_light(@night, @held, @light, world.roads)
 pub live is_choosing = @coming is none and not @night.is_over()
 
 // The night as it was when an earlier hour struck.

@@ -1,4 +1,5 @@
 import ../rules/hours { Height, moonset }
+import ../rules/telling { group_of }
 
 fn plans_in(plan: Plan) -> List<Plan> { [plan] + plan.forks.flat_map(fork => plans_in(fork.plan)) }
 
@@ -58,5 +59,21 @@ test "a fork has some hour to be open in, and shares none with another" {
   for plan in every_plan() {
     for fork in plan.forks { expect fork.first <= fork.last < moonset }
     for hour in 0..moonset { expect plan.forks.count(fork => fork.is_open(hour)) <= 1 }
+  }
+}
+
+test "every home that the moon tells of is in the picture" (height: Height) {
+  for house in atlas.houses {
+    if group_of(house.address, height) is none { continue }
+    expect (house.at.x - height.middle_x).abs() <= height.sight
+    expect (house.at.y - height.middle_y).abs() <= height.sight
+  }
+}
+
+test "a house is in one street, and a street in one valley" {
+  for life in world.moonrise.lives {
+    home = life.person.home
+    expect home == atlas.houses[home.house].address
+    expect home.valley == Int(atlas.streets[home.street].valley)
   }
 }

@@ -33,6 +33,13 @@ pub fn Doing.seen_from(self, height: Height) -> Doing {
   claim result == self or result is :indoors | :outdoors | :awake
   claim result == :awake or result.is_outdoors == @is_outdoors
 
+  // And just so much is lost at each height.
+  claim if height is :people | :households { result == self }
+  claim if height == :streets and @is_outdoors { result == self }
+  claim if height == :streets and not @is_outdoors { result is :asleep | :indoors }
+  claim if height == :valleys { result is :asleep | :indoors | :outdoors }
+  claim if height == :country { result is :asleep | :awake }
+
   match height {
     _ if self == :asleep => :asleep
     :country => :awake

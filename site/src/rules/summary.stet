@@ -7,6 +7,9 @@ import ./life { Address, Life }
 pub type Group = house(Int) | street(Int) | valley(Int) | everyone
 
 pub fn Group.has(self, home: Address) -> Bool {
+  spec groups = [Group.house(home.house), :street(home.street), :valley(home.valley), :everyone]
+  claim result == groups.has(self)
+
   match self {
     :house(house) => home.house == house
     :street(street) => home.street == street

@@ -1,9 +1,11 @@
 // All that the moon may say of what people are doing while she is above the kitchen: a summary of
 // each group in sight, and a glimpse of each detail that she holds.
+import ./ground { Light }
 import ./held { Detail, Held }
 import ./hours { Height }
-import ./life { Address, Life }
+import ./life { Address, Life, is_reached }
 import ./night { Night }
+import ./roads { Roads }
 import ./summary { Group, Summary, is_true_of, summarize }
 
 // The kitchen is in street 0 of valley 0, and the valleys next to that are numbered 1 and 2.
@@ -14,8 +16,30 @@ pub data Glimpse { detail: Detail, why: Text?, closely: Text }
 
 pub data Telling { summaries: List<Summary>, glimpses: List<Glimpse> }
 
+// The kitchen is told word for word. Above it, the moon sees its lane, its valley, the valleys next
+// to that, and then every home.
+spec fn is_in_sight(home: Address, height: Height) -> Bool {
+  (height == :households and home.street == 0)
+    or (height == :streets and home.valley == 0)
+    or (height == :valleys and home.valley <= 2)
+    or height == :country
+}
+
+// Each height has its own size of group, and nothing smaller can be told apart from there.
+spec fn is_told_from(group: Group, height: Height) -> Bool {
+  match group {
+    :house(_) => height == :households
+    :street(_) => height == :streets
+    :valley(_) => height == :valleys
+    :everyone => height == :country
+  }
+}
+
 // The group that someone is counted in from this height, or none if their home is out of sight.
 pub fn group_of(home: Address, height: Height) -> Group? {
+  claim (result is not none) == is_in_sight(home, height)
+  claim if result is some(group) { group.has(home) and is_told_from(group, height) }
+
   match height {
     :households if home.street == 0 => :house(home.house)
     :streets if home.valley == 0 => :street(home.street)
@@ -28,6 +52,10 @@ pub fn group_of(home: Address, height: Height) -> Group? {
 fn groups_in_sight(lives: [Life], height: Height) -> List<Group> {
   claim every life in lives {
     if group_of(life.person.home, height) is some(group) { result.has(group) }
+  }
+
+  claim every group in result {
+    any life in lives { group_of(life.person.home, height) == group }
   }
 
   claim every j in 0..result.size {
@@ -59,13 +87,47 @@ pub fn tell(night: Night, held: Held) -> Telling {
     }
   }
 
+  // There is no other summary: each is of this height's size of group, with a home that's in sight.
+  claim every summary in result.summaries {
+    is_told_from(summary.group, night.height()) and any life in night.lives {
+      summary.group.has(life.person.home) and is_in_sight(life.person.home, night.height())
+    }
+  }
+
+  // Nobody is in two summaries.
+  claim every life in night.lives {
+    every j, later in result.summaries {
+      every earlier in result.summaries[..j] {
+        not (earlier.group.has(life.person.home) and later.group.has(life.person.home))
+      }
+    }
+  }
+
   // The held details are seen closely, as they really are, and nothing else is.
   claim result.glimpses.map(it => it.detail) == held.details and result.glimpses.size <= 3
   claim every it in result.glimpses { it.closely == night.lives[it.detail.owner].now.closely }
+
+  // A reason is given just when its owner turned in the last hour, and it's the reason for that
+  // turn.
+  claim every it in result.glimpses {
+    turns = night.lives[it.detail.owner].turns
+    (it.why is not none) == turns.any(turn => turn.hour == night.past.size - 1)
+      and turns.all(turn => turn.hour != night.past.size - 1 or it.why == turn.why)
+  }
 
   groups = groups_in_sight(night.lives, night.height())
   Telling {
     summaries: groups.map(group => summarize(night.lives, group, night.height())),
     glimpses: held.details.map(detail => glimpse(night, detail)),
   }
+}
+
+// The held details whose owners the light would reach. Of anyone else, the moon has only a count.
+pub fn held_in_light(night: Night, held: Held, light: Light?, roads: Roads) -> List<Detail> {
+  claim every detail: Detail {
+    result.has(detail)
+      == (held.has(detail) and is_reached(night.lives[detail.owner], night.hour(), light, roads))
+  }
+
+  held.details.filter(detail => night.reaches(detail.owner, light, roads))
 }

@@ -2,7 +2,6 @@ import ./doing { Doing }
 import ./ground { point }
 import ./life { Person }
 import ./plan { Plan, Stop }
-import ./roads { Roads }
 
 fn life(id: Int, doing: Doing, valley: Int, street: Int, house: Int) -> Life {
   stop = Stop { place: 0, doing, closely: "person {id}" }

@@ -54,6 +54,17 @@ test "a held detail says when the light will find its owner, and what it showed 
   expect tab.count(css(".why")) == 0
 }
 
+test "someone who turns twice is given each reason in its own hour" {
+  set_time_limit(2m)
+  tab = open_night()
+  tab.click("a sheep’s bell")
+  shine(tab, ["the gate"])
+  expect text_of(tab, ".why").starts_with("My light showed Joss a line of small")
+  shine(tab, ["nowhere", "nowhere", "nowhere", "Withydale"])
+  expect text_of(tab, ".why").starts_with("Joss had been telling himself that it was too dark")
+  expect text_of(tab, ".glimpse p:last-child").starts_with("Duchess is lying on the newest grave")
+}
+
 test "a moon who holds nothing is told so" {
   tab = open_night()
   shine(tab, ["nowhere", "nowhere"])
