@@ -17,7 +17,7 @@ view Tale(ending: Ending) {
   <section class="ending {ending.detail.name}">
     <h3><DetailIcon detail={ending.detail}/>{first_name(ending.detail)}</h3>
     for i, cause in ending.causes key i {
-      <p class="cause">{cause.choice}</p>
+      <p class="cause">{morning.choice(cause, first_name(ending.detail))}</p>
       <p class="why">{cause.why}</p>
     }
     if ending.kept is some(kept) { <p class="cause">{kept}</p> }

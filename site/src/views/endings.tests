@@ -1,5 +1,5 @@
 import test_tabs { css }
-import ../helpers { open_night, pass_hour, shine, text_of }
+import ../helpers { open_bookmark, open_night, pass_hour, shine, text_of }
 
 with test_tabs
 
@@ -41,4 +41,22 @@ test "the morning ties each change of heart to the choice that caused it" {
 
   tab.click("Rise again")
   expect text_of(tab, "h2") == "Nine o’clock" and text_of(tab, ".room") == "I have room for three."
+}
+
+test "someone who turned twice has each choice followed by its own reason" {
+  // The light is on the gate at nine, and on Withydale at one.
+  tab = open_bookmark(
+    `{"aims":[{"x":-58,"y":92},null,null,null,{"x":1150,"y":300},null,null,null]}`
+  )
+
+  [first, first_why, second, second_why, scene] =
+    tab.texts(css(".bell p")) else panic("Joss has two causes and a scene")
+  expect first
+    == "At nine o’clock, looking at one kitchen, I let my light fall on the gate. One person changed their plans, and it was Joss."
+  expect first_why.starts_with("My light showed Joss a line of small")
+  expect second.starts_with(
+    "At one o’clock, looking at the whole country, I let my light fall on Withydale."
+  )
+  expect second_why.starts_with("Joss had been telling himself that it was too dark")
+  expect scene.contains("grass stains on both knees")
 }
