@@ -72,4 +72,6 @@ test "light that misses every spot is placed by the nearest" {
     == "south of the mere"
   expect whereabouts(Light { center: mere.moved(-90, 0), radius: 50 }, :streets)
     == "west of the mere"
+  expect whereabouts(Light { center: mere.moved(0, -90), radius: 50 }, :streets)
+    == "north of the mere"
 }

@@ -24,3 +24,22 @@ test "the counts of those who turned agree with whose plans are different" (
     "Of the {number(night.lives.size)} people in the country, {if ever == 0 { "not one" } else { number(ever) }} had"
   )
 }
+
+test "a choice is told from the height of its own hour, with how many it turned" {
+  light = height_at(6).light_on(point(-250, -1650))
+  expect choice(Cause { hour: 6, light, turned: 2, why: "" }, "Joss")
+    == "At three o’clock, looking at one valley, I let my light fall on the fell. Two people changed their plans, and Joss was one."
+}
+
+test "held neighbours are told of by their own names, and none of them is lost" {
+  var held = Held()
+  for detail in [Detail.watch, :matchbox, :fiddle] { held.toggle(detail, 1) }
+  night = world.moonrise.after(List.filled(8, none), world.roads)
+  expect endings(night, held)[4..].filter_map(it => it.kept) == [
+    "Nothing that I did changed Martha’s plan, which was to feel her way to a birth at High Harle.",
+    "Nothing that I did changed Wilf’s plan, which was to walk past a certain gate.",
+    "Nothing that I did changed Ezra’s plan, which was to put his fiddle in the mere.",
+  ]
+
+  expect lost(held) is none
+}

@@ -1,4 +1,7 @@
 import ../country/people { world }
+import ../country/places { Valley }
+import ../rules/ground { Point, point }
+import ./helpers { expect_true_of, nights_after }
 
 fn people_in(item: Item) -> List<Text> {
   if item.children.is_empty() { return [item.id] }
@@ -14,4 +17,42 @@ test "only the houses of Pump Lane are placed in it" {
 test "everybody is in the register once, and each branch says how many are under it" {
   everyone = people_in(outline(world.moonrise))
   expect everyone.sorted() == world.moonrise.lives.map(life => "person {life.person.id}").sorted()
+}
+
+// Checks a branch against the people who are listed under it, and returns them.
+fn checked(item: Item, night: Night) -> List<Life> {
+  said = entry(night, item.id)
+  if item.children.is_empty() {
+    life = night.lives[item.id.strip_prefix("person ")?.to_int() else panic("a leaf is a person")]
+    expect item.label == life.person.name and item.detail == life.now.doing.words
+    expect said.starts_with("{item.label} is {item.detail}. ")
+    expect said.ends_with(" to {life.plan.purpose}.")
+    expect said.contains("Since the light") == (life.turns.size > 0)
+    return [life]
+  }
+
+  members = item.children.flat_map(child => checked(child, night))
+  expect_true_of(said.strip_prefix(item.label) else panic("an entry begins with its name"), members)
+  members
+}
+
+test "every entry is true of the people under it" (choices: [(i8, i8); 8], hour: u8) {
+  set_time_limit(2m)
+  night = nights_after(choices)[Int(hour) % 9]
+  expect checked(outline(night), night).size == night.lives.size
+}
+
+test "each valley is listed under its own name, with its own streets" {
+  listed = outline(world.moonrise).children.sorted_by(it => it.id[..])
+  expect listed.map(it => it.label) == Valley.all.map(it => "{it.title}")
+  for i, valley in Valley.all {
+    expect listed[i].children.map(it => it.label).sorted()
+      == valley.streets.split(',').list().map(it => "{it}").sorted()
+  }
+}
+
+test "someone who turned twice is entered with the later turn" {
+  aims: List<Point?> = [point(-58, 92), none, none, none, Valley.withydale.green()]
+  expect entry(world.moonrise.after(aims, world.roads), "person 0")
+    == "Joss Tolley is sitting under the sky. Since the light at one o’clock, the plan has been to go in to his father’s grave."
 }

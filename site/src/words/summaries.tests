@@ -2,50 +2,9 @@
 import ../country/people { world }
 import ../rules/ground { point }
 import ../rules/held { Held }
-import ../rules/life { Life }
 import ../rules/night { Night }
 import ../rules/telling { tell }
-
-const spelled = """
-  one two three four five six seven eight nine ten eleven twelve thirteen fourteen fifteen sixteen
-  seventeen eighteen nineteen twenty thirty forty fifty sixty seventy eighty ninety
-  """
-
-// Finds each number in some text, with the words between it and the next.
-fn numbers_in(text: Str) -> List<(Int, Text)> {
-  names = spelled.words().list()
-  var found = List<(Int, Text)>()
-  var is_in_number = false
-  plain = text.lower_ascii().replace("hundred and", "hundred").replace("-", " ").replace(".", " .")
-  for word in plain.replace(",", " ").words() {
-    if names.find(word) is some(at) {
-      if not is_in_number { found.push((0, "")) }
-      found[found.size - 1].0 += if at < 20 { at + 1 } else { (at - 17) * 10 }
-      is_in_number = true
-    } else if word == "hundred" {
-      found[found.size - 1].0 *= 100
-    } else {
-      is_in_number = false
-      if found.size > 0 and word is not "is" | "are" | "and" | "." {
-        found[found.size - 1].1 += " {word}"
-      }
-    }
-  }
-
-  found
-}
-
-fn is_so(life: Life, words: Str) -> Bool {
-  is_asleep = life.now.doing == :asleep
-  is_under_a_roof = world.roads.steps[life.now.place].is_indoors
-  match words {
-    "awake" => not is_asleep
-    "awake indoors" => not is_asleep and is_under_a_roof
-    "out in the night" => not is_under_a_roof
-    "has had a change of plan tonight" | "have had a change of plan tonight" => life.turns.size > 0
-    else => life.now.doing.words == words
-  }
-}
+import ./helpers { expect_true_of }
 
 fn check(summary: Summary, night: Night) {
   name = name_of(summary.group)
@@ -57,18 +16,7 @@ fn check(summary: Summary, night: Night) {
     else => true
   })
 
-  account = account_of(summary)
-    .replace("all of them", number(members.size))
-    .replace("both of them", "two")
-    .replace(", and", ".")
-  found = numbers_in(account)
-  expect found[0].0 == members.size
-  for (count, words) in found[1..] {
-    expect count == members.count(life => is_so(life, words.trim()))
-  }
-
-  turned = members.count(life => life.turns.size > 0)
-  expect found[1..].sum(it => it.0) == members.size + turned
+  expect_true_of(account_of(summary), members)
 }
 
 test "every sentence is true, wherever the light has fallen" (choices: [(i8, i8); 7]) {

@@ -1,0 +1,75 @@
+// Reads the moon's sentences back into numbers, without the code that wrote them.
+import ../country/people { world }
+import ../rules/ground { point }
+import ../rules/life { Life }
+import ../rules/night { Night }
+import ./english { number }
+
+// The night at each of its nine hours. A choice is in two-hundredths of what the moon can see.
+pub fn nights_after(choices: [(i8, i8); 8]) -> List<Night> {
+  var night = copy world.moonrise, nights: List<Night> = [world.moonrise]
+  for (east, south) in choices {
+    reach = night.height().sight
+    night.pass_hour(point(Int(east) * reach / 200, Int(south) * reach / 200), world.roads)
+    nights.push(night)
+  }
+
+  nights
+}
+
+const spelled = """
+  one two three four five six seven eight nine ten eleven twelve thirteen fourteen fifteen sixteen
+  seventeen eighteen nineteen twenty thirty forty fifty sixty seventy eighty ninety
+  """
+
+// Finds each number in some text, with the words between it and the next.
+pub fn numbers_in(text: Str) -> List<(Int, Text)> {
+  names = spelled.words().list()
+  var found = List<(Int, Text)>()
+  var is_in_number = false
+  plain = text.lower_ascii().replace("hundred and", "hundred").replace("-", " ").replace(".", " .")
+  for word in plain.replace(",", " ").words() {
+    if names.find(word) is some(at) {
+      if not is_in_number { found.push((0, "")) }
+      found[found.size - 1].0 += if at < 20 { at + 1 } else { (at - 17) * 10 }
+      is_in_number = true
+    } else if word == "hundred" {
+      found[found.size - 1].0 *= 100
+    } else {
+      is_in_number = false
+      if found.size > 0 and word is not "is" | "are" | "and" | "." {
+        found[found.size - 1].1 += " {word}"
+      }
+    }
+  }
+
+  found
+}
+
+fn is_so(life: Life, words: Str) -> Bool {
+  is_asleep = life.now.doing == :asleep
+  is_under_a_roof = world.roads.steps[life.now.place].is_indoors
+  match words {
+    "awake" => not is_asleep
+    "awake indoors" => not is_asleep and is_under_a_roof
+    "out in the night" => not is_under_a_roof
+    "has had a change of plan tonight" | "have had a change of plan tonight" => life.turns.size > 0
+    else => life.now.doing.words == words
+  }
+}
+
+// Checks what is said after a group's name against a head count of these people.
+pub fn expect_true_of(account: Str, members: [Life]) {
+  plain = account
+    .replace("all of them", number(members.size))
+    .replace("both of them", "two")
+    .replace(", and", ".")
+  found = numbers_in(plain)
+  expect found[0].0 == members.size
+  for (count, words) in found[1..] {
+    expect count == members.count(life => is_so(life, words.trim()))
+  }
+
+  turned = members.count(life => life.turns.size > 0)
+  expect found[1..].sum(it => it.0) == members.size + turned
+}
