@@ -26,6 +26,14 @@ test "two tabs that pass the same hour at once pass it only once" {
   }
 }
 
+test "a light that was aimed at nine isn't carried into the hour that another tab turns to" {
+  (first, second) = (open_night(), open_night())
+  second.click("the gate")
+  shine(first, ["nowhere"])
+  expect text_of(second, "h2") == "Ten o’clock"
+  expect text_of(second, ".forecast").starts_with("The clouds are shut.")
+}
+
 test "a bookmark that was tampered with can't break the rules" {
   tab = open_night()
   tab.store(
@@ -40,6 +48,11 @@ test "a bookmark that was tampered with can't break the rules" {
   tab.reload()
   expect text_of(tab, ".outcome")
     == "I let my light fall east of the water butt. It reached nobody’s path."
+}
+
+test "a bookmark with too many hours opens at moonset" {
+  tab = open_bookmark(`{"aims":[null,null,null,null,null,null,null,null,{"x":-58,"y":92},null]}`)
+  expect text_of(tab, "h2") == "Five o’clock" and text_of(tab, ".total").contains("not one had")
 }
 
 test "a bookmark can't hold a detail that hasn't been seen yet" {

@@ -34,6 +34,7 @@ test "nothing can be changed, or pressed again, while the hour goes by" {
   tab.click("the chimney")
   tab.double_click(css("#onward"))
   expect tab.is_disabled("the gate") and tab.is_disabled("The hour goes by…")
+  expect tab.is_disabled("a jam jar")
   (x, y) = pixel_of(tab, -58, 92)
   tab.point_at(css("#sky"), x, y)
   tab.pointer_down()

@@ -1,5 +1,5 @@
 import test_tabs { css }
-import ../helpers { open_night, pass_hour, shine, text_of }
+import ../helpers { open_bookmark, open_night, pass_hour, shine, text_of }
 
 with test_tabs
 
@@ -22,4 +22,26 @@ test "after moonset, the register repeats what the moon said, and shows who it w
     == "Joss Tolley is sitting up. The plan for tonight is to search the fell for the old ewe."
   tab.click("Close")
   expect tab.count(css(".register")) == 0
+}
+
+test "the register opens each of the nine hours" {
+  set_time_limit(2m)
+  tab = open_bookmark(`{"aims":[null,null,null,null,null,null,null,null]}`)
+  tab.click("Look beneath the numbers")
+  tab.click(css("[role=treeitem]", showing: "Joss Tolley"))
+  searching = "looking for something"
+  for hour, doing in [
+    "sitting up",
+    searching,
+    searching,
+    searching,
+    searching,
+    searching,
+    searching,
+    "out walking",
+    "sitting up",
+  ] {
+    tab.type("Hour", "{hour}")
+    expect text_of(tab, ".entry").starts_with("Joss Tolley is {doing}.")
+  }
 }

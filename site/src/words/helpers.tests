@@ -1,5 +1,7 @@
 // Reads the moon's sentences back into numbers, without the code that wrote them.
+import ../country/atlas { atlas }
 import ../country/people { world }
+import ../country/places { Valley }
 import ../rules/ground { point }
 import ../rules/life { Life }
 import ../rules/night { Night }
@@ -56,6 +58,17 @@ fn is_so(life: Life, words: Str) -> Bool {
     "has had a change of plan tonight" | "have had a change of plan tonight" => life.turns.size > 0
     else => life.now.doing.words == words
   }
+}
+
+// Those who live in the place that has this name, as it's seen in this hour.
+pub fn members_of(name: Str, night: Night) -> List<Life> {
+  night.lives.filter(life => match night.height() {
+    :households =>
+      life.person.home.street == 0 and name == "The {life.person.name.cut(' ').1 else ""}s"
+    :streets => atlas.streets[life.person.home.street].name == name
+    :valleys => Valley.all[life.person.home.valley].title == name
+    else => true
+  })
 }
 
 // Checks what is said after a group's name against a head count of these people.

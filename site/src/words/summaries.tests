@@ -2,22 +2,8 @@
 import ../country/people { world }
 import ../rules/ground { point }
 import ../rules/held { Held }
-import ../rules/night { Night }
 import ../rules/telling { tell }
-import ./helpers { expect_true_of }
-
-fn check(summary: Summary, night: Night) {
-  name = name_of(summary.group)
-  members = night.lives.filter(life => match night.height() {
-    :households =>
-      life.person.home.street == 0 and name == "The {life.person.name.cut(' ').1 else ""}s"
-    :streets => atlas.streets[life.person.home.street].name == name
-    :valleys => Valley.all[life.person.home.valley].title == name
-    else => true
-  })
-
-  expect_true_of(account_of(summary), members)
-}
+import ./helpers { expect_true_of, members_of }
 
 test "every sentence is true, wherever the light has fallen" (choices: [(i8, i8); 7]) {
   var night = copy world.moonrise
@@ -26,6 +12,8 @@ test "every sentence is true, wherever the light has fallen" (choices: [(i8, i8)
     night.pass_hour(point(Int(east) * reach / 200, Int(south) * reach / 200), world.roads)
     told = tell(night, Held()).summaries
     expect told.size == [6, 4, 3, 1, 3, 4, 6][night.hour() - 1]
-    for summary in told { check(summary, night) }
+    for summary in told {
+      expect_true_of(account_of(summary), members_of(name_of(summary.group), night))
+    }
   }
 }
