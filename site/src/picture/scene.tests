@@ -20,6 +20,11 @@ test "everyone walks from where they were to where they'll be, and turns only in
     expect spot_of(walker.position(0.0)) == world.roads.at(night.lives[walker.id].now.place)
     expect spot_of(walker.position(1.0)) == world.roads.at(later.lives[walker.id].now.place)
     expect walker.has_turned_by(1.0) == (later.lives[walker.id].turns.size > 0)
+    for i in 1..walker.route.size {
+      (from, to) = (walker.route[i - 1], walker.route[i])
+      expect from.back == to.id or to.back == from.id
+    }
+
     if walker.turn is not none {
       expect night.height().light_on(aim).falls_on(spot_of(walker.position(0.45)))
     }
@@ -36,4 +41,17 @@ test "a window is lit just when somebody who lives there is awake behind it" (ho
 
   expect Set.of(scene_of(night, none, world.roads).lit_houses)
     == Set.of(up.map(life => life.person.home.house))
+}
+
+test "the dotted lines are just the footsteps out of doors that people mean to take" {
+  for hour in 0..8 {
+    night = world.moonrise.after(List.filled(hour, point(0, 135)), world.roads)
+    meant = night.lives.flat_map(life => life.path(hour, world.roads))
+    scene = scene_of(night, none, world.roads)
+    expect Set.of(scene.footsteps.map(step => step.id))
+      == Set.of(meant.filter(step => not step.is_indoors).map(step => step.id))
+
+    // What will be on the table in the morning isn't given away.
+    expect scene.tokens.is_empty()
+  }
 }

@@ -1,5 +1,6 @@
 import test_tabs { BrowserTab, TestColor, css, wait }
 import ../helpers { open_bookmark, open_night, pass_hour, pixel_of, shine, text_of }
+import ../rules/hours { Height }
 
 with test_tabs
 
@@ -146,3 +147,64 @@ test "a path is picked out in rose only if it belongs to a held detail" {
 
 // Footsteps are gold and the ground is blue, so neither has both more red and more blue than green.
 fn is_rose(color: (Int, Int, Int)) -> Bool { color.0 > color.1 + 30 and color.2 > color.1 }
+
+// The color that is `left` pixels to the left of a point on the ground, from any height.
+fn color_from(tab: BrowserTab, height: Height, x: Int, y: Int, left: F64 = 0.0) -> TestColor {
+  box = tab.bounding_box(css("#sky"))
+  scale = min(box.width, box.height) / F64(2 * height.sight)
+  across = box.width / 2.0 + F64(x - height.middle_x) * scale
+  tab.color_at(css("#sky"), across - left, box.height / 2.0 + F64(y - height.middle_y) * scale)
+}
+
+// Opens a night whose clouds have been shut for this many hours.
+fn open_at(hour: Int, held: Str = "") -> BrowserTab {
+  aims = List.filled(hour, "null").join(",")
+  open_bookmark(`{"aims":[` + aims + `],"held":{"details":[` + held + `]}}`)
+}
+
+test "from every height above the kitchen, the light is drawn as wide as it falls" {
+  set_time_limit(2m)
+  for (hour, place, x, y, radius) in [
+    (1, "the lane top", 215, -520, 120),
+    (2, "the mere", 700, 1800, 480),
+    (3, "the pass", 4000, 620, 1400),
+    (4, "Owlcombe", -3900, -3700, 2800),
+  ] {
+    (tab, height) = (open_at(hour), Height.all[hour])
+    tab.click(place)
+    wait(3s)
+    expect color_from(tab, height, x + radius * 80 / 100, y).a < 110
+    expect color_from(tab, height, x + radius * 115 / 100, y).a > 150
+    tab.close()
+  }
+}
+
+test "the kitchen has its roof on until the moon has set" {
+  for (hour, height) in [(1, Height.households), (7, :households), (8, :people)] {
+    tab = open_at(hour)
+    expect (color_from(tab, height, 26, -12).a == 255) == (hour == 8)
+    tab.close()
+  }
+}
+
+test "from the top of the night, only whoever is held is ringed" {
+  // At one o'clock, Joss is at the tarn.
+  for (held, is_his) in [(`"bell"`, true), (`"ribbon"`, false)] {
+    tab = open_at(4, held: held)
+    line = List.filled_by(6, i => color_from(tab, :country, 620, -2720, left: F64(6 + i)))
+    expect line.any(it => is_rose((it.r, it.g, it.b))) == is_his
+    tab.close()
+  }
+}
+
+test "while the hour goes by, whoever is lit is seen to take their new way" {
+  tab = open_at(2)
+  tab.set_reduced_motion(true)
+  tab.click("the fell")
+  tab.click(css("#onward"))
+  wait(3s)
+
+  // Joss has gone to the thorn tree, and not to the fell.
+  expect text_of(tab, "h2") == "Eleven o’clock"
+  expect color_at_eleven(tab, -620, -1850) == (143, 227, 255)
+}
