@@ -22,34 +22,55 @@ It's written in Stet, whose pages are experimental. It has only been tried in Ch
 
 ## The rules that it keeps
 
+The proofs stop at the values that the page is given. What it then writes and draws is only tested,
+and so is handing each rule the right night. A proof says nothing of a call that panics, as one
+would if a plan named a place that isn't on the map.
+
 **Every summary is true of the lives beneath it.** People are counted with their home, wherever they
 have got to.
 
 - Proved: a summary's total, each of its counts, and its count of those who changed plans are exact.
-  Nobody in the group is left out or counted twice, and everyone whose home is in sight is in a
-  summary. Blurring never calls a sleeper awake or the reverse, or mistakes indoors for out.
+  Nobody in the group is left out or counted twice. As she climbs, the moon tells of each household
+  in the kitchen's lane, each street in its valley, the three nearest valleys, and then the country
+  as one. There is no other summary, and nobody is in two. Blurring never calls a sleeper awake or
+  the reverse, or mistakes indoors for out.
 - Only tested: the sentences that are made from summaries, which are read back into numbers and
-  checked by a head count. So are which homes are in sight from each height, the register, and the
-  people, windows and footsteps that are drawn.
+  checked by a head count, on the page and in the register. So are the addresses, that every home
+  that's told of is in the picture, and the people, windows and footsteps that are drawn.
 
 **Only the details that you hold are reported closely from high up.**
 
-- Proved: no more than three are held, and a change that's asked for after ten o'clock is refused.
-  The close reports that are worked out for an hour are for just the held details, and each is its
-  owner's passage for that hour. At moonset, an ending is given only for the family or for a held
-  detail.
-- Only tested: that the page offers no such change after ten, names nobody else from high up, and
-  rings nobody else in the picture.
+- Proved: no more than three are held, none is held before it has been seen, and a change that's
+  asked for after ten o'clock is refused. The close reports that are worked out for an hour are for
+  just the held details. Each is its owner's passage for that hour, and has a reason just when they
+  turned in the last hour, which is the reason for that turn. A summary of a street doesn't say what
+  anyone who is awake indoors is doing, one of a valley says only asleep, indoors or out, and the
+  country's says only asleep or awake. The details that the forecast is given are just the held ones
+  whose owners the light would reach.
+- Proved: there is no ending before moonset. Then there is one for each of the family and each held
+  neighbour, and no other. It has a cause for each of their turns, in order, with that turn's hour
+  and reason, the light that fell in that hour, and how many people it turned.
+- Checked as the page opens: a saved place that holds too much, or something that can't have been
+  seen yet, is set aside, and the night begins again.
+- Only tested: who carries each detail and when it's first seen, that the page offers no change of
+  details after ten, and that from high up it names and rings nobody else, keeps the kitchen's roof
+  on, and doesn't offer the register.
 
 **People change their plans only when the light reaches their path.** A path is the footsteps that
 someone means to take this hour, or the one that they stand on. Light doesn't get under a roof.
 
 - Proved: unless one of those footsteps is out of doors and inside the light, a person keeps their
   plan, and ends the hour where it says. If one is, and their story has a turn for that hour, they
-  turn. The number of paths reached is exact. A path begins where they are and ends where they mean
-  to be.
-- Only tested: that a path has no jumps, that no light is small enough to fall between two
-  footsteps, that the light is drawn where it falls, and that every ending can be reached.
+  turn once, at the first such footstep, and take that turn's reason and its plan. The number of
+  paths reached is exact, and is never less than the number who turned. A path runs from where they
+  are to where they mean to be, with no jump and no repeat.
+- Proved: a whole night is those hours in order, each with the light that was chosen for it, and a
+  later hour never rewrites an earlier one. The light has the size that's set for the moon's height,
+  which grows as she climbs. A choice is saved only if the saved choices are still those that it
+  followed, so a tab that has fallen behind can't wind the night back, except by starting over.
+- Only tested: the five sizes themselves, that no light is small enough to fall between two
+  footsteps, that the light is drawn where it falls, the sentences that say where it fell and what
+  it did, and that every ending can be reached.
 
 Someone whose mind is made up can be reached and carry on, so the page gives both counts. Whether
 the passages of a tale agree with each other has only been checked by reading.
@@ -60,10 +81,10 @@ It's all in site/src.
 
 | Folder | What's in it |
 |-|-|
-| rules | Light, paths, plans, summaries and held details, with their claims |
+| rules | Light, paths, plans, summaries, held details and the bookmark, with their claims |
 | country | The map and its people, grown from fixed seeds when the page is built |
 | tales | The seven nights that are written by hand |
-| words | The moon's sentences |
+| words | The moon's sentences. The claims about the endings are in morning.stet |
 | picture | The canvas |
 | views | The page beside it. Its state is in reading.stet |
 
