@@ -12,6 +12,15 @@ test "a reader who falls asleep finds their place again" {
   expect text_of(tab, ".leaf") == page and text_of(tab, "h2") == "Eleven o’clock"
 }
 
+test "a choice is kept if the page is closed while its hour goes by" {
+  tab = open_night()
+  tab.click("the gate")
+  tab.click(css("#onward"))
+  wait(3s)
+  tab.reload()
+  expect text_of(tab, "h2") == "Ten o’clock" and text_of(tab, ".outcome").contains("on the gate")
+}
+
 test "two tabs that pass the same hour at once pass it only once" {
   (first, second) = (open_night(), open_night())
   first.click("the gate")
