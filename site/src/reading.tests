@@ -21,6 +21,24 @@ test "a choice is kept if the page is closed while its hour goes by" {
   expect text_of(tab, "h2") == "Ten o’clock" and text_of(tab, ".outcome").contains("on the gate")
 }
 
+type Interruption = reload | close | save_in_another_tab
+
+test "once the reader has moved on, no interruption at any moment loses their light" {
+  set_time_limit(2m)
+  (interruption, pause) = (each(Interruption.all), each(0s, 3900ms, 5s))
+  tab = open_night()
+  for choice in ["a jam jar", "the gate", "Rise to ten o’clock"] { tab.click(choice) }
+  wait(pause)
+  match interruption {
+    :reload => tab.reload()
+    :close => tab.close()
+    :save_in_another_tab => open_night().click("a jam jar")
+  }
+
+  wait(5s)
+  expect text_of(open_night(), ".outcome").starts_with("I let my light fall on the gate.")
+}
+
 test "two tabs that pass the same hour at once pass it only once" {
   (first, second) = (open_night(), open_night())
   first.click("the gate")
