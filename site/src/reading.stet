@@ -16,12 +16,18 @@ live bookmark = storage.slot("bookmark", Bookmark(), on.outside_change: forget_t
 // Where the clouds are to part this hour.
 pub var aim: Point? = none
 
-// The night an hour later, while this hour is being played out.
-pub var coming: Night? = none
+// A choice is saved as soon as it's made. While its hour is being played out, the page stays at
+// this earlier place.
+var leaving: Bookmark? = none
 
-live aims = @bookmark.value.aims
-pub live held = @bookmark.value.held
+live place = @leaving else @bookmark.value
+live aims = @place.aims
+pub live held = @place.held
 pub live night = world.moonrise.after(@aims, world.roads)
+
+// The night an hour later, while this hour is being played out.
+pub live coming: Night? = if @leaving is none { none } else { @night.after([@aim], world.roads) }
+
 pub live telling = tell(@night, @held)
 pub live light = @night.light_on(@aim)
 pub live reached = @night.count_reached(@light, world.roads)
@@ -41,23 +47,34 @@ pub fn toggle(detail: Detail) {
   if @is_choosing { @bookmark.change(it => it.toggle(detail)) }
 }
 
-pub action pass_hour() {
-  skip if running
-
+pub fn go_onward() {
   if not @is_choosing { return }
-  (earlier, chosen) = (@aims, @aim)
-  @coming = @night.after([chosen], world.roads)
+  (earlier, chosen) = (copy @place, @aim)
+  @bookmark.change(it => it.pass_hour(earlier.aims, chosen))
+
+  // If another tab had already chosen otherwise, there is no hour to play out.
+  if @bookmark.value.aims == earlier.aims + [chosen] {
+    play_out(earlier, chosen)
+  } else {
+    Window.focus("hour")
+  }
+}
+
+action play_out(earlier: Bookmark, chosen: Point?) {
+  restart if running
+
+  @leaving = earlier
+  @aim = chosen
   await sleep(hour_length)
-  @bookmark.change(it => it.pass_hour(earlier, chosen))
+  @leaving = none
   @aim = none
-  @coming = none
   Window.focus("hour")
 }
 
 fn forget_this_hour() {
-  pass_hour.stop()
+  play_out.stop()
   @aim = none
-  @coming = none
+  @leaving = none
 }
 
 pub fn start_over() {

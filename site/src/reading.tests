@@ -41,15 +41,30 @@ test "once the reader has moved on, no interruption at any moment loses their li
 
 test "two tabs that pass the same hour at once pass it only once" {
   (first, second) = (open_night(), open_night())
-  first.click("the gate")
-  first.click(css("#onward"))
-  wait(1s)
   second.click("the chimney")
+
+  // This is the first tab's save, of which the second hasn't heard yet.
+  second.store(:local, "bookmark", `{"aims":[{"x":-58,"y":92}]}`, is_heard: false)
   second.click(css("#onward"))
   wait(8s)
+  first.reload()
   for tab in [first, second] {
     expect text_of(tab, "h2") == "Ten o’clock" and text_of(tab, ".outcome").contains("on the gate")
     expect tab.is_enabled("Rise to eleven o’clock")
+  }
+}
+
+test "a tab can go on while another is still playing out the hour before" {
+  (first, second) = (open_night(), open_night())
+  first.click("the gate")
+  first.click(css("#onward"))
+  wait(1s)
+  expect text_of(first, "h2") == "Nine o’clock"
+  expect text_of(second, ".outcome").contains("on the gate")
+  shine(second, ["the pump"])
+  for tab in [first, second] {
+    expect text_of(tab, "h2") == "Eleven o’clock" and tab.is_enabled("Rise to midnight")
+    expect text_of(tab, ".outcome").contains("on the pump")
   }
 }
 
@@ -92,7 +107,8 @@ test "a bookmark can't hold a detail that hasn't been seen yet" {
   expect text_of(in_time, ".glimpse p").starts_with("Ezra Sallow can no longer close his fingers")
 }
 
-// In the next three, another tab saves while this one is frozen, and so doesn't hear of it.
+// In the tests that pass `is_heard: false`, another tab saves while this one is frozen, and so
+// doesn't hear of it.
 test "a tab that missed a fresh start can't take a detail that hasn't been seen yet" {
   tab = open_bookmark(`{"aims":[null]}`)
   tab.store(:local, "bookmark", `{"aims":[],"held":{"details":["jar"]}}`, is_heard: false)
@@ -112,9 +128,22 @@ test "a tab that was left behind can't undo the choices of a later one" {
   tab.store(:local, "bookmark", `{"aims":[null,null,null]}`, is_heard: false)
   shine(tab, ["the gate"])
   expect text_of(tab, "h2") == "Midnight" and not text_of(tab, ".summaries").contains("change of")
+  expect text_of(tab, ".forecast").starts_with("The clouds are shut.")
 
   pass_hour(tab)
   expect text_of(tab, "h2") == "One o’clock"
+}
+
+test "a tab that missed only a change of details still plays out its hour, and goes on" {
+  tab = open_night()
+  tab.click("the gate")
+  tab.store(:local, "bookmark", `{"aims":[],"held":{"details":["jar"]}}`, is_heard: false)
+  tab.click(css("#onward"))
+  wait(1s)
+  expect text_of(tab, "h2") == "Nine o’clock" and text_of(tab, ".forecast").contains("on the gate")
+  wait(4s)
+  expect text_of(tab, ".outcome").contains("on the gate")
+  expect text_of(tab, ".glimpse h4") == "A jam jar" and tab.is_enabled("Rise to eleven o’clock")
 }
 
 test "the night goes on when nothing can be saved" {

@@ -60,7 +60,7 @@ pub view Onward() {
     id="onward"
     class="primary"
     disabled={not reading.is_choosing}
-    on.click={reading.pass_hour()}
+    on.click={reading.go_onward()}
   >
     if reading.coming is none { "{@verb} to {voice.clock(@next)}" } else { "The hour goes by…" }
   </button>
