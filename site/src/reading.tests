@@ -134,6 +134,13 @@ test "a tab that was left behind can't undo the choices of a later one" {
   expect text_of(tab, "h2") == "One o’clock"
 }
 
+test "a tab that was left at moonset can't wipe out a newer night without asking" {
+  tab = open_bookmark(`{"aims":[null,null,null,null,null,null,null,null]}`)
+  tab.store(:local, "bookmark", `{"aims":[null,null,null]}`, is_heard: false)
+  tab.click("Rise again")
+  expect text_of(tab, "h2") == "Midnight"
+}
+
 test "a tab that missed only a change of details still plays out its hour, and goes on" {
   tab = open_night()
   tab.click("the gate")
