@@ -63,7 +63,7 @@ view Moonset() {
 
   <endings.Endings/>
   <footer class="onward">
-    <button class="primary" on.click={reading.start_over()}>"Rise again"</button>
+    <button class="primary" on.click={reading.rise_again()}>"Rise again"</button>
     <button class="ghost" on.click={@is_looking_beneath = true}>"Look beneath the numbers"</button>
   </footer>
   if @is_looking_beneath { <Register on.close={@is_looking_beneath = false}/> }

@@ -77,6 +77,12 @@ fn forget_this_hour() {
   @leaving = none
 }
 
+pub fn rise_again() {
+  @bookmark.change(it => it.rise_again())
+  Window.focus("hour")
+}
+
+// This forgets a night however far it has got, so the reader has to be asked first.
 pub fn start_over() {
   forget_this_hour()
   @bookmark.set(Bookmark())

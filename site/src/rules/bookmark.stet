@@ -41,3 +41,11 @@ pub fn Bookmark.pass_hour(edit self, earlier: [Point?], aim: Point?) {
 
   if @aims == earlier and @hour() < moonset { @aims.push(aim) }
 }
+
+// Begins a new night after moonset. Nobody is asked first, so an unfinished night has to be kept.
+pub fn Bookmark.rise_again(edit self) {
+  claim if old @aims.size < 8 { identical(self, old self) }
+  claim if old @aims.size >= 8 { @aims.is_empty() and @held.details.is_empty() }
+
+  self = Bookmark()
+}
