@@ -47,5 +47,5 @@ pub fn Bookmark.rise_again(edit self) {
   claim if old @aims.size < 8 { identical(self, old self) }
   claim if old @aims.size >= 8 { @aims.is_empty() and @held.details.is_empty() }
 
-  self = Bookmark()
+  if @hour() == moonset { self = Bookmark() }
 }
