@@ -19,6 +19,19 @@ test "three details can be held, and a fourth only by letting one go" {
   expect tab.count(css(".details button")) == 0
 }
 
+test "what was left in the kitchen at nine can't be picked up through the roof at ten" {
+  tab = open_night()
+  tab.click("a jam jar")
+  shine(tab, ["the gate"])
+  expect text_of(tab, ".details button") == "a jam jar | a matchbox | a fiddle | a midwife’s watch"
+
+  // What she did carry up can be put down by mistake, and taken again.
+  tab.click("a jam jar")
+  tab.reload()
+  tab.click("a jam jar")
+  expect text_of(tab, ".glimpse h4") == "A jam jar"
+}
+
 test "from high up, only those who carry a held detail are ever named" {
   set_time_limit(2m)
   tab = open_night()
