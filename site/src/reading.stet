@@ -23,6 +23,7 @@ var leaving: Bookmark? = none
 live place = @leaving else @bookmark.value
 live aims = @place.aims
 pub live held = @place.held
+pub live offered = Detail.all.filter(detail => @place.offers(detail))
 pub live night = world.moonrise.after(@aims, world.roads)
 
 // The night an hour later, while this hour is being played out.

@@ -107,6 +107,11 @@ test "a bookmark can't hold a detail that hasn't been seen yet" {
   expect text_of(in_time, ".glimpse p").starts_with("Ezra Sallow can no longer close his fingers")
 }
 
+test "a bookmark can't hold a detail that was left behind" {
+  tab = open_bookmark(`{"aims":[null],"held":{"details":["jar"]},"left_behind":["jar"]}`)
+  expect text_of(tab, "h2") == "Nine o’clock" and tab.count(css(".glimpse")) == 0
+}
+
 // In the tests that pass `is_heard: false`, another tab saves while this one is frozen, and so
 // doesn't hear of it.
 test "a tab that missed a fresh start can't take a detail that hasn't been seen yet" {

@@ -44,7 +44,7 @@ view Offer() {
     }
   </p>
   <div class="choices warm">
-    for detail in Detail.all.filter(it => it.is_in_reach(@hour)) {
+    for detail in reading.offered {
       is_held = reading.held.has(detail)
       <button
         aria-pressed={is_held}
