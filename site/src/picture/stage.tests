@@ -1,4 +1,5 @@
 import test_tabs { BrowserTab, TestColor, css, wait }
+import ../country/people { world }
 import ../helpers { open_bookmark, open_night, pass_hour, pixel_of, shine, text_of }
 import ../rules/hours { Height }
 
@@ -207,4 +208,22 @@ test "while the hour goes by, whoever is lit is seen to take their new way" {
   // Joss has gone to the thorn tree, and not to the fell.
   expect text_of(tab, "h2") == "Eleven o’clock"
   expect color_at_eleven(tab, -620, -1850) == (143, 227, 255)
+}
+
+// Footsteps are gold, and nothing else out of doors has much red in it.
+fn is_footstep(color: TestColor) -> Bool { color.r > 130 }
+
+test "a wide window doesn't show a part of Joss's path that a touch can't light" {
+  tab = open_night()
+  tab.resize(1920, 1080)
+  wait(2s)
+
+  // This is where he goes up the back lane, to the east of the garden.
+  path = world.moonrise.lives[0].path(0, world.roads)
+  step = path.first_where(it => it.at.x > 186 and it.at.y < 40) else panic("he passes the house")
+  (x, y) = pixel_of(tab, step.at.x, step.at.y)
+  is_drawn = is_footstep(tab.color_at(css("#sky"), x, y))
+  tab.point_at(css("#sky"), x, y)
+  tab.pointer_down()
+  expect is_drawn == text_of(tab, ".forecast").ends_with("one person’s path.")
 }
