@@ -227,3 +227,30 @@ test "a wide window doesn't show a part of Joss's path that a touch can't light"
   tab.pointer_down()
   expect is_drawn == text_of(tab, ".forecast").ends_with("one person’s path.")
 }
+
+test "in a window of any shape, no footstep is drawn that the light can't be put on" {
+  set_time_limit(3m)
+  (width, height) = each((1500, 500), (900, 1400))
+  var out_of_reach = 0
+  for hour in 0..=4 {
+    tab = open_at(hour)
+    tab.resize(width, height)
+    wait(2s)
+    night = world.moonrise.after(List.filled(hour, none), world.roads)
+    box = tab.bounding_box(css("#sky"))
+    camera = Camera(F64(hour), box.width, box.height)
+    steps = scene_of(night, none, world.roads).footsteps.filter(step => {
+      camera.shows(step.at, 0) and not step.is_lit_by(night.height().light_on(step.at))
+    })
+
+    out_of_reach += steps.size
+    for i in 0..steps.size by 7 {
+      at = steps[i].at
+      expect not is_footstep(tab.color_at(css("#sky"), camera.left_of(at), camera.top_of(at)))
+    }
+
+    tab.close()
+  }
+
+  expect out_of_reach > 0
+}
