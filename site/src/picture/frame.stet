@@ -55,6 +55,8 @@ pub fn paint(pen: Pen, camera: Camera, clouds: CanvasPattern, frame: Frame) {
   if closeness == 0.0 {
     markers.paint_rings(pen, camera, frame.scene, frame.held, frame.motion.progress)
   }
+
+  sky.paint_edges(pen, camera)
 }
 
 fn paint_kitchen(pen: Pen, camera: Camera, frame: Frame) {

@@ -72,6 +72,21 @@ pub fn paint_clouds(pen: Pen, camera: Camera, clouds: CanvasPattern, seconds: F6
   }
 }
 
+// The moon's sight is a square, so the ends of a longer canvas fade into the night. They are gone
+// within a light's radius of that square, so she can light whatever still shows.
+pub fn paint_edges(pen: Pen, camera: Camera) {
+  (x, y) = (camera.width / 2.0, camera.height / 2.0)
+  gone = 1.15 * min(x, y)
+  (east, south) = if x > y { (gone, 0.0) } else { (0.0, gone) }
+  edges = pen.create_linear_gradient(x - east, y - south, x + east, y + south)
+  for (at, alpha) in [(0.0, 1.0), (0.03, 0.6), (0.06, 0.2), (0.1, 0.0)] {
+    for stop in [at, 1.0 - at] { edges.add_color_stop(stop, "rgb(11 16 36 / {alpha})") }
+  }
+
+  pen.fill_style = edges
+  pen.fill_rect(0, 0, camera.width, camera.height)
+}
+
 // Rubs out the dark, and lets down a beam. `slant` is 1 for a moon in the east, and -1 in the west.
 pub fn paint_gap(pen: Pen, gap: Gap, slant: F64) {
   (x, y, radius) = (gap.x, gap.y, gap.radius)
