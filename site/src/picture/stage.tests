@@ -1,5 +1,6 @@
 import test_tabs { BrowserTab, TestColor, css, wait }
 import ../country/people { world }
+import ../country/spots { spots_at }
 import ../helpers { open_bookmark, open_night, pass_hour, pixel_of, shine, text_of }
 import ../rules/hours { Height }
 
@@ -253,4 +254,16 @@ test "in a window of any shape, no footstep is drawn that the light can't be put
   }
 
   expect out_of_reach > 0
+}
+
+test "the keyboard can light Joss's way home at three o'clock, as a mouse can" {
+  tab = open_at(6, held: `"bell"`)
+  for spot in spots_at(:streets) {
+    tab.click(spot.name)
+    expect not text_of(tab, ".forecast").contains("Joss")
+  }
+
+  tab.click("the fell")
+  for key in ["down", "down", "right"] { tab.press_in(css("#sky"), key) }
+  expect text_of(tab, ".forecast").contains("Joss’s")
 }
