@@ -1,7 +1,9 @@
+import json
 import test_tabs { BrowserTab, TestColor, css, wait }
 import ../country/people { world }
 import ../country/spots { spots_at }
 import ../helpers { open_bookmark, open_night, pass_hour, pixel_of, shine, text_of }
+import ../rules/bookmark { Bookmark }
 import ../rules/hours { Height }
 
 with test_tabs
@@ -266,4 +268,19 @@ test "the keyboard can light Joss's way home at three o'clock, as a mouse can" {
   tab.click("the fell")
   for key in ["down", "down", "right"] { tab.press_in(css("#sky"), key) }
   expect text_of(tab, ".forecast").contains("Joss’s")
+}
+
+test "at every height, the arrow keys move the light every way, and can't step over a footstep" {
+  set_time_limit(3m)
+  (hour, (across, down, sign)) = (each(0..=4), each(("right", "down", 1), ("left", "up", -1)))
+  (tab, height) = (open_at(hour), Height.all[hour])
+  start = spots_at(height)[0]
+  tab.click(start.name)
+  for key in [across, down] { tab.press_in(css("#sky"), key) }
+  tab.click(css("#onward"))
+
+  saved = json.decode<Bookmark>(tab.stored(:local, "bookmark") else "")
+  moved = saved.aims[hour] else panic("the clouds were parted")
+  expect 0 < sign * (moved.x - start.at.x) <= height.light_radius
+  expect 0 < sign * (moved.y - start.at.y) <= height.light_radius
 }
