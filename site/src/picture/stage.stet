@@ -112,14 +112,32 @@ fn aim(event: PointerEvent) {
   reading.aim_at(Camera(@motion.altitude, event.width, event.height).ground_at(event.x, event.y))
 }
 
+// An arrow key moves the light by half its radius. If the clouds are shut, it starts in the middle.
+fn nudge(event: KeyEvent) {
+  if event.alt or event.ctrl or event.meta { return }
+  height = reading.night.height()
+  (from, stride) = (reading.aim else height.middle(), height.light_radius / 2)
+  reading.aim_at(match event.key {
+    "ArrowLeft" => from.moved(-stride, 0)
+    "ArrowRight" => from.moved(stride, 0)
+    "ArrowUp" => from.moved(0, -stride)
+    "ArrowDown" => from.moved(0, stride)
+    else => return
+  })
+
+  event.prevent_default()
+}
+
 pub view Stage() {
   <div class="stage" class.choosing={reading.is_choosing}>
     <canvas id="land" aria-hidden="true"></canvas>
     <canvas
       id="sky"
       role="img"
+      tabindex="0"
       aria-label="{voice.in_sight(reading.night.height())}, as the moon sees it"
       on.mount={await animate(element)}
+      on.keydown={nudge(event)}
       on.pointerdown={
         @is_dragging = event.button == 0
         if @is_dragging { aim(event) }

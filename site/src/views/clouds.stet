@@ -9,7 +9,7 @@ pub view Chooser() {
   <section class="chooser" aria-labelledby="chooser-title">
     <h3 id="chooser-title">"Part the clouds"</h3>
     <p class="hint">
-      "Touch the picture anywhere, or choose a place."
+      "Choose a place, or touch the picture anywhere. On the picture, the arrow keys move my light."
       if reading.night.hour() <= 2 {
         " The dotted lines are where people mean to walk this hour. If I light one of those steps,"
         " they may think again. Not everybody wants to be seen."
