@@ -50,3 +50,17 @@ test "there are words for every hour that a detail can be held, and for every tu
     }
   }
 }
+
+// Everybody is counted at moonrise, so a birth before moonset would make the counts one short.
+test "the baby at Harle farm is only ever spoken of as still to come" {
+  stops = plans_in(neighbours.martha()).flat_map(plan => plan.stops + [plan.morning])
+  sentences = stops.flat_map(stop => sentences_in(stop.closely))
+  signs = ["baby", "girl", "pulse", "it’s over", "minute old"]
+  of_the_baby = sentences.filter(it => signs.any(sign => it.contains(sign)))
+  expect of_the_baby.size >= 2
+  for sentence in of_the_baby { expect sentence.contains(" will ") }
+}
+
+fn sentences_in(passage: Str) -> List<Text> {
+  passage.replace("\n", " ").split('.').list().map(it => "{it}")
+}
