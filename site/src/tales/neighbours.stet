@@ -126,6 +126,7 @@ fn ezra_plays() -> Plan {
   }
 }
 
+// Whatever the moon does, the baby comes just after moonset, so that nobody is missing from a count.
 pub fn martha() -> Plan {
   Plan {
     purpose: "feel her way to a birth at High Harle",
@@ -145,19 +146,19 @@ pub fn martha() -> Plan {
         Martha is feeling for the signpost, to read it with her fingers.
         """),
       stop(:harle_farm_gate, :walking, """
-        Martha is at the farm gate, and can hear that she is late.
+        Martha is at the farm gate, wet through, and can’t find the latch.
         """),
       stop(:harle_farm, :visiting, """
-        Martha times a very small pulse with it. There’s nothing else left to do.
+        Martha has hung it by the fire to dry. She has been given the soft chair.
         """),
       stop(:harle_farm, :visiting, """
-        Martha is using it to time the father, who has fainted now that it’s over.
+        It’s in Martha’s lap. She has been five hours on the road, and is only resting her eyes.
         """),
     ],
-    morning: stop(:harle_farm, :visiting, """
-      Martha Oke was too late, and the baby at Harle farm, who has missed my counting too, was
-      delivered by a father who has only ever done lambs. Everyone is well. He will be telling it
-      for the rest of his life.
+    morning: stop(:harle_farm, :asleep, """
+      Martha Oke is asleep at Harle farm, and nothing can wake her. One minute after I have set, too
+      late for my counting, a baby will be delivered by a father who has only ever done lambs.
+      Everyone will be well, and he will be telling it for the rest of his life.
       """),
     forks: [
       Fork {
@@ -187,9 +188,9 @@ fn martha_runs() -> Plan {
       stop(:harle_farm, :visiting, "Now, says Martha. Now, and again."),
     ],
     morning: stop(:harle_farm, :visiting, """
-      Martha Oke was in good time, and there is a girl at Harle farm, not one minute old. She has
-      come too late for my counting. They ask Martha how she got there so fast, and when she tells
-      them, they decide on Selina.
+      Martha Oke was in good time, and has everything ready. One minute after I have set, too late
+      for my counting, there will be a girl at Harle farm. They will ask Martha how she got there so
+      fast, and when she tells them, they will decide on Selina.
       """),
   }
 }
