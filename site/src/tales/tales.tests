@@ -64,3 +64,17 @@ test "the baby at Harle farm is only ever spoken of as still to come" {
 fn sentences_in(passage: Str) -> List<Text> {
   passage.replace("\n", " ").split('.').list().map(it => "{it}")
 }
+
+test "a light that comes after Ida has left her note can't change what it says" {
+  endings = plans_in(ida.plan()).filter(plan => plan.token == :note)
+  notes = endings.map(plan => quotation_in(plan.morning.closely))
+  expect notes.size == 2
+  for note in notes {
+    expect note == "Gone to be a nurse. Sorry. The hens need grit."
+  }
+}
+
+fn quotation_in(passage: Str) -> Text {
+  rest = passage.cut_text("“").1 else panic("something is quoted")
+  rest.cut_text("”").0.replace("\n", " ")
+}
