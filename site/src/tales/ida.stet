@@ -2,6 +2,8 @@
 import ../rules/plan { Fork, Plan }
 import ./tale { stop }
 
+const note = "“Gone to be a nurse. Sorry. The hens need grit.”"
+
 pub fn plan() -> Plan {
   Plan {
     purpose: "slip away to the three o’clock train",
@@ -38,9 +40,9 @@ pub fn plan() -> Plan {
         """),
     ],
     morning: stop(:carriage, :on_the_train, """
-      Ida’s chair is empty. They have found the note under the teapot: “Gone to be a nurse. Sorry.
-      The hens need grit.” Joss reads it twice, and turns it over in case there’s more. She will be
-      a very good nurse, and it will be Christmas before any of them knows what to say.
+      Ida’s chair is empty. They have found the note under the teapot: {note} Joss reads it twice,
+      and turns it over in case there’s more. She will be a very good nurse, and it will be
+      Christmas before any of them knows what to say.
       """),
     forks: [
       Fork {
@@ -147,9 +149,9 @@ fn letter() -> Plan {
         """),
     ],
     morning: stop(:carriage, :on_the_train, """
-      Ida’s chair is empty, and the note under the teapot says only “Gone to be a nurse. Sorry.” It
-      is a bad few minutes. But the milk cart is already on the pass, with six pages tucked between
-      the churns, and Joss will carry those in his hat until they fall apart.
+      Ida’s chair is empty, and the note under the teapot says only {note} It is a bad few minutes.
+      But the milk cart is already on the pass, with six pages tucked between the churns, and Joss
+      will carry those in his hat until they fall apart.
       """),
   }
 }
