@@ -17,3 +17,9 @@ test "every sentence is true, wherever the light has fallen" (choices: [(i8, i8)
     }
   }
 }
+
+test "a valley isn't said to hold those who have left it" {
+  // At two o'clock Ida is at Coldwater Halt and Martha at High Harle, but they count in Withydale.
+  night = world.moonrise.after(List.filled(5, none), world.roads)
+  expect account_of(tell(night, Held()).summaries[0]).contains("is home to seventy-three people")
+}
