@@ -79,6 +79,11 @@ pub fn expect_true_of(account: Str, members: [Life]) {
     .replace(", and", ".")
   found = numbers_in(plain)
   expect found[0].0 == members.size
+
+  // These are the people who belong there, and not those who are there now, so it has to say so.
+  size = number(members.size)
+  is_one_household = members.all(life => life.person.home == members[0].person.home)
+  expect account.contains(if is_one_household { " are {size}" } else { " is home to {size} " })
   for (count, words) in found[1..] {
     expect count == members.count(life => is_so(life, words.trim()))
   }
