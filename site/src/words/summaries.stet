@@ -14,7 +14,8 @@ pub fn name_of(group: Group) -> Text {
   }
 }
 
-// What stands between a group's name and its size. These say nothing of what anyone is doing.
+// What stands between a group's name and its size. These say nothing of what anyone is doing, or of
+// where they have got to.
 fn link(group: Group) -> Str {
   match group {
     :house(0) => ", whose kitchen it is, are"
@@ -24,14 +25,14 @@ fn link(group: Group) -> Str {
     :house(4) => ", across from them, are"
     :house(5) => ", on the way to the orchard, are"
     :house(_) => " are"
-    :street(0) => ", with its crooked chimneys, has"
-    :street(1) => ", going soberly uphill, has"
-    :street(2) => ", which smells of cold iron, has"
-    :street(3) => ", down in the damp, has"
-    :valley(0) => ", a crease with a thread of river in it, holds"
-    :valley(1) => ", where the railway stops, holds"
-    :valley(2) => ", up among the slates, holds"
-    else => " holds"
+    :street(0) => ", with its crooked chimneys, is home to"
+    :street(1) => ", going soberly uphill, is home to"
+    :street(2) => ", which smells of cold iron, is home to"
+    :street(3) => ", down in the damp, is home to"
+    :valley(0) => ", a crease with a thread of river in it, is home to"
+    :valley(1) => ", where the railway stops, is home to"
+    :valley(2) => ", up among the slates, is home to"
+    else => " is home to"
   }
 }
 
@@ -63,5 +64,5 @@ test "a summary reads as a few sentences" {
   expect account_of(Summary { group: :house(1), people: 2, counts: [asleep], turned: 0 })
     == ", nearest the pump, are two, and both of them are asleep."
   expect account_of(Summary { group: :everyone, people: 3, counts: [fishing, asleep], turned: 1 })
-    == " holds three people. Two are asleep and one is fishing. One has had a change of plan tonight."
+    == " is home to three people. Two are asleep and one is fishing. One has had a change of plan tonight."
 }
