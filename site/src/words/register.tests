@@ -42,12 +42,12 @@ test "every entry is true of the people under it" (choices: [(i8, i8); 8], hour:
   expect checked(outline(night), night).size == night.lives.size
 }
 
-test "each valley is listed under its own name, with its own streets" {
-  listed = outline(world.moonrise).children.sorted_by(it => it.id[..])
+test "each valley is listed under its own name, with its own streets, in the moon's order" {
+  listed = outline(world.moonrise).children
   expect listed.map(it => it.label) == Valley.all.map(it => "{it.title}")
   for i, valley in Valley.all {
-    expect listed[i].children.map(it => it.label).sorted()
-      == valley.streets.split(',').list().map(it => "{it}").sorted()
+    expect listed[i].children.map(it => it.label)
+      == valley.streets.split(',').list().map(it => "{it}")
   }
 }
 
