@@ -18,7 +18,10 @@ fn id_of(group: Group) -> Text {
 }
 
 fn parts_of(group: Group) -> List<Group> {
-  homes = atlas.houses.map(house => house.address).filter(home => group.has(home))
+  homes = atlas.houses
+    .map(house => house.address)
+    .filter(home => group.has(home))
+    .sorted_by(home => (home.valley, home.street))
   parts: List<Group> = homes.filter_map(home => match group {
     :everyone => Group.valley(home.valley)
     :valley(_) => Group.street(home.street)
