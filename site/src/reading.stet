@@ -36,9 +36,7 @@ pub live held_reached = held_in_light(@night, @held, @light, world.roads)
 pub live is_choosing = @coming is none and not @night.is_over()
 
 // The night as it was when an earlier hour struck.
-pub fn night_at(hour: Int) -> Night {
-  world.moonrise.after(@aims[..min(hour, @aims.size)], world.roads)
-}
+pub fn night_at(hour: Int) -> Night { world.moonrise.after(@aims[..hour], world.roads) }
 
 pub fn aim_at(spot: Point?) {
   if @is_choosing { @aim = @night.light_on(spot).map(beam => beam.center) }

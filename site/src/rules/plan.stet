@@ -30,7 +30,7 @@ pub fn Plan.stop_at(self, hour: Int, since: Int) -> Stop {
   claim if hour < 8 and 0 <= elapsed < @stops.size { result == @stops[elapsed] }
   claim if hour < 8 and elapsed >= @stops.size { result == @stops.last() }
 
-  if hour >= moonset { @morning } else { @stops[(hour - since).clamp(0, @stops.size - 1)] }
+  if hour >= moonset { @morning } else { @stops[min(hour - since, @stops.size - 1)] }
 }
 
 pub fn Fork.is_open(self, hour: Int) -> Bool {

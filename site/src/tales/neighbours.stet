@@ -126,7 +126,8 @@ fn ezra_plays() -> Plan {
   }
 }
 
-// Whatever the moon does, the baby comes just after moonset, so that nobody is missing from a count.
+// Whatever the moon does, the baby comes just after moonset, so that nobody is missing from a
+// count.
 pub fn martha() -> Plan {
   Plan {
     purpose: "feel her way to a birth at High Harle",

@@ -21,7 +21,7 @@ pub view KitchenTalk() {
 }
 
 pub view Summaries(telling: Telling) {
-  <p class="outcome">{light.outcome(reading.night, max(reading.night.hour() - 1, 0))}</p>
+  <p class="outcome">{light.outcome(reading.night, reading.night.hour() - 1)}</p>
   <div class="summaries">
     for i, summary in telling.summaries key i {
       <p><b>{summaries.name_of(summary.group)}</b>{summaries.account_of(summary)}</p>

@@ -54,14 +54,15 @@ pub fn outline(night: Night, group: Group = :everyone) -> Item {
 
 // What can be said of the item with this id. A group is told as it would be from its own height.
 pub fn entry(night: Night, id: Str) -> Text {
+  if id == id_of(:everyone) { return group_entry(night, :everyone, :country) }
   (kind, rest) = id.cut(' ')
-  number = rest?.to_int() else 0
+  number = rest?.to_int() else panic("every other id ends in a number")
   match kind {
     "person" => person_entry(night.lives[number])
     "house" => group_entry(night, :house(number), :households)
     "street" => group_entry(night, :street(number), :streets)
     "valley" => group_entry(night, :valley(number), :valleys)
-    else => group_entry(night, :everyone, :country)
+    else => panic("the outline has no other kind of id")
   }
 }
 
