@@ -4,14 +4,17 @@ A bedtime story in which you are the moon. At nine o'clock you can see one kitch
 word. Each hour you climb, and the four people in it blur into a household, a street, a valley and
 at last one figure for the whole country. At five you set, and find out what you did to them.
 
-- **Hold up to three details,** such as a jam jar or a railway ticket. You can choose at nine and at
-  ten. You'll be able to follow whoever carries them from any height.
-- **Part the clouds** once an hour. Touch or drag on the picture, or choose a place by name. The
-  dotted lines are where people mean to walk, and the higher you are, the wider your light falls.
+- **Hold up to three details,** such as a jam jar or a railway ticket. What you leave in the kitchen
+  at nine is lost. At ten you can swap what you have for the neighbours' things. You'll be able to
+  follow whoever carries them from any height.
+- **Part the clouds** once an hour. Touch or drag on the picture, give it the focus and use the
+  arrow keys, or choose a place by name. The dotted lines are where people mean to walk, and the
+  higher you are, the wider your light falls.
 - **At moonset,** each ending is traced to the choice that caused it. The seven tales have 23
   endings between them. "Look beneath the numbers" then opens any hour, down to each person.
 
-A night takes about ten minutes, and the browser keeps your place.
+A night takes about ten minutes, and the browser keeps your place. A detail is saved when you take
+it, and your light when you move on to the next hour.
 
 It's written in Stet, whose pages are experimental. It has only been tried in Chromium.
 
@@ -20,6 +23,21 @@ It's written in Stet, whose pages are experimental. It has only been tried in Ch
     stet prove
     stet release        # writes the site to site/dist
 
+## Open questions for the owner
+
+1. **Is it three details at a time, or three in all?** It's three at a time. At ten a reader can
+   swap, and so can read that hour's passage for six. Three in all would mean that whoever fills
+   their hands in the kitchen can never follow a neighbour.
+2. **Should Far Ember be told of at midnight and at two?** Part of it is in the picture's corner,
+   and the light can turn its people, but the moon tells of three valleys and calls that spot "east
+   of High Harle". She could tell of four, or it could be moved, which would change saved nights.
+3. **Should the register keep a lost neighbour's secret?** After moonset it gives everyone's plan,
+   including those of whom the moon has just said "that's all I know".
+4. **Should moonset say how many the last light reached and turned?** Every other hour's is told.
+   The last shows only in the endings and the night's total.
+5. **Should garden paths go round the houses?** At 39 houses outside Pump Lane, footsteps that count
+   as out of doors are drawn across the house. Moving them would change saved nights.
+
 ## The rules that it keeps
 
 The proofs stop at the values that the page is given. What it then writes and draws is only tested,
@@ -27,7 +45,7 @@ and so is handing each rule the right night. A proof says nothing of a call that
 would if a plan named a place that isn't on the map.
 
 **Every summary is true of the lives beneath it.** People are counted with their home, wherever they
-have got to.
+have got to, and the sentences say so. Nobody is born or dies before moonset.
 
 - Proved: a summary's total, each of its counts, and its count of those who changed plans are exact.
   Nobody in the group is left out or counted twice. As she climbs, the moon tells of each household
@@ -40,21 +58,22 @@ have got to.
 
 **Only the details that you hold are reported closely from high up.**
 
-- Proved: no more than three are held, none is held before it has been seen, and a change that's
-  asked for after ten o'clock is refused. The close reports that are worked out for an hour are for
-  just the held details. Each is its owner's passage for that hour, and has a reason just when they
-  turned in the last hour, which is the reason for that turn. A summary of a street doesn't say what
-  anyone who is awake indoors is doing, one of a valley says only asleep, indoors or out, and the
-  country's says only asleep or awake. The details that the forecast is given are just the held ones
-  whose owners the light would reach.
+- Proved: no more than three are held at a time, none is held before it has been seen or after the
+  moon has moved on without it, and a change that's asked for after ten o'clock is refused.
+- Proved: the close reports that are worked out for an hour are for just the held details. Each is
+  its owner's passage for that hour, and has a reason just when they turned in the last hour, which
+  is the reason for that turn. A summary of a street doesn't say what anyone who is awake indoors is
+  doing, one of a valley says only asleep, indoors or out, and the country's says only asleep or
+  awake. The details that the forecast is given are just the held ones whose owners the light would
+  reach.
 - Proved: there is no ending before moonset. Then there is one for each of the family and each held
   neighbour, and no other. It has a cause for each of their turns, in order, with that turn's hour
   and reason, the light that fell in that hour, and how many people it turned.
 - Checked as the page opens: a saved place that holds too much, or something that can't have been
-  seen yet, is set aside, and the night begins again.
-- Only tested: who carries each detail and when it's first seen, that the page offers no change of
-  details after ten, and that from high up it names and rings nobody else, keeps the kitchen's roof
-  on, and doesn't offer the register.
+  seen yet, or that it lists as left behind, is set aside, and the night begins again.
+- Only tested: who carries each detail and when it's first seen, that the page offers nothing that
+  was left behind and no change after ten, and that from high up it names and rings nobody else,
+  keeps the kitchen's roof on, and doesn't offer the register.
 
 **People change their plans only when the light reaches their path.** A path is the footsteps that
 someone means to take this hour, or the one that they stand on. Light doesn't get under a roof.
@@ -67,13 +86,17 @@ someone means to take this hour, or the one that they stand on. Light doesn't ge
 - Proved: a whole night is those hours in order, each with the light that was chosen for it, and a
   later hour never rewrites an earlier one. The light has the size that's set for the moon's height,
   which grows as she climbs. A choice is saved only if the saved choices are still those that it
-  followed, so a tab that has fallen behind can't wind the night back, except by starting over.
+  followed, and "Rise again" forgets only a night that is over. So a tab that has fallen behind
+  can't wind the night back, except by "Start over", which asks first.
 - Only tested: the five sizes themselves, that no light is small enough to fall between two
-  footsteps, that the light is drawn where it falls, the sentences that say where it fell and what
-  it did, and that every ending can be reached.
+  footsteps, that the light is drawn where it falls, that it can be put on any footstep that's
+  drawn, that a choice is saved at once, the sentences that say where it fell and what it did, and
+  that every ending can be reached.
 
-Someone whose mind is made up can be reached and carry on, so the page gives both counts. Whether
-the passages of a tale agree with each other has only been checked by reading.
+Someone whose mind is made up can be reached and carry on, so the page gives both counts. Apart
+from Ida's note and the hour of the baby's birth, whether the passages agree with each other has
+only been checked by reading. A browser has no lock on its storage, so if two tabs save within a few
+milliseconds, one change may be lost.
 
 ## The code
 
