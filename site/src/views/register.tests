@@ -45,3 +45,16 @@ test "the register opens each of the nine hours" {
     expect text_of(tab, ".entry").starts_with("Joss Tolley is {doing}.")
   }
 }
+
+test "the register can be walked by keyboard, and goes quietly if another tab begins a new night" {
+  tab = open_bookmark(`{"aims":[null,null,null,null,null,null,null,null]}`)
+  tab.click("Look beneath the numbers")
+  for _ in 0..2 { tab.click(css("[role=treeitem]", showing: "Joss Tolley")) }
+  for key in ["down", "space", "left", "left", "enter", "end", "right", "*", "home", "enter"] {
+    tab.press(key)
+    expect text_of(tab, ".entry") != ""
+  }
+
+  open_night().click("Rise again")
+  expect text_of(tab, "h2") == "Nine o’clock" and tab.count(css(".register")) == 0
+}
