@@ -23,20 +23,15 @@ It's written in Stet, whose pages are experimental. It has only been tried in Ch
     stet prove
     stet release        # writes the site to site/dist
 
-## Open questions for the owner
+## Rules and limits that the owner has settled
 
-1. **Is it three details at a time, or three in all?** It's three at a time. At ten a reader can
-   swap, and so can read that hour's passage for six. Three in all would mean that whoever fills
-   their hands in the kitchen can never follow a neighbour.
-2. **Should Far Ember be told of at midnight and at two?** Part of it is in the picture's corner,
-   and the light can turn its people, but the moon tells of three valleys and calls that spot "east
-   of High Harle". She could tell of four, or it could be moved, which would change saved nights.
-3. **Should the register keep a lost neighbour's secret?** After moonset it gives everyone's plan,
-   including those of whom the moon has just said "that's all I know".
-4. **Should moonset say how many the last light reached and turned?** Every other hour's is told.
-   The last shows only in the endings and the night's total.
-5. **Should garden paths go round the houses?** At 39 houses outside Pump Lane, footsteps that count
-   as out of doors are drawn across the house. Moving them would change saved nights.
+- It's three details at a time, and not three in all. At ten a reader can swap, and so can read that
+  hour's passage for six.
+- At midnight and two the moon tells of three valleys. Far Ember is at the edge of her sight, and
+  can be lit, but has no name or summary then.
+- After moonset the register gives everyone's plan, held or not. It never gives a close passage.
+- At 39 houses outside Pump Lane, a garden path that counts as out of doors is drawn across the
+  house. The paths stay where they are, since moving them would change saved nights.
 
 ## The rules that it keeps
 
