@@ -1,3 +1,4 @@
+import ../rules/ground { Point, point }
 import ../rules/hours { Height, moonset }
 import ../rules/telling { group_of }
 
@@ -75,5 +76,30 @@ test "a house is in one street, and a street in one valley" {
     home = life.person.home
     expect home == atlas.houses[home.house].address
     expect home.valley == Int(atlas.streets[home.street].valley)
+  }
+}
+
+// Only the reader's choices are saved, so a change to the map or the plans would rewrite their
+// night.
+test "a saved night reaches and turns the same people as it always has, and ends the same" {
+  aims: List<Point?> = [
+    point(118, 16), point(-10, -340), point(1090, 400), point(1150, 300), point(6100, 1100),
+    point(6650, 2900), point(-280, 1320), point(0, 10),
+  ]
+
+  night = world.moonrise.after(aims, world.roads)
+  expect night.past.map(it => it.reached) == [1, 1, 16, 6, 19, 4, 1, 3]
+  expect List.filled_by(moonset, hour => night.count_turned(hour)) == [1, 1, 16, 4, 16, 0, 1, 1]
+  expect night.lives.sum(life => life.turns.sum(turn => life.person.id * (turn.hour + 1))) == 9950
+  for id, opening in [
+    "Duchess is in the kitchen, which is not allowed. “Behind me",
+    "Kit is wet to the knees",
+    "Ida is in her chair with the bag",
+    "“He can have two",
+    "Wilf Dunnock is to be married",
+    "Ezra Sallow’s hands will hurt",
+    "Martha Oke was in good time",
+  ] {
+    expect night.lives[id].now.closely.starts_with(opening)
   }
 }
