@@ -1,0 +1,61 @@
+// Reads the picture back from its pixels.
+import json
+import math { tau }
+import test_tabs { BrowserTab, TestColor, css, wait }
+import ../helpers { open_bookmark }
+import ../rules/ground { Point }
+import ../rules/held { Detail }
+import ../rules/hours { Hour, height_at }
+import ./camera { Camera }
+import ./crowd
+
+pub const windows = [(1280, 800), (1920, 1080), (390, 800)]
+
+// Opens the night at an hour. The clouds stayed shut in the hours that have no aim.
+pub fn open_picture(hour: Hour, aims: [Point?], held: [Detail], window: (Int, Int)) -> BrowserTab {
+  chosen = json.encode(List.filled_by(hour, i => aims.get(i) else none))
+  details = held.map(it => "\"{it.name}\"").join(",")
+  tab = open_bookmark(`{"aims":` + chosen + `,"held":{"details":[` + details + `]}}`)
+  tab.resize(window.0, window.1)
+  wait(2s)
+  tab
+}
+
+pub fn camera_of(tab: BrowserTab, hour: Hour) -> Camera {
+  box = tab.bounding_box(css("#sky"))
+  Camera(F64(Int(height_at(hour))), box.width.round(), box.height.round())
+}
+
+// The color of the rings, or nearly, since a thin line takes on some of what is behind it.
+pub fn is_rose(color: TestColor) -> Bool { color.r > 190 and color.g + 8 < color.b < color.r }
+
+fn is_rose_at(tab: BrowserTab, camera: Camera, x: F64, y: F64) -> Bool {
+  0.0 <= x < camera.width and 0.0 <= y < camera.height and is_rose(tab.color_at(css("#sky"), x, y))
+}
+
+pub fn ring_radius(camera: Camera) -> F64 { 8.0 + 26.0 * camera.scale }
+
+// Whether someone who stands at this spot has a ring on every side of them.
+pub fn has_ring(tab: BrowserTab, camera: Camera, spot: Point) -> Bool {
+  (x, y) = (camera.left_of(spot), camera.top_of(spot) - crowd.middle_of_figure(camera))
+  [0.0, 0.25, 0.5, 0.75].all(turn => [0.0, -0.7, 0.7].any(slack => {
+    radius = ring_radius(camera) + slack
+    is_rose_at(tab, camera, x + radius * (tau * turn).cos(), y + radius * (tau * turn).sin())
+  }))
+}
+
+// The pixel that is `inset` pixels inside the edge of the moon's sight, on the way to a spot.
+pub fn edge_toward(camera: Camera, spot: Point, inset: F64) -> (F64, F64) {
+  (east, south) = (F64(spot.x) - camera.x, F64(spot.y) - camera.y)
+  part = (min(camera.width, camera.height) / 2.0 - inset) / max(east.abs(), south.abs())
+  (camera.width / 2.0 + east * part, camera.height / 2.0 + south * part)
+}
+
+// Whether the line from the middle of the picture toward a spot is rose where it meets the edge.
+pub fn has_pointer(tab: BrowserTab, camera: Camera, spot: Point) -> Bool {
+  [7.0, 10.0, 13.0].all(inset => {
+    (x, y) = edge_toward(camera, spot, inset)
+    color = tab.color_at(css("#sky"), x, y)
+    is_rose(color) and color.a > 245
+  })
+}
