@@ -35,13 +35,23 @@ fn is_rose_at(tab: BrowserTab, camera: Camera, x: F64, y: F64) -> Bool {
 
 pub fn ring_radius(camera: Camera) -> F64 { 8.0 + 26.0 * camera.scale }
 
-// Whether someone who stands at this spot has a ring on every side of them.
+// Whether someone who stands at this spot has a ring round them. It's looked for in eight
+// directions, since it takes on another color where it crosses a lit window.
 pub fn has_ring(tab: BrowserTab, camera: Camera, spot: Point) -> Bool {
   (x, y) = (camera.left_of(spot), camera.top_of(spot) - crowd.middle_of_figure(camera))
-  [0.0, 0.25, 0.5, 0.75].all(turn => [0.0, -0.7, 0.7].any(slack => {
-    radius = ring_radius(camera) + slack
-    is_rose_at(tab, camera, x + radius * (tau * turn).cos(), y + radius * (tau * turn).sin())
-  }))
+  var misses = 0
+  for eighth in 0..8 {
+    angle = tau * F64(eighth) / 8.0
+    is_there = [0.0, -0.7, 0.7].any(slack => {
+      radius = ring_radius(camera) + slack
+      is_rose_at(tab, camera, x + radius * angle.cos(), y + radius * angle.sin())
+    })
+
+    if not is_there { misses += 1 }
+    if misses > 2 { return false }
+  }
+
+  true
 }
 
 // The pixel that is `inset` pixels inside the edge of the moon's sight, on the way to a spot.

@@ -1,6 +1,10 @@
-import test_tabs { wait }
+import test_tabs { BrowserTab, css, wait }
+import ../country/people { world }
 import ../country/places { Place }
+import ../country/spots { spots_at }
 import ../rules/ground { Point, point }
+import ../rules/hours { Height, Hour, height_at }
+import ../rules/night { Night }
 import ./helpers { camera_of, has_pointer, has_ring, open_picture, windows }
 
 const gate_at_nine: List<Point?> = [point(-58, 92)]
@@ -42,5 +46,50 @@ test "Ida and Martha are ringed at two, pointed at from three, and gone at moons
     }
 
     tab.close()
+  }
+}
+
+fn is_in_sight(spot: Point, height: Height) -> Bool {
+  (spot.x - height.middle_x).abs() <= height.sight
+    and (spot.y - height.middle_y).abs() <= height.sight
+}
+
+// Checks the picture of an hour against where the seven are in `night`.
+fn expect_marked(tab: BrowserTab, hour: Hour, night: Night, held: [Detail]) {
+  camera = camera_of(tab, hour)
+  places = Detail.all.map(it => world.roads.at(night.lives[it.owner].now.place))
+  for detail in Detail.all {
+    (at, is_held) = (places[detail.owner], held.has(detail))
+    is_seen = is_in_sight(at, height_at(hour))
+    is_in_company =
+      not is_held and held.any(it => F64(places[it.owner].distance(at)) * camera.scale < 4.0)
+    if is_in_company { continue }
+    expect has_ring(tab, camera, at) == (is_held and is_seen)
+    if not is_seen { expect has_pointer(tab, camera, at) == is_held }
+  }
+}
+
+test "from ten to four, whoever is held has a ring or else a pointer, and nobody else has"
+    with test_tabs {
+  set_time_limit(3m)
+  window = each((1500, 500), (390, 800))
+  held = each([Detail.bell, :ticket, :watch], [Detail.jar, :ribbon, :fiddle])
+  tab = open_picture(1, [], held, window)
+  var night = world.moonrise.after([none], world.roads)
+
+  // With reduced motion, the people are at the end of their walk while the hour goes by.
+  tab.set_reduced_motion(true)
+  for place in [
+    "the Okes’", "the knoll", "the fell", "Merrow", "High Harle", "the mere", "the pump",
+  ] {
+    hour = night.hour()
+    expect_marked(tab, hour, night, held)
+    spot = spots_at(night.height()).first_where(it => it.name == place) else panic("no such spot")
+    night.pass_hour(spot.at, world.roads)
+    tab.click(place)
+    tab.click(css("#onward"))
+    wait(2s)
+    expect_marked(tab, hour, night, held)
+    wait(4s)
   }
 }
