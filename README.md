@@ -6,7 +6,9 @@ at last one figure for the whole country. At five you set, and find out what you
 
 - **Hold up to three details,** such as a jam jar or a railway ticket. What you leave in the kitchen
   at nine is lost. At ten you can swap what you have for the neighbours' things. You'll be able to
-  follow whoever carries them from any height.
+  follow whoever carries them from any height. From ten to four they have a ring, or, if they are
+  beyond the square that the moon can see, a named arrow at its edge. An arrow is no footstep, so
+  lighting it doesn't reach them.
 - **Part the clouds** once an hour. Touch or drag on the picture, give it the focus and use the
   arrow keys, or choose a place by name. The dotted lines are where people mean to walk, and the
   higher you are, the wider your light falls.
@@ -64,6 +66,9 @@ have got to, and the sentences say so. Nobody is born or dies before moonset.
 - Proved: there is no ending before moonset. Then there is one for each of the family and each held
   neighbour, and no other. It has a cause for each of their turns, in order, with that turn's hour
   and reason, the light that fell in that hour, and how many people it turned.
+- Proved: from ten to four, the picture is given one marker for each held detail, which is a ring or
+  a pointer, and no other. At nine and at moonset it's given none. Which of the two it is, where it
+  goes and that it's painted are only tested.
 - Checked as the page opens: a saved place that holds too much, or something that can't have been
   seen yet, or that it lists as left behind, is set aside, and the night begins again.
 - Only tested: who carries each detail and when it's first seen, that the page offers nothing that

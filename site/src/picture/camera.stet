@@ -30,6 +30,9 @@ pub fn Camera.new(altitude: F64, width: F64, height: F64) -> Camera {
   }
 }
 
+// The moon sees a square, which reaches this many pixels from the middle of the canvas.
+pub fn Camera.sight(self) -> F64 { min(@width, @height) / 2.0 }
+
 pub fn Camera.left_of(self, spot: Point) -> F64 { (F64(spot.x) - @x) * @scale + @width / 2.0 }
 pub fn Camera.top_of(self, spot: Point) -> F64 { (F64(spot.y) - @y) * @scale + @height / 2.0 }
 

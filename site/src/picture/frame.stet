@@ -52,11 +52,9 @@ pub fn paint(pen: Pen, camera: Camera, clouds: CanvasPattern, frame: Frame) {
   if gap_of(camera, frame.motion) is some(gap) { sky.paint_rim(pen, gap) }
   if closeness == 1.0 and frame.motion.progress == 0.0 { paint_names(pen, camera, frame) }
   labels.paint_places(pen, camera, height_at(frame.hour), frame.motion.altitude)
-  if closeness == 0.0 {
-    markers.paint_rings(pen, camera, frame.scene, frame.held, frame.motion.progress)
-  }
-
   sky.paint_edges(pen, camera)
+  marked = markers.markers_of(camera, frame.hour, frame.scene, frame.held, frame.motion.progress)
+  markers.paint(pen, camera, marked)
 }
 
 fn paint_kitchen(pen: Pen, camera: Camera, frame: Frame) {

@@ -6,13 +6,14 @@ import ./brush { Pen }
 import ./camera { Camera }
 
 const serif = `"Iowan Old Style", "Palatino Linotype", Palatino, Georgia, "Liberation Serif", serif`
+pub const outline = "rgb(9 13 36 / 0.75)"
 
 pub fn write(pen: Pen, camera: Camera, text: Str, color: Str, x: F64, y: F64) {
   pen.font = "italic {if min(camera.width, camera.height) < 500.0 { 12 } else { 16 }}px {serif}"
   pen.text_align = :center
   pen.line_join = :round
   pen.line_width = 4
-  pen.stroke_style = "rgb(9 13 36 / 0.75)"
+  pen.stroke_style = outline
   pen.stroke_text(text, x, y)
   pen.fill_style = color
   pen.fill_text(text, x, y)

@@ -1,15 +1,53 @@
-// Whoever carries a held detail is ringed and named, and their path is picked out. Nobody else is.
+// Whoever carries a held detail is ringed, or pointed at if they are out of sight. They are named,
+// and their path is picked out. Nobody else is.
 import browser
 import math { tau }
 import ../country/people { first_name }
 import ../rules/held { Detail }
-import ./brush { Pen, stroke }
+import ../rules/hours { Hour }
+import ./brush { Pen, line, stroke }
 import ./camera { Camera }
 import ./crowd
 import ./labels
-import ./scene { Scene }
+import ./scene { Position, Scene }
 
 const rose = "#ffa9b8"
+const pointer_radius = 10.0
+
+// A pointer's bearing is the angle from the middle of the picture to the person.
+pub type Sign = ring | pointer(bearing: F64)
+
+// The circle that a sign takes up, in pixels.
+pub data Marker { detail: Detail, sign: Sign, x: F64, y: F64, radius: F64 }
+
+pub fn markers_of(
+  camera: Camera,
+  hour: Hour,
+  scene: Scene,
+  held: [Detail],
+  progress: F64,
+) -> List<Marker> {
+  // From ten to four each held person has just one sign, and nobody else has any.
+  claim if 1 <= hour <= 7 { result.map(it => it.detail) == held } else { result.is_empty() }
+
+  if hour is 0 | hours.moonset { return [] }
+  held.map(detail => marker(camera, detail, scene.walkers[detail.owner].position(progress)))
+}
+
+fn marker(camera: Camera, detail: Detail, at: Position) -> Marker {
+  (east, south) = ((at.x - camera.x) * camera.scale, (at.y - camera.y) * camera.scale)
+  (x, y) = (camera.width / 2.0, camera.height / 2.0)
+  distance = max(east.abs(), south.abs())
+  if distance <= camera.sight() {
+    radius = 8.0 + 26.0 * min(camera.scale, 1.0)
+    middle = y + south - crowd.middle_of_figure(camera)
+    return Marker { detail, sign: :ring, x: x + east, y: middle, radius }
+  }
+
+  part = (camera.sight() - pointer_radius) / distance
+  sign = Sign.pointer(south.atan2(east))
+  Marker { detail, sign, x: x + east * part, y: y + south * part, radius: pointer_radius }
+}
 
 // The pen is in units of the ground.
 pub fn paint_paths(pen: Pen, camera: Camera, scene: Scene, held: [Detail]) {
@@ -26,20 +64,41 @@ pub fn paint_paths(pen: Pen, camera: Camera, scene: Scene, held: [Detail]) {
 }
 
 // The pen is in pixels.
-pub fn paint_rings(pen: Pen, camera: Camera, scene: Scene, held: [Detail], progress: F64) {
-  radius = 8.0 + 26.0 * min(camera.scale, 1.0)
+pub fn paint(pen: Pen, camera: Camera, markers: [Marker]) {
   var named = List<(F64, F64)>()
-  for detail in held {
-    at = scene.walkers[detail.owner].position(progress)
-    x = (at.x - camera.x) * camera.scale + camera.width / 2.0
-    y = (at.y - camera.y) * camera.scale + camera.height / 2.0 - crowd.middle_of_figure(camera)
-    pen.begin_path()
-    pen.arc(x, y, radius, 0, tau)
-    stroke(pen, rose, 1.5)
+  for it in markers {
+    paint_sign(pen, it)
+    (x, y) = match it.sign {
+      :ring => (it.x, it.y - it.radius - 6.0)
+      :pointer(bearing) => (it.x - 36.0 * bearing.cos(), it.y + 5.0 - 22.0 * bearing.sin())
+    }
 
     // Names that would overlap are stacked.
     crowding = named.count(((left, top)) => (left - x).abs() < 44.0 and (top - y).abs() < 17.0)
-    labels.write(pen, camera, first_name(detail), rose, x, y - radius - 6.0 - 17.0 * F64(crowding))
+    labels.write(pen, camera, first_name(it.detail), rose, x, y - 17.0 * F64(crowding))
     named.push((x, y))
   }
+}
+
+fn paint_sign(pen: Pen, marker: Marker) {
+  pen.save()
+  pen.translate(marker.x, marker.y)
+  match marker.sign {
+    :ring => {
+      pen.begin_path()
+      pen.arc(0, 0, marker.radius, 0, tau)
+      stroke(pen, rose, 1.5)
+    }
+    :pointer(bearing) => {
+      pen.rotate(bearing)
+      pen.line_cap = :round
+      pen.line_join = :round
+      for (color, width) in [(labels.outline, 5.5), (rose, 2.8)] {
+        line(pen, color, width, [-7, 0, 7, 0])
+        line(pen, color, width, [1.5, -5, 7, 0, 1.5, 5])
+      }
+    }
+  }
+
+  pen.restore()
 }

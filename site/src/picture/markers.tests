@@ -2,10 +2,12 @@ import test_tabs { BrowserTab, css, wait }
 import ../country/people { world }
 import ../country/places { Place }
 import ../country/spots { spots_at }
+import ../helpers { text_of }
 import ../rules/ground { Point, point }
 import ../rules/hours { Height, Hour, height_at }
 import ../rules/night { Night }
-import ./helpers { camera_of, has_pointer, has_ring, open_picture, windows }
+import ./helpers as pixels { camera_of, edge_toward, has_pointer, has_ring, open_picture, windows }
+import ./scene { scene_of }
 
 const gate_at_nine: List<Point?> = [point(-58, 92)]
 
@@ -91,5 +93,66 @@ test "from ten to four, whoever is held has a ring or else a pointer, and nobody
     wait(2s)
     expect_marked(tab, hour, night, held)
     wait(4s)
+  }
+}
+
+test "light that is put on a pointer doesn't reach the person that it points at" with test_tabs {
+  tab = open_picture(1, gate_at_nine, [:bell], (1280, 800))
+  (x, y) = edge_toward(camera_of(tab, 1), Place.bridge.at(), 10.0)
+  tab.point_at(css("#sky"), x, y)
+  tab.pointer_down()
+  tab.pointer_up()
+  forecast = text_of(tab, ".forecast")
+  expect forecast.starts_with("My light will fall") and not forecast.contains("Joss")
+  tab.click("a sheep’s bell")
+  expect text_of(tab, ".forecast") == forecast
+}
+
+test "Joss has his pointer from the moment that ten strikes, while the moon is still low"
+    with test_tabs {
+  tab = open_picture(0, [], [:bell], (1280, 800))
+  tab.set_frame_rate(4)
+  for choice in ["the gate", "Rise to ten o’clock"] { tab.click(choice) }
+  wait(4300ms)
+
+  // The middle of the picture is still near the kitchen's, which is 40 units to the north.
+  expect text_of(tab, "h2") == "Ten o’clock"
+  expect has_pointer(tab, Camera { ..camera_of(tab, 1), y: -38.0 }, Place.bridge.at())
+}
+
+test "at any moment of a walk or a climb, a pointer is at the edge and on the line to its person" (
+  detail: Detail,
+  is_lit: [Bool; 8],
+  climbed: u8,
+  walked: u8,
+  is_wide: Bool,
+) {
+  (width, height) = if is_wide { (1300.0, 500.0) } else { (300.0, 420.0) }
+  var night = copy world.moonrise
+  for hour in 0..8 {
+    path = night.lives[detail.owner].path(hour, world.roads)
+    later = night.after([if is_lit[hour] { path[path.size / 2].at } else { none }], world.roads)
+    (scene, progress) = (scene_of(night, later, world.roads), F64(walked) / 255.0)
+    night = later
+    if hour == 0 { continue }
+
+    (from, to) = (F64(Int(height_at(hour - 1))), F64(Int(height_at(hour))))
+    camera = Camera(from + (to - from) * F64(climbed) / 255.0, width, height)
+    at = scene.walkers[detail.owner].position(progress)
+    [it] = markers_of(camera, hour, scene, [detail], progress) else panic("one is held")
+    (east, south) = (at.x - camera.x, at.y - camera.y)
+    (across, down) = (it.x - width / 2.0, it.y - height / 2.0)
+    edge = min(width, height) / 2.0
+    expect (it.sign == :ring) == (max(east.abs(), south.abs()) * camera.scale <= edge)
+    if it.sign is :pointer(bearing) {
+      expect (max(across.abs(), down.abs()) + it.radius).is_near(edge, 0.001)
+      for (x, y) in [(east, south), (across, down)] {
+        expect (x / x.hypot(y)).is_near(bearing.cos(), 0.001)
+        expect (y / x.hypot(y)).is_near(bearing.sin(), 0.001)
+      }
+    } else {
+      expect across.is_near(east * camera.scale, 0.001)
+      expect (down - south * camera.scale).abs() < 20.0 * camera.scale + 0.001
+    }
   }
 }
