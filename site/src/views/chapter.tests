@@ -1,5 +1,5 @@
 import test_tabs { css }
-import ../helpers { open_night, pass_hour }
+import ../helpers { open_bookmark, open_night, pass_hour, shine, text_of }
 
 with test_tabs
 
@@ -31,4 +31,26 @@ test "at ten, two of the Tolleys are in the kitchen, and two have gone out" {
   pass_hour(tab)
   expect tab.texts(css(".summaries p"))[0]
     == "The Tolleys, whose kitchen it is, are four. Two are sitting up, one is looking for something and one is waiting in the dark."
+}
+
+test "moonset says what the last light did, after the opening and before the endings" {
+  (place, sentence) = each(
+    (
+      "the Sallows’",
+      "I let my light fall on the Sallows’. It reached five people’s paths, but nobody changed their plans.",
+    ),
+    (
+      "the Tolleys’",
+      "I let my light fall on the Tolleys’. It reached three people’s paths, and three changed their plans.",
+    ),
+    ("the Dunnocks’", "I let my light fall on the Dunnocks’. It reached nobody’s path."),
+    ("nowhere", "I kept the clouds shut, and nobody changed their plans."),
+  )
+
+  tab = open_bookmark(`{"aims":[null,null,null,null,null,null,null]}`)
+  shine(tab, [place])
+  expect text_of(tab, "h2") == "Five o’clock" and text_of(tab, ".outcome") == sentence
+  expect tab.count(css(".opening + .outcome + .ending")) == 1
+  tab.reload()
+  expect text_of(tab, ".outcome") == sentence
 }
