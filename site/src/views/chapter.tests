@@ -1,5 +1,8 @@
 import test_tabs { css }
+import ../country/people { world }
+import ../country/spots { spots_at }
 import ../helpers { open_bookmark, open_night, pass_hour, shine, text_of }
+import ../words/helpers as reader
 
 with test_tabs
 
@@ -53,4 +56,33 @@ test "moonset says what the last light did, after the opening and before the end
   expect tab.count(css(".opening + .outcome + .ending")) == 1
   tab.reload()
   expect text_of(tab, ".outcome") == sentence
+}
+
+test "each of the eight choices gets its sentence on the next page, with exact counts" {
+  set_time_limit(2m)
+  places = each(
+    [
+      "the gate", "the Okes’", "Pump Lane", "the pass", "Merrow", "Withydale", "the knoll",
+      "the Tolleys’",
+    ],
+    ["nowhere"; 8],
+  )
+
+  tab = open_night()
+  var night = copy world.moonrise
+  expect tab.count(css(".outcome")) == 0
+  for place in places {
+    aim = spots_at(night.height()).first_where(it => it.name == place).map(it => it.at)
+    reached = night.count_reached(night.light_on(aim), world.roads)
+    before = night.lives.map(life => life.plan.purpose)
+    night.pass_hour(aim, world.roads)
+    turned = night.lives.count(life => life.plan.purpose != before[life.person.id])
+
+    shine(tab, [place])
+    said = text_of(tab, ".outcome")
+    expect said.starts_with(
+      if aim is none { "I kept the clouds shut" } else { "I let my light fall on {place}." }
+    )
+    expect reader.numbers_in(said).map(it => it.0) == [reached, turned].filter(it => it > 0)
+  }
 }
