@@ -12,8 +12,9 @@ at last one figure for the whole country. At five you set, and find out what you
 - **Part the clouds** once an hour. Touch or drag on the picture, give it the focus and use the
   arrow keys, or choose a place by name. The dotted lines are where people mean to walk, and the
   higher you are, the wider your light falls.
-- **At moonset,** each ending is traced to the choice that caused it. The seven tales have 23
-  endings between them. "Look beneath the numbers" then opens any hour, down to each person.
+- **At moonset,** the moon says what her last light did, as she has for every other. Each ending is
+  traced to the choice that caused it, and the seven tales have 23 endings between them. "Look
+  beneath the numbers" then opens any hour, down to each person.
 
 A night takes about ten minutes, and the browser keeps your place. A detail is saved when you take
 it, and your light when you move on to the next hour.
@@ -90,8 +91,8 @@ someone means to take this hour, or the one that they stand on. Light doesn't ge
   can't wind the night back, except by "Start over", which asks first.
 - Only tested: the five sizes themselves, that no light is small enough to fall between two
   footsteps, that the light is drawn where it falls, that it can be put on any footstep that's
-  drawn, that a choice is saved at once, the sentences that say where it fell and what it did, and
-  that every ending can be reached.
+  drawn, that a choice is saved at once, the sentences that say where it fell and what it did, that
+  each of the eight choices gets one, and that every ending can be reached.
 
 Someone whose mind is made up can be reached and carry on, so the page gives both counts. Apart
 from Ida's note and the hour of the baby's birth, whether the passages agree with each other has

@@ -12,6 +12,9 @@ pub view Heading() {
     <p>{voice.in_sight(reading.night.height())}</p>
   </hgroup>
   <p class="opening">{voice.opening(reading.night.hour())}</p>
+  if reading.night.hour() > 0 {
+    <p class="outcome">{light.outcome(reading.night, reading.night.hour() - 1)}</p>
+  }
 }
 
 pub view KitchenTalk() {
@@ -21,7 +24,6 @@ pub view KitchenTalk() {
 }
 
 pub view Summaries(telling: Telling) {
-  <p class="outcome">{light.outcome(reading.night, reading.night.hour() - 1)}</p>
   <div class="summaries">
     for i, summary in telling.summaries key i {
       <p><b>{summaries.name_of(summary.group)}</b>{summaries.account_of(summary)}</p>
