@@ -10,6 +10,7 @@ import ./figures
 import ./kitchen
 import ./labels
 import ./markers
+import ./names { Patch, family }
 import ./scene { Scene }
 import ./sky
 
@@ -25,14 +26,21 @@ pub data Motion {
   progress: F64 = 0.0,
 }
 
-pub data Frame { hour: Hour, scene: read Scene, held: List<Detail>, light: Light?, motion: Motion }
-
-// The Tolleys are the first people, in the order of these names.
-const family = ["Joss", "Kit", "Ida", "Nan"]
+// `dial` is the part of the canvas that the dial lies over.
+pub data Frame {
+  hour: Hour,
+  scene: read Scene,
+  held: List<Detail>,
+  light: Light?,
+  motion: Motion,
+  dial: Patch,
+}
 
 pub fn paint(pen: Pen, camera: Camera, clouds: CanvasPattern, frame: Frame) {
   // This is 1 while the moon is low enough to see faces, and fades as she leaves.
   closeness = 1.0 - ease((frame.motion.altitude - 0.15) / 0.35)
+  labels.choose_font(pen, camera)
+  layout = names.lay_out(camera, frame, text => labels.width_of(pen, text))
   paint_sky(pen, camera, clouds, frame)
 
   brush.enter_ground(pen, camera)
@@ -50,11 +58,13 @@ pub fn paint(pen: Pen, camera: Camera, clouds: CanvasPattern, frame: Frame) {
   pen.restore()
 
   if gap_of(camera, frame.motion) is some(gap) { sky.paint_rim(pen, gap) }
-  if closeness == 1.0 and frame.motion.progress == 0.0 { paint_names(pen, camera, frame) }
-  labels.paint_places(pen, camera, height_at(frame.hour), frame.motion.altitude)
+  if closeness == 1.0 and frame.motion.progress == 0.0 {
+    labels.write(pen, camera, layout.family, "#ffe9bd")
+  }
+
+  labels.paint_places(pen, camera, layout.places, height_at(frame.hour), frame.motion.altitude)
   sky.paint_edges(pen, camera)
-  marked = markers.markers_of(camera, frame.hour, frame.scene, frame.held, frame.motion.progress)
-  markers.paint(pen, camera, marked)
+  markers.paint(pen, camera, layout)
 }
 
 fn paint_kitchen(pen: Pen, camera: Camera, frame: Frame) {
@@ -72,13 +82,6 @@ fn paint_kitchen(pen: Pen, camera: Camera, frame: Frame) {
   }
 
   for token in frame.scene.tokens { kitchen.paint_token(pen, token) }
-}
-
-fn paint_names(pen: Pen, camera: Camera, frame: Frame) {
-  for id, name in family {
-    feet = frame.scene.walkers[id].route[0].at.moved(0, 15)
-    labels.write(pen, camera, name, "#ffe9bd", camera.left_of(feet), camera.top_of(feet))
-  }
 }
 
 fn paint_sky(pen: Pen, camera: Camera, clouds: CanvasPattern, frame: Frame) {

@@ -71,7 +71,9 @@ pub fn has_pointer(tab: BrowserTab, camera: Camera, spot: Point) -> Bool {
 }
 
 // The pale blue in which places are named. People are gold, or a blue with far less red in it.
-pub fn is_place_ink(color: TestColor) -> Bool { 150 < color.r < color.g < color.b and color.g < color.r + 20 }
+pub fn is_place_ink(color: TestColor) -> Bool {
+  150 < color.r < color.g < color.b and color.g < color.r + 20
+}
 
 // The color of every other pixel in a rectangle, given by its middle and its size.
 pub fn colors_in(tab: BrowserTab, x: F64, y: F64, width: Int, height: Int) -> List<TestColor> {

@@ -1,32 +1,42 @@
 // Words on the picture. They're painted in pixels, so they stay the same size at any height.
 import browser
-import ../country/spots { spots_at }
 import ../rules/hours { Height }
 import ./brush { Pen }
 import ./camera { Camera }
+import ./names { Name }
 
 const serif = `"Iowan Old Style", "Palatino Linotype", Palatino, Georgia, "Liberation Serif", serif`
 pub const outline = "rgb(9 13 36 / 0.75)"
+const outline_width = 4.0
 
-pub fn write(pen: Pen, camera: Camera, text: Str, color: Str, x: F64, y: F64) {
-  pen.font = "italic {if min(camera.width, camera.height) < 500.0 { 12 } else { 16 }}px {serif}"
-  pen.text_align = :center
-  pen.line_join = :round
-  pen.line_width = 4
-  pen.stroke_style = outline
-  pen.stroke_text(text, x, y)
-  pen.fill_style = color
-  pen.fill_text(text, x, y)
+pub fn letter_size(camera: Camera) -> F64 {
+  if camera.sight() < 250.0 { 12.0 } else { 16.0 }
 }
 
-// The names of places come up as the moon arrives at a height. The kitchen needs none.
-pub fn paint_places(pen: Pen, camera: Camera, height: Height, altitude: F64) {
-  if height == :people { return }
+pub fn choose_font(pen: Pen, camera: Camera) {
+  pen.font = "italic {letter_size(camera)}px {serif}"
+  pen.text_align = :center
+}
+
+// This allows for the outline, and for an italic letter that leans out of the word.
+pub fn width_of(pen: Pen, text: Str) -> F64 { pen.measure_text(text).width + outline_width + 2.0 }
+
+pub fn write(pen: Pen, camera: Camera, written: [Name], color: Str) {
+  pen.line_join = :round
+  pen.line_width = outline_width
+  pen.stroke_style = outline
+  pen.fill_style = color
+  for name in written {
+    baseline = name.patch.y + letter_size(camera) / 4.0
+    pen.stroke_text(name.text, name.patch.x, baseline)
+    pen.fill_text(name.text, name.patch.x, baseline)
+  }
+}
+
+// The names of places come up as the moon arrives at a height.
+pub fn paint_places(pen: Pen, camera: Camera, written: [Name], height: Height, altitude: F64) {
   pen.save()
   pen.global_alpha = (1.0 - 5.0 * (altitude - F64(Int(height))).abs()).clamp(0.0, 1.0)
-  for spot in spots_at(height) {
-    write(pen, camera, spot.name, "#d5def5", camera.left_of(spot.at), camera.top_of(spot.at) + 24.0)
-  }
-
+  write(pen, camera, written, "#d5def5")
   pen.restore()
 }

@@ -2,13 +2,13 @@
 // and their path is picked out. Nobody else is.
 import browser
 import math { tau }
-import ../country/people { first_name }
 import ../rules/held { Detail }
 import ../rules/hours { Hour }
 import ./brush { Pen, line, stroke }
 import ./camera { Camera }
 import ./crowd
 import ./labels
+import ./names { Layout }
 import ./scene { Position, Scene }
 
 const rose = "#ffa9b8"
@@ -64,20 +64,9 @@ pub fn paint_paths(pen: Pen, camera: Camera, scene: Scene, held: [Detail]) {
 }
 
 // The pen is in pixels.
-pub fn paint(pen: Pen, camera: Camera, markers: [Marker]) {
-  var named = List<(F64, F64)>()
-  for it in markers {
-    paint_sign(pen, it)
-    (x, y) = match it.sign {
-      :ring => (it.x, it.y - it.radius - 6.0)
-      :pointer(bearing) => (it.x - 36.0 * bearing.cos(), it.y + 5.0 - 22.0 * bearing.sin())
-    }
-
-    // Names that would overlap are stacked.
-    crowding = named.count(((left, top)) => (left - x).abs() < 44.0 and (top - y).abs() < 17.0)
-    labels.write(pen, camera, first_name(it.detail), rose, x, y - 17.0 * F64(crowding))
-    named.push((x, y))
-  }
+pub fn paint(pen: Pen, camera: Camera, layout: Layout) {
+  for it in layout.markers { paint_sign(pen, it) }
+  labels.write(pen, camera, layout.held, rose)
 }
 
 fn paint_sign(pen: Pen, marker: Marker) {

@@ -8,6 +8,7 @@ import ./brush { Pen }
 import ./camera { Camera }
 import ./frame { Frame, Motion }
 import ./land
+import ./names { Patch }
 import ./scene { scene_of }
 import ./sky
 
@@ -84,7 +85,20 @@ fn paint_sky(canvas: HTMLCanvasElement, camera: Camera, clouds: CanvasPattern) {
     held: reading.held.details,
     light: reading.light,
     motion: @motion,
+    dial: dial_over(canvas),
   })
+}
+
+// The style sheet decides where the dial is, so it has to be measured.
+fn dial_over(canvas: HTMLCanvasElement) -> Patch {
+  (dial, whole) =
+    (document.element("svg.dial").get_bounding_client_rect(), canvas.get_bounding_client_rect())
+  Patch {
+    x: dial.x + dial.width / 2.0 - whole.x,
+    y: dial.y + dial.height / 2.0 - whole.y,
+    width: dial.width,
+    height: dial.height,
+  }
 }
 
 fn animate(sky_canvas: HTMLCanvasElement) {

@@ -1,30 +1,11 @@
-import ../country/atlas { atlas }
-import ../rules/ground { Point }
 import ../rules/held { Detail }
-import ../rules/life { Life, Person }
-import ../rules/night { Night }
-
-// Every night that the moon could give one person. Each hour she leaves them dark, or lights a
-// footstep of their path if there's one in her sight.
-fn every_night(night: Night) -> List<Night> {
-  if night.is_over() { return [night] }
-  life = night.lives[0]
-  var aims: List<Point?> = [none]
-  if life.plan.forks.any(fork => fork.is_open(night.hour())) {
-    step = life.path(night.hour(), atlas.roads)
-      .first_where(step => step.is_lit_by(night.height().light_on(step.at)))
-    if step is some(found) { aims.push(found.at) }
-  }
-
-  aims.flat_map(aim => every_night(night.after([aim], atlas.roads)))
-}
+import ./helpers { nights_of }
 
 fn plans_in(plan: Plan) -> List<Plan> { [plan] + plan.forks.flat_map(fork => plans_in(fork.plan)) }
 
 test "the moon can bring about every ending" (detail: Detail) {
   tale = all()[detail.owner]
-  person = Person { id: 0, name: tale.first_name, home: atlas.houses[tale.house].address }
-  reached = every_night(Night([Life(person, tale.plan)])).map(it => it.lives[0].now.closely)
+  reached = nights_of(detail).map(it => it.lives[0].now.closely)
   expect Set.of(reached) == Set.of(plans_in(tale.plan).map(plan => plan.morning.closely))
 }
 
