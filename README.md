@@ -94,6 +94,16 @@ someone means to take this hour, or the one that they stand on. Light doesn't ge
   drawn, that a choice is saved at once, the sentences that say where it fell and what it did, that
   each of the eight choices gets one, and that every ending can be reached.
 
+**The picture can be read.** All of this is only tested.
+
+- People are drawn over the names of places, and a held person over anyone else on their spot. Of
+  two held people on one footstep only one dot shows, with both names.
+- While the picture is still, no name touches another name, a ring, a pointer or the dial, or leaves
+  the square that the moon can see. Each place keeps its name, which moves aside if it has to. That
+  is tested for every three details and every place that their owners can be in, in five windows
+  from 360 by 640 to 1920 by 1080. In the smallest, a crowded name can end up nearer to another
+  place than to its own. In a window with no room at all, names overlap sooner than being left out.
+
 Someone whose mind is made up can be reached and carry on, so the page gives both counts. Apart
 from Ida's note and the hour of the baby's birth, whether the passages agree with each other has
 only been checked by reading. A browser has no lock on its storage, so if two tabs save within a few

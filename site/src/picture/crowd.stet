@@ -73,6 +73,13 @@ pub fn middle_of_figure(camera: Camera) -> F64 {
   if camera.scale < figure_scale { 0.0 } else { 20.0 * camera.scale }
 }
 
+// The pixel at the middle of a person, unless they are hidden by a roof.
+pub fn middle_of(camera: Camera, at: Position) -> (F64, F64)? {
+  if at.is_indoors { return none }
+  x = (at.x - camera.x) * camera.scale + camera.width / 2.0
+  (x, (at.y - camera.y) * camera.scale + camera.height / 2.0 - middle_of_figure(camera))
+}
+
 pub fn stride_of(at: Position, progress: F64) -> F64 {
   if at.is_moving { (progress * 60.0).sin() } else { 0.0 }
 }

@@ -48,23 +48,33 @@ pub fn paint(pen: Pen, camera: Camera, clouds: CanvasPattern, frame: Frame) {
   pen.global_alpha = 1.0 - frame.motion.progress
   markers.paint_paths(pen, camera, frame.scene, frame.held)
   crowd.paint_footsteps(pen, camera, frame.scene, frame.light)
-  for walker in frame.scene.walkers {
-    pen.global_alpha = if walker.id < family.size { 1.0 - closeness } else { 1.0 }
-    crowd.paint_walker(pen, camera, walker, frame.motion.progress)
-  }
-
-  pen.global_alpha = closeness
-  if closeness > 0.0 { paint_kitchen(pen, camera, frame) }
   pen.restore()
 
+  labels.paint_places(pen, camera, layout.places, height_at(frame.hour), frame.motion.altitude)
+  paint_people(pen, camera, frame, closeness)
   if gap_of(camera, frame.motion) is some(gap) { sky.paint_rim(pen, gap) }
   if closeness == 1.0 and frame.motion.progress == 0.0 {
     labels.write(pen, camera, layout.family, "#ffe9bd")
   }
 
-  labels.paint_places(pen, camera, layout.places, height_at(frame.hour), frame.motion.altitude)
   sky.paint_edges(pen, camera)
   markers.paint(pen, camera, layout)
+}
+
+// Whoever is held is painted last, over anyone who shares their spot.
+fn paint_people(pen: Pen, camera: Camera, frame: Frame, closeness: F64) {
+  brush.enter_ground(pen, camera)
+  for is_held in [false, true] {
+    for walker in frame.scene.walkers {
+      if frame.held.any(detail => detail.owner == walker.id) != is_held { continue }
+      pen.global_alpha = if walker.id < family.size { 1.0 - closeness } else { 1.0 }
+      crowd.paint_walker(pen, camera, walker, frame.motion.progress)
+    }
+  }
+
+  pen.global_alpha = closeness
+  if closeness > 0.0 { paint_kitchen(pen, camera, frame) }
+  pen.restore()
 }
 
 fn paint_kitchen(pen: Pen, camera: Camera, frame: Frame) {

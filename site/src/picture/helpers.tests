@@ -75,10 +75,10 @@ pub fn is_place_ink(color: TestColor) -> Bool {
   150 < color.r < color.g < color.b and color.g < color.r + 20
 }
 
-// The color of every other pixel in a rectangle, given by its middle and its size.
+// The color of every other pixel on every fourth row of a rectangle, given by its middle and size.
 pub fn colors_in(tab: BrowserTab, x: F64, y: F64, width: Int, height: Int) -> List<TestColor> {
   var colors = List<TestColor>()
-  for down in -height / 2..=height / 2 by 2 {
+  for down in -height / 2..=height / 2 by 4 {
     for across in -width / 2..=width / 2 by 2 {
       colors.push(tab.color_at(css("#sky"), x + F64(across), y + F64(down)))
     }

@@ -13,6 +13,9 @@ pub fn letter_size(camera: Camera) -> F64 {
   if camera.sight() < 250.0 { 12.0 } else { 16.0 }
 }
 
+// How far below the middle of a name its letters stand.
+pub fn baseline_of(camera: Camera) -> F64 { letter_size(camera) / 4.0 }
+
 pub fn choose_font(pen: Pen, camera: Camera) {
   pen.font = "italic {letter_size(camera)}px {serif}"
   pen.text_align = :center
@@ -27,7 +30,7 @@ pub fn write(pen: Pen, camera: Camera, written: [Name], color: Str) {
   pen.stroke_style = outline
   pen.fill_style = color
   for name in written {
-    baseline = name.patch.y + letter_size(camera) / 4.0
+    baseline = name.patch.y + baseline_of(camera)
     pen.stroke_text(name.text, name.patch.x, baseline)
     pen.fill_text(name.text, name.patch.x, baseline)
   }

@@ -1,12 +1,15 @@
 import test_tabs { TestColor, css }
-import ../country/places { Place }
+import ../country/people { world }
+import ../country/places { Place, chapel }
 import ../rules/ground { point }
 import ./helpers {
-  camera_of, colors_in, has_ring, is_place_ink, is_rose, open_picture, ring_radius, windows,
+  camera_of, colors_in, edge_toward, has_ring, is_place_ink, is_rose, open_picture, ring_radius,
+  windows,
 }
 
 with test_tabs
 
+const unchanged = TestColor { r: 255, g: 217, b: 143, a: 255 }
 const changed = TestColor { r: 143, g: 227, b: 255, a: 255 }
 
 test "Joss shows inside his ring at the chapel gate, over Martha and clear of the chapel's name" {
@@ -17,6 +20,8 @@ test "Joss shows inside his ring at the chapel gate, over Martha and clear of th
   expect tab.color_at(css("#sky"), x, y) == changed and has_ring(tab, camera, gate)
   expect not colors_in(tab, x, y, 14, 14).any(is_place_ink)
   expect colors_in(tab, x, y - ring_radius(camera) - 10.0, 20, 4).any(is_rose)
+  expect colors_in(tab, camera.left_of(chapel), camera.top_of(chapel) + 16.0, 80, 56)
+    .any(is_place_ink)
 }
 
 test "at midnight, Joss's name isn't printed across the fell's" {
@@ -27,4 +32,39 @@ test "at midnight, Joss's name isn't printed across the fell's" {
   name = colors_in(tab, x, y - ring_radius(camera) - 10.0, 24, 10)
   expect name.any(is_rose) and not name.any(is_place_ink)
   expect not colors_in(tab, x, y, 12, 12).any(is_place_ink)
+}
+
+test "Ida's and Martha's names are beside their pointers, and out from under the dial" {
+  set_time_limit(2m)
+  (hour, window) = (each(6, 7), each(windows))
+  tab = open_picture(hour, [], [:ticket, :watch], window)
+  (camera, dial) = (camera_of(tab, hour), tab.bounding_box(css(".dial")))
+  for place in [Place.carriage, :harle_farm] {
+    // This is a strip across the name, wherever it has gone, and it misses the arrow.
+    (x, y) = edge_toward(camera, place.at(), 10.0)
+    var rows = List<F64>()
+    for down in -40..=40 by 4 {
+      if colors_in(tab, x - 24.0, y + F64(down), 16, 0).any(is_rose) { rows.push(y + F64(down)) }
+    }
+
+    expect rows.size > 0
+    expect x - 16.0 < dial.x or rows.all(row => row > dial.y + dial.height)
+  }
+}
+
+test "in a window where the names can't keep off the people, the people are drawn over them" {
+  set_time_limit(2m)
+  tab = open_picture(4, [], [], (260, 330))
+  camera = camera_of(tab, 4)
+  lives = world.moonrise.after(List.filled(4, none), world.roads).lives
+  spots = lives
+    .map(it => world.roads.steps[it.now.place])
+    .filter(it => not it.is_indoors)
+    .map(it => it.at)
+  for i, at in spots {
+    (x, y) = (camera.left_of(at), camera.top_of(at))
+    is_faded = (x - camera.width / 2.0).abs() > 0.9 * camera.sight()
+    is_on_top = spots[i + 1..].all(other => F64(other.distance(at)) * camera.scale > 5.0)
+    if is_on_top and not is_faded { expect tab.color_at(css("#sky"), x, y) == unchanged }
+  }
 }

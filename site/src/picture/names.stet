@@ -1,8 +1,12 @@
-// Where each name goes on the picture. Everything here is in pixels.
+// Where each name goes on the picture. A name has a usual place, and is moved no further from it
+// than it has to be to be read. Everything here is in pixels.
+import math { tau }
 import ../country/people { first_name }
 import ../country/spots { spots_at }
+import ../rules/ground { Point }
 import ../rules/hours { height_at }
-import ./camera { Camera }
+import ./camera { Camera, ease, mix }
+import ./crowd
 import ./frame { Frame }
 import ./labels
 import ./markers { Marker }
@@ -17,42 +21,168 @@ pub data Layout { markers: List<Marker>, held: List<Name>, family: List<Name>, p
 // The Tolleys are the first people, in the order of these names.
 pub const family = ["Joss", "Kit", "Ida", "Nan"]
 
+const clearance = 1.0
+const furthest_move = 96
+const directions = 32
+
+// How many pixels it's worth moving a name to avoid touching something, being nearest to what it
+// doesn't name, lying under a person, and each pixel of straying from what it does name.
+const cost_of_clash = 1000.0
+const cost_of_misleading = 120.0
+const cost_of_bystander = 24.0
+const cost_of_straying = 2.0
+
 // `width_of` says how wide a name is when it's written.
 pub fn lay_out(camera: Camera, frame: Frame, width_of: fn(Str) -> F64) -> Layout {
-  marked = markers.markers_of(camera, frame.hour, frame.scene, frame.held, frame.motion.progress)
-  var layout = Layout { markers: marked, held: [], family: [], places: [] }
-  var named = List<(F64, F64)>()
-  for it in marked {
-    (x, y) = match it.sign {
-      :ring => (it.x, it.y - it.radius - 6.0)
-      :pointer(bearing) => (it.x - 36.0 * bearing.cos(), it.y + 5.0 - 22.0 * bearing.sin())
-    }
-
-    // Names that would overlap are stacked.
-    crowding = named.count(((left, top)) => (left - x).abs() < 44.0 and (top - y).abs() < 17.0)
-    layout.held.push(name_at(camera, first_name(it.detail), x, y - 17.0 * F64(crowding), width_of))
-    named.push((x, y))
+  sheet = sheet_of_held(camera, frame, frame.motion.progress, width_of)
+  is_close = height_at(frame.hour) == :people
+  Layout {
+    markers: sheet.markers,
+    held: sheet.names,
+    family: if is_close { family_names(camera, frame, width_of) } else { [] },
+    places: if is_close { [] } else { gliding_place_names(camera, frame, width_of) },
   }
+}
 
-  if height_at(frame.hour) == :people {
-    for id, name in family {
-      feet = frame.scene.walkers[id].route[0].at.moved(0, 15)
-      if not camera.shows(feet, 0) { continue }
-      layout.family.push(name_at(camera, name, camera.left_of(feet), camera.top_of(feet), width_of))
+// The held people are named first, above a ring or behind an arrow.
+fn sheet_of_held(camera: Camera, frame: Frame, progress: F64, width_of: fn(Str) -> F64) -> Sheet {
+  marked = markers.markers_of(camera, frame.hour, frame.scene, frame.held, progress)
+  var sheet = Sheet { camera, dial: frame.dial, markers: marked }
+  for it in marked {
+    text = first_name(it.detail)
+    (width, height) = (width_of(text), line_height(camera))
+    (east, south) = match it.sign {
+      :ring => (0.0, -1.0)
+      :pointer(bearing) => (-bearing.cos(), -bearing.sin())
     }
-  } else {
-    layout.places = spots_at(height_at(frame.hour)).map(spot => {
-      name_at(camera, spot.name, camera.left_of(spot.at), camera.top_of(spot.at) + 24.0, width_of)
+
+    room = it.radius + 2.0 * clearance
+    (x, y) = (it.x + east * (room + width / 2.0), it.y + south * (room + height / 2.0))
+    sheet.add(Name { text, patch: Patch { x, y, width, height } }, patch => {
+      gap = patch.gap_to(it.x, it.y)
+      is_misleading = marked.any(other => patch.gap_to(other.x, other.y) < gap - clearance)
+      cost_of_straying * max(gap - room, 0.0) + if is_misleading { cost_of_misleading } else { 0.0 }
     })
   }
 
-  layout
+  sheet
 }
 
-fn name_at(camera: Camera, text: Str, x: F64, baseline: F64, width_of: fn(Str) -> F64) -> Name {
-  size = labels.letter_size(camera)
+fn family_names(camera: Camera, frame: Frame, width_of: fn(Str) -> F64) -> List<Name> {
+  var sheet = Sheet { camera, dial: frame.dial, markers: [] }
+  for id, text in family {
+    feet = frame.scene.walkers[id].route[0].at.moved(0, 15)
+    if camera.shows(feet, 0) {
+      sheet.add(name_below(camera, text, feet, 0.0, width_of), _ => 0.0)
+    }
+  }
+
+  sheet.names
+}
+
+// The places are named only for the still pictures before and after the hour's walk, and glide from
+// one to the other. Otherwise they would jump about as people went by, or as the moon climbed.
+fn gliding_place_names(camera: Camera, frame: Frame, width_of: fn(Str) -> F64) -> List<Name> {
+  height = height_at(frame.hour)
+  still = Camera(F64(Int(height)), camera.width, camera.height)
+  walked = ease(frame.motion.progress)
+  var placed = place_names(still, frame, 0.0, width_of)
+  after = if walked == 0.0 { copy placed } else { place_names(still, frame, 1.0, width_of) }
+  for i, spot in spots_at(height) {
+    edit patch = placed[i].patch
+    patch.x =
+      mix(patch.x, after[i].patch.x, walked) + camera.left_of(spot.at) - still.left_of(spot.at)
+    patch.y =
+      mix(patch.y, after[i].patch.y, walked) + camera.top_of(spot.at) - still.top_of(spot.at)
+  }
+
+  placed
+}
+
+fn place_names(
+  camera: Camera,
+  frame: Frame,
+  progress: F64,
+  width_of: fn(Str) -> F64,
+) -> List<Name> {
+  var sheet = sheet_of_held(camera, frame, progress, width_of)
+  spots = spots_at(height_at(frame.hour))
+  pixels = spots.map(spot => (camera.left_of(spot.at), camera.top_of(spot.at)))
+  bystanders = frame.scene.walkers.filter_map(it => crowd.middle_of(camera, it.position(progress)))
+  for i, spot in spots {
+    usual = name_below(camera, spot.name, spot.at, 24.0, width_of)
+    usual_gap = usual.patch.gap_to(pixels[i].0, pixels[i].1)
+    sheet.add(usual, patch => {
+      gap = patch.gap_to(pixels[i].0, pixels[i].1)
+      is_misleading = pixels.any(((x, y)) => patch.gap_to(x, y) < gap)
+      cost_of_straying * max(gap - usual_gap, 0.0)
+        + (if is_misleading { cost_of_misleading } else { 0.0 })
+        + cost_of_bystander * F64(
+          bystanders.count(((x, y)) => patch.gap_to(x, y) < 2.0 * clearance)
+        )
+    })
+  }
+
+  sheet.names[sheet.markers.size..].list()
+}
+
+fn line_height(camera: Camera) -> F64 { labels.letter_size(camera) + 3.0 }
+
+// A name whose letters stand `drop` pixels below a spot.
+fn name_below(camera: Camera, text: Str, spot: Point, drop: F64, width_of: fn(Str) -> F64) -> Name {
+  y = camera.top_of(spot) + drop - labels.baseline_of(camera)
   Name {
     text,
-    patch: Patch { x, y: baseline - size / 4.0, width: width_of(text), height: size + 3.0 },
+    patch: Patch { x: camera.left_of(spot), y, width: width_of(text), height: line_height(camera) },
   }
+}
+
+// The names so far, and what else the next one has to keep off.
+type Sheet { camera: Camera, dial: Patch, markers: List<Marker>, names: List<Name> = [] }
+
+// Puts a name where it costs least, counting the move and its `drawback`, which is never negative.
+// In a window that has no room for it, that is where it clashes with the fewest things.
+fn Sheet.add(edit self, usual: Name, drawback: fn(Patch) -> F64) {
+  var best = usual.patch, least = F64.infinity()
+  for distance in 0..=furthest_move by 2 {
+    moved = F64(distance)
+    if moved >= least { break }
+    for direction in 0..if distance == 0 { 1 } else { directions } {
+      angle = tau * F64(direction) / F64(directions)
+      patch = Patch {
+        ..usual.patch,
+        x: usual.patch.x + moved * angle.sin(),
+        y: usual.patch.y + moved * angle.cos(),
+      }
+
+      at_least = moved + cost_of_clash * F64(@count_clashes(patch))
+      if at_least >= least { continue }
+      cost = at_least + drawback(patch)
+      if cost < least {
+        best = patch
+        least = cost
+      }
+    }
+  }
+
+  @names.push(Name { ..usual, patch: best })
+}
+
+fn Sheet.count_clashes(self, patch: Patch) -> Int {
+  across = (patch.x - @camera.width / 2.0).abs() + patch.width / 2.0
+  down = (patch.y - @camera.height / 2.0).abs() + patch.height / 2.0
+  [max(across, down) > @camera.sight(), patch.touches(@dial)].count(it => it)
+    + @markers.count(it => patch.gap_to(it.x, it.y) < it.radius + clearance)
+    + @names.count(it => patch.touches(it.patch))
+}
+
+fn Patch.touches(self, other: Patch) -> Bool {
+  (@x - other.x).abs() < (@width + other.width) / 2.0 + clearance
+    and (@y - other.y).abs() < (@height + other.height) / 2.0 + clearance
+}
+
+fn Patch.gap_to(self, x: F64, y: F64) -> F64 {
+  (across, down) =
+    (max((x - @x).abs() - @width / 2.0, 0.0), max((y - @y).abs() - @height / 2.0, 0.0))
+  (across * across + down * down).sqrt()
 }

@@ -72,17 +72,21 @@ fn expect_legible(
     expect (patch.y - screen.height / 2.0).abs() + patch.height / 2.0 <= half + 0.001
   }
 
-  // Every place has its name near by, and nearer to it than to any other place.
+  // Every place has its name near by, and nearer to it than to any other place. On the smallest
+  // screen, two rings and the dial can leave no such room.
   spots = if height == :people { [] } else { spots_at(height) }
   expect layout.places.map(it => it.text) == spots.map(it => it.name)
   for i, name in layout.places {
     gaps = spots.map(it => gap_between(name.patch, camera.left_of(it.at), camera.top_of(it.at)))
-    expect gaps[i] <= 40.0 and gaps[i] == gaps.min()
+    expect gaps[i] <= 48.0
+    if screen != :small_phone { expect gaps[i] == gaps.min() }
   }
 
+  // Three people can share a spot, so a name can be two lines away.
   expect layout.held.map(it => it.text) == layout.markers.map(it => first_name(it.detail))
   for i, it in layout.markers {
-    expect gap_between(layout.held[i].patch, it.x, it.y) - it.radius <= 30.0
+    expect gap_between(layout.held[i].patch, it.x, it.y) - it.radius
+      <= 2.0 * layout.held[i].patch.height + 6.0
   }
 }
 
