@@ -1,0 +1,50 @@
+import test_tabs { BrowserTab, css }
+import ../country/atlas { atlas }
+import ../country/places { Place }
+import ../rules/ground { Point }
+import ./helpers { camera_of, open_picture }
+
+// What a reader may look for at moonset, with the words for it, and the color at one spot of it.
+table Sight       | words: Str                  | x: Int | y: Int | color: (Int, Int, Int) {
+  bell_on_dresser | "the bell on the dresser"   | -52    | -39    | (226, 185, 85)
+  bell_on_ewe     | "It is back on Duchess"     | -39    | -10    | (226, 185, 85)
+  jar_held_up     | "holds it up to the lamp"   | 38     | -58    | (207, 230, 245)
+  jar_in_sock     | "a jar in a sock"           | 42     | -29    | (209, 52, 47)
+  jar_pouring     | "pouring pond water"        | -17    | -36    | (207, 230, 245)
+  jar_on_table    | "two inches of water"       | -8     | -32    | (207, 230, 245)
+  kit_sitting     | "his chin on the table"     | -26    | -17    | (81, 101, 138)
+  mushrooms       | "mushrooms in the pan"      | -11    | -35    | (255, 250, 240)
+  pan             | "mushrooms in the pan"      | -11    | -28    | (93, 97, 112)
+  note            | "the note under the teapot" | 4      | -25    | (255, 243, 196)
+  bag_on_knees    | "the bag on her knees"      | 18     | -29    | (138, 63, 53)
+  bag_behind_door | "the bag behind the door"   | -91    | -12    | (138, 63, 53)
+  ida_sitting     | "Ida is in her chair"       | 18     | -21    | (63, 125, 107)
+}
+
+fn open_moonset(aims: [Point?]) -> BrowserTab { open_picture(8, aims, [], (1280, 800)) }
+
+fn shows(tab: BrowserTab, sight: Sight) -> Bool {
+  (camera, spot) = (camera_of(tab, 8), point(sight.x, sight.y))
+  color = tab.color_at(css("#sky"), camera.left_of(spot), camera.top_of(spot))
+  (color.r, color.g, color.b) == sight.color
+}
+
+test "Ida is drawn sitting, with her bag on her knees or behind the door" with test_tabs {
+  pump_lane = open_moonset([none, none, atlas.streets[0].middle()])
+  expect shows(pump_lane, :ida_sitting) and shows(pump_lane, :bag_on_knees)
+  expect shows(pump_lane, :bell_on_dresser)
+  pump_lane.close()
+
+  pass = open_moonset([none, none, none, Place.pass.at()])
+  expect shows(pass, :ida_sitting) and shows(pass, :bag_behind_door)
+  expect not shows(pass, :bag_on_knees)
+}
+
+test "the jar is drawn in its sock, and the mushrooms in a pan" with test_tabs {
+  butt = open_moonset([point(118, 16)])
+  expect shows(butt, :jar_in_sock)
+  butt.close()
+
+  knoll = open_moonset([none, none, Place.knoll.at()])
+  expect shows(knoll, :mushrooms) and shows(knoll, :pan)
+}
