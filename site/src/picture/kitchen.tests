@@ -1,7 +1,11 @@
 import test_tabs { BrowserTab, css }
 import ../country/atlas { atlas }
+import ../country/people { world }
 import ../country/places { Place }
 import ../rules/ground { Point }
+import ../rules/held { Detail }
+import ../rules/life { Life }
+import ../tales/helpers as ways { aims_of, nights_of }
 import ./helpers { camera_of, open_picture }
 
 // What a reader may look for at moonset, with the words for it, and the color at one spot of it.
@@ -47,4 +51,42 @@ test "the jar is drawn in its sock, and the mushrooms in a pan" with test_tabs {
 
   knoll = open_moonset([none, none, Place.knoll.at()])
   expect shows(knoll, :mushrooms) and shows(knoll, :pan)
+}
+
+// Someone's ending, and any earlier word that the bell has gone back on the ewe.
+fn words_of(life: Life) -> Text {
+  earlier = life.plan.stops.filter(stop => stop.closely.contains(Sight.bell_on_ewe.words))
+  (earlier + [life.now]).map(stop => stop.closely).join(" ").replace("\n", " ")
+}
+
+const tolleys: List<Detail> = [:bell, :jar, :ticket, :ribbon]
+
+test "at each of the Tolleys' endings, the picture shows just what the words say" with test_tabs {
+  set_time_limit(2m)
+  var seen = Set<Text>()
+  for night in nights_of(each(tolleys)) {
+    if seen.has(night.lives[0].now.closely) { continue }
+    seen.add(night.lives[0].now.closely)
+
+    family = world.moonrise.after(aims_of(night), world.roads).lives[..tolleys.size]
+    words = family.map(words_of).join(" ")
+    tab = open_moonset(aims_of(night))
+    expect Sight.all.filter(it => shows(tab, it))
+      == Sight.all.filter(it => words.contains(it.words))
+    tab.close()
+  }
+}
+
+// This fails for a new ending until the table above says how it's drawn.
+test "no ending speaks of a thing or a seat that isn't looked for in the picture" {
+  things = [" bell", " jar", " bag", " note ", " mushroom", " chair", " stool", " sit", " sat "]
+  absences = ["no bell", "chair is empty"]
+  for night in nights_of(each(tolleys)) {
+    words = words_of(night.lives[0])
+    sights = Sight.all.filter(it => words.contains(it.words))
+    for thing in things.filter(it => words.contains(it)) {
+      expect sights.any(it => "{it.name.replace("_", " ")} {it.words}".contains(thing.trim()))
+        or absences.any(it => it.contains(thing.trim()) and words.contains(it))
+    }
+  }
 }
