@@ -103,6 +103,11 @@ someone means to take this hour, or the one that they stand on. Light doesn't ge
   is tested for every three details and every place that their owners can be in, in five windows
   from 360 by 640 to 1920 by 1080. In the smallest, a crowded name can end up nearer to another
   place than to its own. In a window with no room at all, names overlap sooner than being left out.
+- In each of the Tolleys' endings, whoever is said to be sitting is drawn sitting, and the bell, jar,
+  bag, note and mushrooms are where the words put them. The note is drawn where it's found, under
+  the teapot. The bell is on Duchess if Joss has put it back, and isn't drawn if he left it on the
+  thorn tree or has it in his pocket. Other things in the words, such as the bread, aren't drawn,
+  and the cat never leaves the room.
 
 Someone whose mind is made up can be reached and carry on, so the page gives both counts. Apart
 from Ida's note and the hour of the baby's birth, whether the passages agree with each other has

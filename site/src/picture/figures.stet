@@ -1,6 +1,8 @@
 // People, when they're near enough to have a shape. Each is painted about their feet.
 import browser
-import ./brush { Pen, box, disc, line, oval, shape }
+import ../rules/ground { point }
+import ../rules/plan { Token }
+import ./brush { Pen, at, box, disc, line, oval, shape }
 
 const skin = "#f0c7a0"
 const boots = "#2b2433"
@@ -12,13 +14,16 @@ pub fn anyone(pen: Pen, color: Str, stride: F64) {
   disc(pen, color, 0, -36, 5.4)
 }
 
-// The four Tolleys, by their ids. They face to the right.
-pub fn tolley(pen: Pen, id: Int, stride: F64) {
+// The four Tolleys, by their ids. They face to the right, and stand unless the tokens say
+// otherwise.
+pub fn tolley(pen: Pen, id: Int, stride: F64, tokens: [Token]) {
   match id {
     0 => joss(pen, stride)
-    1 => kit(pen, stride)
+    1 if tokens.has(:kit_at_table) => kit_at_table(pen)
+    1 => kit(pen, stride, tokens.has(:jar_over_egg_cups))
+    2 if tokens.has(:ida_in_chair) => ida_in_chair(pen)
     2 => ida(pen, stride)
-    else => nan(pen, stride)
+    else => nan(pen, stride, tokens.has(:jar_held_up))
   }
 }
 
@@ -55,6 +60,11 @@ fn arm(pen: Pen, color: Str, shoulder: F64) {
   disc(pen, skin, 9.5, shoulder + 8.0, 1.8)
 }
 
+fn raised_arm(pen: Pen, color: Str, shoulder: F64, x: F64, y: F64) {
+  line(pen, color, 3.4, [0, shoulder, 0.7 * x, shoulder + 0.2 * (y - shoulder), x, y])
+  disc(pen, skin, x, y - 1.0, 1.8)
+}
+
 fn joss(pen: Pen, stride: F64) {
   legs(pen, "#4a4452", 20, stride)
   shape(pen, "#7a5236", [-8, -16, -7, -37, -3, -41, 4, -41, 7, -37, 8, -16])
@@ -65,10 +75,24 @@ fn joss(pen: Pen, stride: F64) {
   line(pen, "#4d5560", 1.5, [2, -49.2, 8.5, -49])
 }
 
-fn kit(pen: Pen, stride: F64) {
+fn kit(pen: Pen, stride: F64, is_pouring: Bool) {
   legs(pen, "#51658a", 12, stride)
   shape(pen, "#c4493f", [-5.5, -10, -4.5, -24, 4.5, -24, 5.5, -10])
-  arm(pen, "#a73a35", -22)
+  if is_pouring { raised_arm(pen, "#a73a35", -22, 11, -25) } else { arm(pen, "#a73a35", -22) }
+  kits_head(pen)
+}
+
+// He is on his stool, with his chin on the table.
+fn kit_at_table(pen: Pen) {
+  line(pen, "#553522", 1.8, [-3, 0, -2, -8, 6, -8, 7, 0])
+  line(pen, "#51658a", 3.8, [1, -11, 10, -11, 10, -2])
+  oval(pen, boots, 11.2, -1.2, 3.2, 1.7)
+  shape(pen, "#c4493f", [-3, -10, -1, -18, 7, -25, 12, -19, 6, -10])
+  line(pen, "#a73a35", 3.4, [6, -20, 5, -13])
+  at(pen, point(13, 3), () => kits_head(pen))
+}
+
+fn kits_head(pen: Pen) {
   disc(pen, "#b9722f", -0.6, -30, 5.6)
   face(pen, 0.6, -28.4)
   shape(pen, "#b9722f", [-5, -29, -4, -37, -1.5, -35, 1, -37.5, 2.5, -35, 6, -34.5, 4, -31.5])
@@ -76,7 +100,20 @@ fn kit(pen: Pen, stride: F64) {
 
 fn ida(pen: Pen, stride: F64) {
   legs(pen, skin, 10, stride)
-  shape(pen, "#3f7d6b", [-8.5, -8, -4, -26, -5, -37, 4.5, -37, 4, -26, 8.5, -8])
+  shape(pen, "#3f7d6b", [-8.5, -8, -4, -27, 4, -27, 8.5, -8])
+  ida_from_the_waist(pen)
+}
+
+fn ida_in_chair(pen: Pen) {
+  at(pen, point(6, 0), () => legs(pen, skin, 10, -0.3))
+  shape(pen, "#3f7d6b", [
+    -10, -15, -9, -21, 7, -20.5, 9.5, -18, 10, -7, 2.5, -7, 2, -12.5, -7, -12.5,
+  ])
+  at(pen, point(-5, 6), () => ida_from_the_waist(pen))
+}
+
+fn ida_from_the_waist(pen: Pen) {
+  shape(pen, "#3f7d6b", [-4, -26, -5, -37, 4.5, -37, 4, -26])
   line(pen, "#2d5c50", 1.6, [-3.6, -26, 3.6, -26])
   arm(pen, "#336a5a", -34)
   disc(pen, "#4a2f28", -0.8, -43.2, 5.9)
@@ -85,12 +122,12 @@ fn ida(pen: Pen, stride: F64) {
   line(pen, "#4a2f28", 2.6, [-4.5, -42, -6.5, -35, -6.2, -27])
 }
 
-fn nan(pen: Pen, stride: F64) {
+fn nan(pen: Pen, stride: F64, is_reaching: Bool) {
   legs(pen, boots, 6, stride)
   shape(pen, "#4b4560", [-9.5, -4, -7, -29, -2, -34, 5, -32, 9, -4])
   shape(pen, "#efe6d2", [2, -22, 7, -22, 9.5, -7, 2, -7])
   shape(pen, "#96608a", [-8.5, -20, -7, -30, -2, -34.5, 6, -32, 6.5, -27])
-  arm(pen, "#3e3952", -28)
+  if is_reaching { raised_arm(pen, "#3e3952", -28, 15, -44) } else { arm(pen, "#3e3952", -28) }
   disc(pen, "#dedbe2", -3.6, -42.5, 3)
   disc(pen, "#dedbe2", 1, -38.6, 5.6)
   face(pen, 2.4, -37.2)

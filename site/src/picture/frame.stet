@@ -79,14 +79,14 @@ fn paint_people(pen: Pen, camera: Camera, frame: Frame, closeness: F64) {
 
 fn paint_kitchen(pen: Pen, camera: Camera, frame: Frame) {
   progress = frame.motion.progress
-  kitchen.paint_room(pen, frame.hour, frame.motion.seconds)
+  kitchen.paint_room(pen, frame.hour, frame.motion.seconds, frame.scene.tokens)
   for walker in frame.scene.walkers[..family.size] {
     at = walker.position(progress)
     if walker.turn is not none { crowd.paint_ripple(pen, camera, at, progress) }
     pen.save()
     pen.translate(at.x, at.y)
     if at.faces_west { pen.scale(-1, 1) }
-    figures.tolley(pen, walker.id, crowd.stride_of(at, progress))
+    figures.tolley(pen, walker.id, crowd.stride_of(at, progress), frame.scene.tokens)
     if frame.hour == 0 { figures.detail(pen, walker.id) }
     pen.restore()
   }

@@ -12,8 +12,14 @@ const dark_oak = "#553522"
 const iron = "#2f2b36"
 const china = "#f4efe4"
 const blue = "#5578ad"
+const brass = "#e2b955"
+const pewter = "#5d6170"
+const leather = "#8a3f35"
+const paper = "#fff3c4"
+const water = "#6fb3e0"
+const sock = "#d1342f"
 
-pub fn paint_room(pen: Pen, hour: Hour, seconds: F64) {
+pub fn paint_room(pen: Pen, hour: Hour, seconds: F64, tokens: [Token]) {
   box(pen, "#3a2c2c", -100, -84, 200, 87)
   box(pen, "#cf9459", -96, -79, 192, 67)
   glow(pen, "255 226 150", 0.9, -4, -52, 78)
@@ -25,7 +31,7 @@ pub fn paint_room(pen: Pen, hour: Hour, seconds: F64) {
   for x in -84..96 by 28 { box(pen, dark_oak, F64(x), -79, 5, 4) }
   loft(pen)
   smoke(pen, seconds)
-  door(pen)
+  if tokens.has(:bag_behind_door) { door_ajar(pen) } else { door(pen) }
   dresser(pen)
   window(pen)
   clock(pen, hour)
@@ -84,6 +90,16 @@ fn door(pen: Pen) {
   box(pen, "#4c6a62", -89, -66, 25, 53)
   shape(pen, "#3b3a48", [-84, -62, -80, -62, -76, -36, -88, -36])
   disc(pen, "#e2b955", -67, -38, 1.2)
+}
+
+// It stands a little open, with Ida's bag showing from behind it.
+fn door_ajar(pen: Pen) {
+  box(pen, dark_oak, -91, -68, 29, 55)
+  box(pen, "#27335f", -89, -66, 25, 53)
+  at(pen, point(-88, -9), () => bag(pen))
+  shape(pen, "#4c6a62", [-64, -66, -64, -13, -85, -6, -85, -69])
+  line(pen, "#35504a", 1, [-85, -6, -85, -69])
+  shape(pen, "#3b3a48", [-80, -63, -76, -63, -72, -35, -83, -34])
 }
 
 fn dresser(pen: Pen) {
@@ -151,47 +167,105 @@ fn table_for_tea(pen: Pen) {
   for x in [-17.0, 9.0] { box(pen, oak, x, -22, 2.6, 19) }
   shape(pen, china, [-20, -26, 14, -26, 15, -18, -21, -18])
   line(pen, blue, 0.8, [-20.4, -20, 14.4, -20])
+  teapot(pen)
+}
+
+fn teapot(pen: Pen) {
   oval(pen, "#5b3a33", 4, -30, 4.8, 4)
   disc(pen, "#5b3a33", 4, -34.4, 1.1)
   line(pen, "#5b3a33", 1.3, [0, -29, -3.4, -33])
 }
 
-fn jar(pen: Pen, x: F64) {
-  box(pen, "rgb(190 225 245 / 0.9)", x - 3.0, -34, 6, 8)
-  box(pen, "#d7b14e", x - 3.2, -35.4, 6.4, 1.6)
+// Each of these things is painted about the middle of its foot.
+fn bell(pen: Pen) {
+  line(pen, "#b08a35", 0.9, [-1.1, -7, -1.1, -9.2, 1.1, -9.2, 1.1, -7])
+  disc(pen, "#b08a35", 0, -0.9, 1.1)
+  disc(pen, brass, 0, -5.2, 2.5)
+  shape(pen, brass, [-4, -1.2, -2.8, -2.8, -2.5, -5.2, 2.5, -5.2, 2.8, -2.8, 4, -1.2])
+}
+
+fn jar(pen: Pen, has_lid: Bool) {
+  box(pen, "#cfe6f5", -3, -8, 6, 8)
+  box(pen, water, -2.4, -4, 4.8, 3.4)
+  if has_lid { box(pen, "#d7b14e", -3.2, -9.4, 6.4, 1.6) }
+}
+
+// Only its neck shows, and the sock's foot hangs down.
+fn jar_in_sock(pen: Pen) {
+  at(pen, point(0, -4), () => jar(pen, true))
+  line(pen, sock, 4.6, [0.8, -2, 0.8, 2.4, -4, 4.4])
+  box(pen, sock, -3.5, -9, 7, 9)
+  for y in [-9.0, -6.0] { box(pen, china, -3.5, y, 7, 1.3) }
+  disc(pen, china, -4.4, 4.5, 2)
+}
+
+fn jar_over_egg_cups(pen: Pen) {
+  for x in [-17.0, -12.5, -8.0] {
+    at(pen, point(0, -26), () => shape(pen, blue, [
+      x - 1.8,
+      -4.5,
+      x + 1.8,
+      -4.5,
+      x + 0.5,
+      -1,
+      x + 1.4,
+      0,
+      x - 1.4,
+      0,
+      x - 0.5,
+      -1,
+    ]))
+  }
+
+  line(pen, water, 1.1, [-15.6, -34.4, -13.2, -33.6, -12.5, -31])
+  at(pen, point(-23, -36), () => {
+    pen.rotate(1.65)
+    jar(pen, false)
+  })
+}
+
+fn mushrooms_in_pan(pen: Pen) {
+  for (x, y) in [(-3.6, -6.0), (3.6, -6.0), (0.0, -8.4)] {
+    box(pen, "#e5d6bd", x - 0.8, y, 1.6, 5)
+    oval(pen, "#fffaf0", x, y - 0.6, 2.6, 1.7)
+  }
+
+  line(pen, iron, 1.5, [-6, -3, -11.5, -3.6])
+  shape(pen, pewter, [-7, -3.8, 7, -3.8, 5.4, 0, -5.4, 0])
+}
+
+// It hangs over the edge of the table.
+fn note_under_teapot(pen: Pen) {
+  corners = [-2.0, -27.0, 10.0, -27.0, 11.0, -16.5, 0.0, -15.5, -2.0, -27.0]
+  shape(pen, paper, corners)
+  line(pen, dark_oak, 0.4, corners)
+  for y in [-23.4, -21.2, -19.0] { line(pen, iron, 0.5, [1.5, y, 8.5, y - 0.5]) }
+  teapot(pen)
+}
+
+fn bag(pen: Pen) {
+  line(pen, dark_oak, 1, [-3, -9, -2, -12, 2, -12, 3, -9])
+  box(pen, leather, -7, -9, 14, 9)
+  line(pen, dark_oak, 0.5, [-6.6, -6, 6.6, -6])
+  disc(pen, brass, 0, -6, 0.9)
 }
 
 // What somebody's night has left in the house.
 pub fn paint_token(pen: Pen, token: Token) {
   match token {
-    :nothing => {}
     :ewe_indoors => at(pen, point(-50, 0), () => figures.ewe(pen))
     :ewe_outside => at(pen, point(-112, 116), () => figures.ewe(pen))
-    :jar => jar(pen, -13)
-    :egg_cups => for x in [-17.0, -12.5, -8.0] {
-      shape(pen, blue, [
-        x - 1.8,
-        -30.5,
-        x + 1.8,
-        -30.5,
-        x + 0.5,
-        -27,
-        x + 1.4,
-        -26,
-        x - 1.4,
-        -26,
-        x - 0.5,
-        -27,
-      ])
-    }
-    :mushrooms => for x in [-16.0, -9.5] {
-      box(pen, "#e5d6bd", x - 0.8, -29, 1.6, 3)
-      oval(pen, "#fffaf0", x, -29.6, 3, 1.8)
-    }
-    :note => shape(pen, "#ffffff", [9, -26, 10.5, -33, 16, -32, 14.5, -26])
-    :bag => {
-      box(pen, "#8a3f35", 10, -10, 14, 9)
-      line(pen, dark_oak, 1, [14, -10, 15, -13, 19, -13, 20, -10])
-    }
+    :bell_on_dresser => at(pen, point(-52, -35), () => bell(pen))
+    :bell_on_ewe => at(pen, point(-39, -6), () => bell(pen))
+    :jar_held_up => at(pen, point(38, -52), () => jar(pen, true))
+    :jar_in_sock => at(pen, point(42, -27), () => jar_in_sock(pen))
+    :jar_on_table => at(pen, point(-8, -26), () => jar(pen, false))
+    :jar_over_egg_cups => jar_over_egg_cups(pen)
+    :mushrooms_in_pan => at(pen, point(-11, -26), () => mushrooms_in_pan(pen))
+    :note_under_teapot => note_under_teapot(pen)
+    :bag_on_knees => at(pen, point(21, -26), () => bag(pen))
+
+    // These are painted with the door and with the people.
+    :bag_behind_door | :kit_at_table | :ida_in_chair => {}
   }
 }

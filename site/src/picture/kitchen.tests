@@ -16,7 +16,7 @@ table Sight       | words: Str                  | x: Int | y: Int | color: (Int,
   jar_in_sock     | "a jar in a sock"           | 42     | -29    | (209, 52, 47)
   jar_pouring     | "pouring pond water"        | -17    | -36    | (207, 230, 245)
   jar_on_table    | "two inches of water"       | -8     | -32    | (207, 230, 245)
-  kit_sitting     | "his chin on the table"     | -26    | -17    | (81, 101, 138)
+  kit_sitting     | "his chin on the table"     | -22    | -17    | (81, 101, 138)
   mushrooms       | "mushrooms in the pan"      | -11    | -35    | (255, 250, 240)
   pan             | "mushrooms in the pan"      | -11    | -28    | (93, 97, 112)
   note            | "the note under the teapot" | 4      | -25    | (255, 243, 196)

@@ -38,7 +38,7 @@ pub fn scene_of(night: Night, coming: Night?, roads: Roads) -> Scene {
     )
   }
 
-  tokens = night.lives.map(life => life.plan.token).filter(it => night.is_over() and it != :nothing)
+  tokens = night.lives.flat_map(life => life.plan.tokens).filter(_ => night.is_over())
   Scene { walkers, footsteps: footsteps.values(), lit_houses: lit_houses.keys(), tokens }
 }
 

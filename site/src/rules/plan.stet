@@ -7,8 +7,22 @@ import ./roads { StepId }
 // empty for a stranger.
 pub data Stop { place: StepId, doing: Doing, closely: Text = "" }
 
-// What a plan leaves to be seen in the kitchen by morning.
-pub type Token = nothing | ewe_indoors | ewe_outside | jar | egg_cups | mushrooms | note | bag
+// What a plan leaves to be seen in the kitchen by morning, where and as its ending puts it.
+pub type Token =
+  | ewe_indoors
+  | ewe_outside
+  | bell_on_dresser
+  | bell_on_ewe
+  | jar_held_up
+  | jar_in_sock
+  | jar_on_table
+  | jar_over_egg_cups
+  | mushrooms_in_pan
+  | kit_at_table
+  | note_under_teapot
+  | bag_on_knees
+  | bag_behind_door
+  | ida_in_chair
 
 // A plan has a stop for each hour, and stays at the last of them until morning. `purpose` finishes
 // the sentence "They mean to …".
@@ -16,7 +30,7 @@ pub data Plan {
   purpose: Text,
   stops: List<Stop>,
   morning: Stop,
-  token: Token = :nothing,
+  tokens: List<Token> = [],
   forks: List<Fork> = [],
 } where stops.size > 0
 

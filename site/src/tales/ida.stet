@@ -7,7 +7,7 @@ const note = "“Gone to be a nurse. Sorry. The hens need grit.”"
 pub fn plan() -> Plan {
   Plan {
     purpose: "slip away to the three o’clock train",
-    token: :note,
+    tokens: [:note_under_teapot],
     stops: [
       stop(:far_chair, :sitting_up, """
         It’s up Ida’s sleeve: Coldwater to the city, three in the morning, one way.
@@ -79,7 +79,7 @@ pub fn plan() -> Plan {
 fn front_door() -> Plan {
   Plan {
     purpose: "wait up, and leave by daylight",
-    token: :bag,
+    tokens: [:ida_in_chair, :bag_on_knees],
     stops: [
       stop(:far_chair, :sitting_up, """
         It’s on the kitchen table, face up, where anyone could see it. Ida has put the note in the
@@ -109,6 +109,7 @@ fn front_door() -> Plan {
 fn stay() -> Plan {
   Plan {
     purpose: "let the train go, and come home",
+    tokens: [:ida_in_chair, :bag_behind_door],
     stops: [
       stop(:valley_end, :resting, """
         Ida sits on a wall, folding it smaller and smaller. There’s still time, if she starts now.
@@ -134,7 +135,7 @@ fn stay() -> Plan {
 fn letter() -> Plan {
   Plan {
     purpose: "write a proper letter, and take a later train",
-    token: :note,
+    tokens: [:note_under_teapot],
     stops: [
       stop(:platform, :resting, """
         Ida is using it as a ruler. She has the bag on her knees for a desk, and is on her third

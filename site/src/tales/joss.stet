@@ -6,7 +6,7 @@ import ./tale { stop }
 pub fn plan() -> Plan {
   Plan {
     purpose: "search the fell for the old ewe",
-    token: :ewe_outside,
+    tokens: [:ewe_outside, :bell_on_dresser],
     stops: [
       stop(:by_the_door, :sitting_up, """
         Joss found it on a hedge this afternoon. He keeps a thumb on the clapper.
@@ -71,7 +71,7 @@ pub fn plan() -> Plan {
 fn tracks() -> Plan {
   Plan {
     purpose: "follow the hoofprints, as far as the chapel gate",
-    token: :ewe_indoors,
+    tokens: [:ewe_indoors, :bell_on_ewe],
     stops: [
       stop(:bridge, :searching, """
         Joss finds a wisp of wool on the bridge. He has begun to guess where she’s gone, and is
@@ -116,7 +116,7 @@ fn tracks() -> Plan {
 fn grave() -> Plan {
   Plan {
     purpose: "go in to his father’s grave",
-    token: :ewe_indoors,
+    tokens: [:ewe_indoors, :bell_on_ewe],
     stops: [
       stop(:chapel_yard, :resting, """
         Duchess is lying on the newest grave, chewing. Joss has sat down on the other side of it.
@@ -167,7 +167,7 @@ fn rest() -> Plan {
 fn followed() -> Plan {
   Plan {
     purpose: "bring Duchess home",
-    token: :ewe_indoors,
+    tokens: [:ewe_indoors],
     stops: [
       stop(:lane_top, :resting, """
         Joss is sitting in the lane with his arms round a sheep, calling her every name he knows.

@@ -5,7 +5,7 @@ import ./tale { stop }
 pub fn plan() -> Plan {
   Plan {
     purpose: "catch the moon from the top of the knoll",
-    token: :jar,
+    tokens: [:jar_held_up],
     stops: [
       stop(:stool, :sitting_up, """
         Kit has washed it twice, and punched holes in the lid so that I can breathe.
@@ -66,7 +66,7 @@ pub fn plan() -> Plan {
 fn caught() -> Plan {
   Plan {
     purpose: "keep the moon hidden until morning",
-    token: :jar,
+    tokens: [:jar_in_sock],
     stops: [
       stop(:lane_foot, :walking, "Kit has it wrapped in a sock. He mustn’t look, or it will leak."),
       stop(:oak, :waiting, "Kit sits with it under the oak on the green, where the sky can’t see."),
@@ -100,7 +100,7 @@ fn caught() -> Plan {
 fn two_moons() -> Plan {
   Plan {
     purpose: "catch a moon for everybody",
-    token: :egg_cups,
+    tokens: [:jar_over_egg_cups],
     stops: [
       stop(:mere_side, :fishing, """
         Kit is in the shallows with it, ladling. He makes it nine so far.
@@ -123,7 +123,7 @@ fn two_moons() -> Plan {
 fn mushrooms() -> Plan {
   Plan {
     purpose: "fill the jar with mushrooms instead",
-    token: :mushrooms,
+    tokens: [:mushrooms_in_pan],
     stops: [
       stop(:mushroom_field, :working, """
         Kit is filling it with mushrooms. They are the right colour, and they keep still.
@@ -147,7 +147,7 @@ fn mushrooms() -> Plan {
 fn at_last() -> Plan {
   Plan {
     purpose: "carry the moon home without spilling it",
-    token: :jar,
+    tokens: [:kit_at_table, :jar_on_table],
     stops: [
       stop(:pump, :walking, """
         Kit is walking heel to toe with it, and has not breathed since the knoll.

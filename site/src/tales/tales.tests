@@ -47,7 +47,7 @@ fn sentences_in(passage: Str) -> List<Text> {
 }
 
 test "a light that comes after Ida has left her note can't change what it says" {
-  endings = plans_in(ida.plan()).filter(plan => plan.token == :note)
+  endings = plans_in(ida.plan()).filter(plan => plan.tokens.has(:note_under_teapot))
   notes = endings.map(plan => quotation_in(plan.morning.closely))
   expect notes.size == 2
   for note in notes {
