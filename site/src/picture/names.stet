@@ -22,6 +22,7 @@ pub data Layout { markers: List<Marker>, held: List<Name>, family: List<Name>, p
 pub const family = ["Joss", "Kit", "Ida", "Nan"]
 
 const clearance = 1.0
+const dot_radius = 2.0
 const furthest_move = 96
 const directions = 32
 
@@ -112,14 +113,14 @@ fn place_names(
   for i, spot in spots {
     usual = name_below(camera, spot.name, spot.at, 24.0, width_of)
     usual_gap = usual.patch.gap_to(pixels[i].0, pixels[i].1)
+    near =
+      bystanders.filter(((x, y)) => usual.patch.is_within(F64(furthest_move) + dot_radius, x, y))
     sheet.add(usual, patch => {
       gap = patch.gap_to(pixels[i].0, pixels[i].1)
       is_misleading = pixels.any(((x, y)) => patch.gap_to(x, y) < gap)
       cost_of_straying * max(gap - usual_gap, 0.0)
         + (if is_misleading { cost_of_misleading } else { 0.0 })
-        + cost_of_bystander * F64(
-          bystanders.count(((x, y)) => patch.gap_to(x, y) < 2.0 * clearance)
-        )
+        + cost_of_bystander * F64(near.count(((x, y)) => patch.is_within(dot_radius, x, y)))
     })
   }
 
@@ -179,6 +180,10 @@ fn Sheet.count_clashes(self, patch: Patch) -> Int {
 fn Patch.touches(self, other: Patch) -> Bool {
   (@x - other.x).abs() < (@width + other.width) / 2.0 + clearance
     and (@y - other.y).abs() < (@height + other.height) / 2.0 + clearance
+}
+
+fn Patch.is_within(self, margin: F64, x: F64, y: F64) -> Bool {
+  (y - @y).abs() < @height / 2.0 + margin and (x - @x).abs() < @width / 2.0 + margin
 }
 
 fn Patch.gap_to(self, x: F64, y: F64) -> F64 {
