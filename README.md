@@ -101,8 +101,9 @@ someone means to take this hour, or the one that they stand on. Light doesn't ge
 - While the picture is still, no name touches another name, a ring, a pointer or the dial, or leaves
   the square that the moon can see. Each place keeps its name, which moves aside if it has to. That
   is tested for every three details and every place that their owners can be in, in five windows
-  from 360 by 640 to 1920 by 1080. In the smallest, a crowded name can end up nearer to another
-  place than to its own. In a window with no room at all, names overlap sooner than being left out.
+  from 360 by 640 to 1920 by 1080, with an estimated width for the letters. In the smallest, a
+  crowded name can end up nearer to another place than to its own. In a window with no room at all,
+  names overlap sooner than being left out. A pointer keeps to its line even under the dial's arc.
 - In each of the Tolleys' endings, whoever is said to be sitting is drawn sitting, and the bell, jar,
   bag, note and mushrooms are where the words put them. The note is drawn where it's found, under
   the teapot. The bell is on Duchess if Joss has put it back, and isn't drawn if he left it on the
