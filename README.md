@@ -26,6 +26,39 @@ It's written in Stet, whose pages are experimental. It has only been tried in Ch
     stet prove
     stet release        # writes the site to site/dist
 
+## Wishes
+
+Every stranger with an errand has one wish. Nobody else has one, including the seven with tales.
+
+| Errand | Wishes for | What Withydale's luck leaves outside the kitchen |
+|-|-|-|
+| mowing | light | a haycock |
+| looking for strays | light | a cheese from the shepherds |
+| walking sleepless, and hoping to dance | light | a paper lantern |
+| fishing for eels | the dark | a basket of eels |
+| leading a cart | the dark | the carrier's parcel |
+
+- They are wishing in each hour in which light on their path could turn them: from the hour in which
+  they set out, until they turn or start for home. Light that reaches them then grants a wish for
+  light, and spoils a wish for the dark. If none does, then as they start for home the wish for
+  light has gone unanswered and the wish for the dark is granted. Light on the way home changes
+  nothing.
+- From ten to four, a paragraph after the summaries says how many are wishing for light and how many
+  for the dark, or that nobody is. It counts the people in those summaries, by their homes. At ten,
+  eleven, three and four it also says how many wish for each thing. From midnight to two, nothing
+  says what a wish is for, and before moonset no wish names anyone.
+- The forecast says how many of those it would reach are wishing for each, wherever they live. The
+  next page says how many wishes that light granted and spoiled. Neither speaks of wishes if it
+  reaches nobody who is wishing. Some set out at nine, so the first light can settle a wish too.
+- In the picture, a wish for light is a green star and a wish for the dark is a violet square. The
+  key is under the picture, and always in view with it.
+- At moonset, after the endings, each errand has a passage. It says how many in the country got
+  their wish, out of how many, and then the same for Withydale. There is no score. If more than half
+  of those who live in Withydale got their wish, the errand's thing is outside the kitchen in the
+  last picture. Exactly half isn't enough. The family finds it or misses it, in words that agree
+  with their endings.
+- The register gives each stranger's wish, if any, and how it stood when the chosen hour struck.
+
 ## Rules and limits that the owner has settled
 
 - It's three details at a time, and not three in all. At ten a reader can swap, and so can read that
