@@ -1,6 +1,7 @@
 // The nights of the strangers. Most go to bed, and the rest have one of five reasons to be out.
 import random { Rng }
 import ../rules/doing { Doing }
+import ../rules/errand { Errand }
 import ../rules/ground { Point }
 import ../rules/hours { moonset }
 import ../rules/plan { Fork, Plan, Stop }
@@ -8,15 +9,6 @@ import ../rules/roads { Roads, StepId }
 import ./atlas { House, atlas }
 import ./curves { near }
 import ./places { Valley }
-
-// Each errand is one thing in the dark, and another once the light has found it.
-table Errand | purpose: Str                     | doing: Doing | lit_purpose: Str               | lit_doing: Doing {
-  eels       | "fish for eels while it’s dark"  | :fishing     | "give up on the eels"          | :sitting_up
-  hay        | "see if there’s light to mow by" | :waiting     | "mow by moonlight"             | :mowing
-  stray      | "look for a stray on the fell"   | :searching   | "sit a while, now it’s found"  | :resting
-  stroll     | "walk until sleep comes"         | :walking     | "dance on the green"           | :dancing
-  cart       | "lead a cart along the road"     | :walking     | "pull up and look at the moon" | :resting
-}
 
 // Someone is `doing` something at a place until an hour strikes.
 data Spell { place: StepId, doing: Doing, until: Int }
@@ -45,11 +37,12 @@ pub fn sit_up(house: House) -> Plan {
 
 const pastimes: List<Doing> = [:sitting_up, :reading, :mending, :at_cards, :nursing]
 
-// A plan for someone who lives in this house. It may lay a few footsteps to spots of their own.
-pub fn stranger(house: House, edit roads: Roads, edit rng: Rng) -> Plan {
+// A plan for someone who lives in this house, with their errand if they have one. It may lay a few
+// footsteps to spots of their own.
+pub fn stranger(house: House, edit roads: Roads, edit rng: Rng) -> (Plan, Errand?) {
   pastime = pastimes[rng.below(pastimes.size)]
-  match rng.below(20) {
-    0..=6 => outing(house, up(house, pastime, 1 + rng.below(3)), edit roads, edit rng)
+  plan = match rng.below(20) {
+    0..=6 => return outing(house, up(house, pastime, 1 + rng.below(3)), edit roads, edit rng)
     7 | 8 => {
       nap = Spell { ..bed(house), until: 5 + rng.below(3) }
       plan_of("be up early to bake", [nap, up(house, :baking, moonset + 1)])
@@ -57,9 +50,11 @@ pub fn stranger(house: House, edit roads: Roads, edit rng: Rng) -> Plan {
     9..=11 => plan_of("stay up late", [up(house, pastime, 4 + rng.below(4)), bed(house)])
     else => plan_of("go to bed", [up(house, pastime, rng.below(4)), bed(house)])
   }
+
+  (plan, none)
 }
 
-fn outing(house: House, evening: Spell, edit roads: Roads, edit rng: Rng) -> Plan {
+fn outing(house: House, evening: Spell, edit roads: Roads, edit rng: Rng) -> (Plan, Errand?) {
   errand = Errand.all[rng.below(Errand.all.size)]
   valley = Valley.all[house.address.valley]
   returns = evening.until + 4 + rng.below(2)
@@ -76,9 +71,10 @@ fn outing(house: House, evening: Spell, edit roads: Roads, edit rng: Rng) -> Pla
     bed(house),
   ])
 
-  // Once someone is on their way home to bed, the light has nothing to offer.
-  fork = Fork { first: 0, last: returns - 2, plan: lit }
-  Plan { ..plan_of(errand.purpose, spells + [bed(house)]), forks: [fork] }
+  // These are the hours in which they are wishing. Before that they are under a roof, and once they
+  // are on their way home to bed, the light has nothing to offer.
+  fork = Fork { first: evening.until - 1, last: returns - 2, plan: lit }
+  (Plan { ..plan_of(errand.purpose, spells + [bed(house)]), forks: [fork] }, errand)
 }
 
 // Somewhere that an errand might take someone for an hour, in the dark.

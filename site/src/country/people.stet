@@ -1,5 +1,6 @@
 // Everybody in the country, as they are at moonrise.
 import random { Rng }
+import ../rules/errand { Errand }
 import ../rules/held { Detail }
 import ../rules/life { Life, Person }
 import ../rules/night { Night }
@@ -46,7 +47,8 @@ fn populate() -> World {
   for house in atlas.houses {
     if house.address.house is 0 | 6 | 7 { continue }
     for name in rng.sample(first_names, 2 + rng.below(3)) {
-      add(edit lives, name, house, errands.stranger(house, edit roads, edit rng))
+      (plan, errand) = errands.stranger(house, edit roads, edit rng)
+      add(edit lives, name, house, plan, errand: errand)
     }
   }
 
@@ -58,7 +60,13 @@ fn populate() -> World {
   World { roads, moonrise: Night(lives) }
 }
 
-fn add(edit lives: List<Life>, given_name: Str, house: House, take plan: Plan) {
+fn add(
+  edit lives: List<Life>,
+  given_name: Str,
+  house: House,
+  take plan: Plan,
+  errand: Errand? = none,
+) {
   name = "{given_name} {surname(house.address.house)}"
-  lives.push(Life(Person { id: lives.size, name, home: house.address }, plan))
+  lives.push(Life(Person { id: lives.size, name, home: house.address, errand }, plan))
 }

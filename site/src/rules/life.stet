@@ -1,11 +1,14 @@
 // One person's night. This is the only file that can change anybody's plan.
+import ./errand { Errand }
 import ./ground { Light }
 import ./plan { Plan, Stop }
 import ./roads { Roads, Step }
 
 // Valleys, streets and houses are each numbered across the whole country.
 pub data Address { valley: Int, street: Int, house: Int }
-pub data Person { id: Int, name: Text, home: Address }
+
+// An errand stays theirs whatever becomes of their plan.
+pub data Person { id: Int, name: Text, home: Address, errand: Errand? = none }
 
 // A change of plan, with the footstep at which the light met them.
 pub data Turn { hour: Int, step: Step, why: Text }
