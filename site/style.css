@@ -82,6 +82,7 @@ h1.small { font-size: 1rem; color: var(--faint) }
 }
 
 .summaries b { font-weight: 600; color: var(--silver) }
+.wishes { color: var(--lamp) }
 .outcome { font-style: italic; color: var(--silver) }
 
 .leaf section { margin: 0.8rem 0 1rem }

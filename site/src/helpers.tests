@@ -1,5 +1,7 @@
 // Steps that the page tests share.
+import json
 import test_tabs { BrowserTab, css, open_blank_tab, wait }
+import ./rules/ground { Point }
 
 // Few frames are drawn, so that a whole night takes little time.
 pub fn open_night() -> BrowserTab {
@@ -31,6 +33,10 @@ pub fn open_bookmark(saved: Str) -> BrowserTab {
   tab.reload()
   wait(2s)
   tab
+}
+
+pub fn open_after(aims: [Point?]) -> BrowserTab {
+  open_bookmark(`{"aims":` + json.encode(aims.list()) + "}")
 }
 
 // Where a point on the ground is drawn. At moonrise the picture is 320 units across its shorter

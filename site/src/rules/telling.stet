@@ -1,5 +1,6 @@
 // All that the moon may say of what people are doing while she is above the kitchen: a summary of
-// each group in sight, and a glimpse of each detail that she holds.
+// each group in sight, a count of their wishes, and a glimpse of each detail that she holds.
+import ./errand { Errand }
 import ./ground { Light }
 import ./held { Detail, Held }
 import ./hours { Height }
@@ -7,6 +8,7 @@ import ./life { Address, Life, is_reached }
 import ./night { Night }
 import ./roads { Roads }
 import ./summary { Group, Summary, is_true_of, summarize }
+import ./wish { Standing, Tally, standing_of, tally_wishing }
 
 // The kitchen is in street 0 of valley 0, and the valleys next to that are numbered 1 and 2.
 const near_valleys = 3
@@ -14,7 +16,13 @@ const near_valleys = 3
 // A held detail, seen from close by. `why` is there if its owner changed plans in the last hour.
 pub data Glimpse { detail: Detail, why: Text?, closely: Text }
 
-pub data Telling { summaries: List<Summary>, glimpses: List<Glimpse> }
+// How many people on one errand are wishing.
+pub data Asking { errand: Errand, people: Int }
+
+// `errands` is empty when the moon is too high to hear what the wishes are for.
+pub data Heard { wishes: Tally, errands: List<Asking> }
+
+pub data Telling { summaries: List<Summary>, heard: Heard, glimpses: List<Glimpse> }
 
 // The kitchen is told word for word. Above it, the moon sees its lane, its valley, the valleys next
 // to that, and then every home.
@@ -77,6 +85,21 @@ fn glimpse(night: Night, detail: Detail) -> Glimpse {
   Glimpse { detail, why, closely: life.now.closely }
 }
 
+fn hear(night: Night) -> Heard {
+  (hour, height) = (night.hour(), night.height())
+  told_of = night.lives.filter(life => group_of(life.person.home, height) is not none)
+  wishes = tally_wishing(told_of, hour)
+  if height is :valleys | :country { return Heard { wishes, errands: [] } }
+
+  wishing = told_of.filter(life => standing_of(life, hour) == Standing.wishing)
+  errands = Errand.all.map(errand => Asking {
+    errand,
+    people: wishing.count(life => life.person.errand == errand),
+  })
+
+  Heard { wishes, errands: errands.filter(it => it.people > 0) }
+}
+
 pub fn tell(night: Night, held: Held) -> Telling {
   claim every summary in result.summaries { is_true_of(summary, night.lives, night.height()) }
 
@@ -118,6 +141,7 @@ pub fn tell(night: Night, held: Held) -> Telling {
   groups = groups_in_sight(night.lives, night.height())
   Telling {
     summaries: groups.map(group => summarize(night.lives, group, night.height())),
+    heard: hear(night),
     glimpses: held.details.map(detail => glimpse(night, detail)),
   }
 }

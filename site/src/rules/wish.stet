@@ -34,3 +34,15 @@ pub fn has_got_wish(life: Life, hour: Hour) -> Bool {
     :dark => standing_of(life, hour) is some(:unlit)
   }
 }
+
+// How many wishes there are of each kind.
+pub data Tally { light: Int, dark: Int }
+
+pub fn Tally.is_empty(self) -> Bool { @light == 0 and @dark == 0 }
+
+pub fn tally_wishing(lives: [Life], hour: Hour) -> Tally {
+  Tally {
+    light: lives.count(life => wishing_for(life, hour) == Wish.light),
+    dark: lives.count(life => wishing_for(life, hour) == Wish.dark),
+  }
+}

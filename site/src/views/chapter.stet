@@ -5,6 +5,7 @@ import ../words/english { capitalized }
 import ../words/light
 import ../words/summaries
 import ../words/voice
+import ../words/wishes
 
 pub view Heading() {
   <hgroup>
@@ -29,4 +30,5 @@ pub view Summaries(telling: Telling) {
       <p><b>{summaries.name_of(summary.group)}</b>{summaries.account_of(summary)}</p>
     }
   </div>
+  <p class="wishes">{wishes.paragraph(telling.heard, reading.night.hour())}</p>
 }

@@ -1,7 +1,8 @@
 import test_tabs { css }
+import ../country/helpers as model { aims_at }
 import ../country/people { world }
 import ../country/spots { spots_at }
-import ../helpers { open_bookmark, open_night, pass_hour, shine, text_of }
+import ../helpers { open_after, open_bookmark, open_night, pass_hour, shine, text_of }
 import ../words/helpers as reader
 
 with test_tabs
@@ -85,4 +86,35 @@ test "each of the eight choices gets its sentence on the next page, with exact c
     )
     expect reader.numbers_in(said).map(it => it.0) == [reached, turned].filter(it => it > 0)
   }
+}
+
+test "with no light all night, each hour says who is wishing, and what for only from low down" {
+  set_time_limit(2m)
+  tab = open_night()
+  expect tab.count(css(".wishes")) == 0
+  for counts in [
+    "five are wishing for my light: four to find a stray and one to mow. One is wishing for the dark, to keep a cart horse from staring at me.",
+    "nineteen are wishing for my light: ten to find a stray, seven to mow and two to dance. Seven are wishing for the dark: four to catch eels and three to keep a cart horse from staring at me.",
+    "thirty-eight are wishing for my light. Twenty-two are wishing for the dark.",
+    "fifty-nine are wishing for my light. Forty are wishing for the dark.",
+    "twenty-one are wishing for my light. Fourteen are wishing for the dark.",
+    "seven are wishing for my light: three to mow, two to find a stray and two to dance. Four are wishing for the dark: two to catch eels and two to keep a cart horse from staring at me.",
+    "Nobody who lives in the lane is wishing any more.",
+  ] {
+    pass_hour(tab)
+    expect text_of(tab, ".summaries + .wishes").ends_with(" {counts}")
+  }
+
+  pass_hour(tab)
+  expect tab.count(css(".wishes")) == 0
+}
+
+test "those whom the light has turned are no longer wishing" {
+  midnight = open_after(aims_at([(2, "Mill Street")])[..3])
+  expect text_of(midnight, ".wishes")
+    .ends_with(" thirty-two are wishing for my light. Nineteen are wishing for the dark.")
+  midnight.close()
+
+  three = open_after(aims_at([(4, "Withydale")])[..6])
+  expect text_of(three, ".wishes").ends_with(" Nobody who lives here is wishing now.")
 }
