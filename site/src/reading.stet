@@ -6,6 +6,7 @@ import ./rules/ground { Point }
 import ./rules/held { Detail }
 import ./rules/night { Night }
 import ./rules/telling { held_in_light, tell }
+import ./rules/wish { wishing_in_light }
 
 // How long the people take to walk an hour's paths.
 pub const hour_length = 4s
@@ -33,6 +34,7 @@ pub live telling = tell(@night, @held)
 pub live light = @night.light_on(@aim)
 pub live reached = @night.count_reached(@light, world.roads)
 pub live held_reached = held_in_light(@night, @held, @light, world.roads)
+pub live wishing_reached = wishing_in_light(@night, @light, world.roads)
 pub live is_choosing = @coming is none and not @night.is_over()
 
 // The night as it was when an earlier hour struck.

@@ -19,7 +19,10 @@ pub table Trade | purpose: Str                     | wants_light: Bool {
 // between those in which the light is on their path.
 pub data Wisher { id: Int, trade: Trade, from: Int, home: Int, lit: Int? }
 
-pub fn Wisher.is_wishing(self, hour: Int) -> Bool { @from <= hour < @home and hour <= (@lit else 8) }
+pub fn Wisher.is_wishing(self, hour: Int) -> Bool {
+  @from <= hour < @home and hour <= (@lit else 8)
+}
+
 pub fn Wisher.got_wish(self) -> Bool { @trade.wants_light == (@lit is not none) }
 
 pub fn wishers(aims: [Point?]) -> List<Wisher> {
@@ -29,7 +32,9 @@ pub fn wishers(aims: [Point?]) -> List<Wisher> {
 fn wisher(life: Life, aims: [Point?]) -> Wisher? {
   trade = try Trade.all.first_where(it => it.purpose == life.plan.purpose)
   places = life.plan.stops.map(stop => stop.place)
-  out = List.filled_by(9, hour => hour).filter(hour => not world.roads.steps[places[hour]].is_indoors)
+  out = List
+    .filled_by(9, hour => hour)
+    .filter(hour => not world.roads.steps[places[hour]].is_indoors)
   (from, home) = (out[0] - 1, out[out.size - 1])
   for hour in from..min(home, aims.size) {
     light = height_at(hour).light_on(aims[hour] else continue)
@@ -52,7 +57,8 @@ pub fn aims_from(choices: [(i8, i8); 8]) -> List<Point?> {
   })
 }
 
-// A night's eight aims, with the light on these places in these hours, and the clouds shut otherwise.
+// A night's eight aims, with the light on these places in these hours, and the clouds shut
+// otherwise.
 pub fn aims_at(lights: [(Int, Str)]) -> List<Point?> {
   var aims: List<Point?> = List.filled(8, none)
   for (hour, place) in lights {

@@ -8,7 +8,7 @@ import ./life { Address, Life, is_reached }
 import ./night { Night }
 import ./roads { Roads }
 import ./summary { Group, Summary, is_true_of, summarize }
-import ./wish { Standing, Tally, standing_of, tally_wishing }
+import ./wish { Tally, is_wishing, tally }
 
 // The kitchen is in street 0 of valley 0, and the valleys next to that are numbered 1 and 2.
 const near_valleys = 3
@@ -87,11 +87,12 @@ fn glimpse(night: Night, detail: Detail) -> Glimpse {
 
 fn hear(night: Night) -> Heard {
   (hour, height) = (night.hour(), night.height())
-  told_of = night.lives.filter(life => group_of(life.person.home, height) is not none)
-  wishes = tally_wishing(told_of, hour)
+  wishing = night.lives.filter(
+    life => is_wishing(life, hour) and group_of(life.person.home, height) is not none
+  )
+  wishes = tally(wishing, _ => true)
   if height is :valleys | :country { return Heard { wishes, errands: [] } }
 
-  wishing = told_of.filter(life => standing_of(life, hour) == Standing.wishing)
   errands = Errand.all.map(errand => Asking {
     errand,
     people: wishing.count(life => life.person.errand == errand),

@@ -1,7 +1,10 @@
-// How one person's wish stands. It's worked out from their plan and their turns, and isn't kept.
+// How each person's wish stands. It's worked out from their plan and their turns, and isn't kept.
 import ./errand { Wish }
+import ./ground { Light }
 import ./hours { Hour, moonset }
 import ./life { Life }
+import ./night { Night }
+import ./roads { Roads }
 
 // `lit` has the hour in which the light reached them, and `unlit` means that it's too late for
 // that.
@@ -18,20 +21,15 @@ pub fn standing_of(life: Life, hour: Hour) -> Standing? {
   if life.plan.forks.any(fork => fork.first > hour) { Standing.to_come } else { Standing.unlit }
 }
 
-// What someone is wishing for in this hour, if anything.
-pub fn wishing_for(life: Life, hour: Hour) -> Wish? {
-  if standing_of(life, hour) == Standing.wishing {
-    life.person.errand.map(it => it.wish())
-  } else {
-    none
-  }
-}
+pub fn wish_of(life: Life) -> Wish? { life.person.errand.map(errand => errand.wish()) }
+
+pub fn is_wishing(life: Life, hour: Hour) -> Bool { standing_of(life, hour) == Standing.wishing }
 
 pub fn has_got_wish(life: Life, hour: Hour) -> Bool {
-  errand = life.person.errand else return false
-  match errand.wish() {
-    :light => standing_of(life, hour) is some(:lit(_))
-    :dark => standing_of(life, hour) is some(:unlit)
+  match standing_of(life, hour) {
+    some(:lit(_)) => wish_of(life) == Wish.light
+    some(:unlit) => wish_of(life) == Wish.dark
+    else => false
   }
 }
 
@@ -40,9 +38,25 @@ pub data Tally { light: Int, dark: Int }
 
 pub fn Tally.is_empty(self) -> Bool { @light == 0 and @dark == 0 }
 
-pub fn tally_wishing(lives: [Life], hour: Hour) -> Tally {
+// Counts the wishes of those who pass a test.
+pub fn tally(lives: [Life], is_counted: fn(Life) -> Bool) -> Tally {
   Tally {
-    light: lives.count(life => wishing_for(life, hour) == Wish.light),
-    dark: lives.count(life => wishing_for(life, hour) == Wish.dark),
+    light: lives.count(life => wish_of(life) == Wish.light and is_counted(life)),
+    dark: lives.count(life => wish_of(life) == Wish.dark and is_counted(life)),
   }
+}
+
+// Those who are wishing and whom this light would reach, wherever they live.
+pub fn wishing_in_light(night: Night, light: Light?, roads: Roads) -> Tally {
+  hour = night.hour()
+  beam = light else return Tally { light: 0, dark: 0 }
+  tally(night.lives, life => {
+    is_wishing(life, hour) and life.path(hour, roads).any(step => step.is_lit_by(beam))
+  })
+}
+
+// The wishes that an earlier hour's light settled. It granted those for light, and spoiled the
+// rest.
+pub fn settled_by_light(night: Night, hour: Int) -> Tally {
+  tally(night.lives, life => standing_of(life, night.hour()) == Standing.lit(hour))
 }

@@ -18,7 +18,7 @@ fn expect_as_modelled(aims: [Point?]) {
 
       wish: Wish = if it.trade.wants_light { :light } else { :dark }
       expect standing_of(life, hour) == standing
-      expect wishing_for(life, hour) == if it.is_wishing(hour) { some(wish) } else { none }
+      expect wish_of(life) == wish and is_wishing(life, hour) == it.is_wishing(hour)
       expect has_got_wish(life, hour) == (it.got_wish() and standing is :lit(_) | :unlit)
     }
   }

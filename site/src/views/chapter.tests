@@ -3,6 +3,7 @@ import ../country/helpers as model { aims_at }
 import ../country/people { world }
 import ../country/spots { spots_at }
 import ../helpers { open_after, open_bookmark, open_night, pass_hour, shine, text_of }
+import ../rules/ground { Point }
 import ../words/helpers as reader
 
 with test_tabs
@@ -70,13 +71,14 @@ test "each of the eight choices gets its sentence on the next page, with exact c
   )
 
   tab = open_night()
-  var night = copy world.moonrise
+  var night = copy world.moonrise, aims = List<Point?>()
   expect tab.count(css(".outcome")) == 0
   for place in places {
     aim = spots_at(night.height()).first_where(it => it.name == place).map(it => it.at)
     reached = night.count_reached(night.light_on(aim), world.roads)
     before = night.lives.map(life => life.plan.purpose)
     night.pass_hour(aim, world.roads)
+    aims.push(aim)
     turned = night.lives.count(life => life.plan.purpose != before[life.person.id])
 
     shine(tab, [place])
@@ -84,7 +86,10 @@ test "each of the eight choices gets its sentence on the next page, with exact c
     expect said.starts_with(
       if aim is none { "I kept the clouds shut" } else { "I let my light fall on {place}." }
     )
-    expect reader.numbers_in(said).map(it => it.0) == [reached, turned].filter(it => it > 0)
+    lit = model.wishers(aims).filter(it => it.lit == aims.size - 1)
+    granted = lit.count(it => it.trade.wants_light)
+    expect reader.numbers_in(said).map(it => it.0)
+      == [reached, turned, granted, lit.size - granted].filter(it => it > 0)
   }
 }
 

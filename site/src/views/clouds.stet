@@ -47,7 +47,15 @@ pub view Forecast() {
     if reading.night.is_over() {
       "I have no more light to give."
     } else {
-      {light.forecast(reading.light, reading.night.height(), reading.reached, reading.held_reached)}
+      {
+        light.forecast(
+          reading.light,
+          reading.night.height(),
+          reading.reached,
+          reading.held_reached,
+          reading.wishing_reached,
+        )
+      }
     }
   </p>
 }

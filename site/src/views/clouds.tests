@@ -1,5 +1,5 @@
 import test_tabs { css, wait }
-import ../helpers { open_night, pass_hour, pixel_of, shine, text_of }
+import ../helpers { open_after, open_night, pass_hour, pixel_of, shine, text_of }
 
 with test_tabs
 
@@ -42,4 +42,36 @@ test "nothing can be changed, or pressed again, while the hour goes by" {
   wait(20s)
   expect text_of(tab, "h2") == "Ten o’clock" and tab.is_focused(css("#hour"))
   expect text_of(tab, ".outcome") == "I let my light fall on the chimney. It reached nobody’s path."
+}
+
+test "the forecast says whose wishes the light will reach, and the next page what it did to them" {
+  (hour, place, forecast, outcome) = each(
+    (
+      2,
+      "Mill Street",
+      "reach nine people’s paths. Six wish for light, and three for the dark.",
+      ", and nine changed their plans. It granted six wishes, and spoiled three.",
+    ),
+    (
+      4,
+      "Withydale",
+      "reach forty people’s paths. Sixteen wish for light, and fifteen for the dark.",
+      ", and thirty-six changed their plans. It granted sixteen wishes, and spoiled fifteen.",
+    ),
+    (
+      3,
+      "Coldwater",
+      " Five wish for light, and three for the dark.",
+      " It granted five wishes, and spoiled three.",
+    ),
+    (7, "the Sallows’", "reach five people’s paths.", ", but nobody changed their plans."),
+  )
+
+  tab = open_after(List.filled(hour, none))
+  tab.click(place)
+  expect text_of(tab, ".forecast").ends_with(forecast)
+  pass_hour(tab)
+  expect text_of(tab, ".outcome").ends_with(outcome)
+  tab.reload()
+  expect text_of(tab, ".outcome").ends_with(outcome)
 }

@@ -17,6 +17,11 @@ pub fn number(n: Int) -> Text {
   }
 }
 
+// A number that stands without its noun, as in "none of the seven".
+pub fn number_or_none(n: Int) -> Text {
+  if n == 0 { "none" } else { number(n) }
+}
+
 // A number with the words that agree with it, as in "one is" and "two are".
 pub fn counted(n: Int, one: Str, many: Str) -> Text {
   "{number(n)} {if n == 1 { one } else { many }}"

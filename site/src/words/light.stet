@@ -5,7 +5,8 @@ import ../rules/ground { Light }
 import ../rules/held { Detail }
 import ../rules/hours { Height, Hour, height_at }
 import ../rules/night { Night }
-import ./english { counted, listed, number }
+import ../rules/wish { Tally, settled_by_light }
+import ./english { capitalized, counted, listed, number, number_or_none }
 
 fn paths(reached: Int) -> Text {
   if reached == 0 {
@@ -15,14 +16,28 @@ fn paths(reached: Int) -> Text {
   }
 }
 
-// `known` are the held details whose owners are among those reached.
-pub fn forecast(light: Light?, height: Height, reached: Int, known: [Detail]) -> Text {
+// `known` are the held details whose owners are among those reached, and `wishing` are the wishes
+// among them.
+pub fn forecast(
+  light: Light?,
+  height: Height,
+  reached: Int,
+  known: [Detail],
+  wishing: Tally,
+) -> Text {
   beam = light else return "The clouds are shut. Until I part them, no plan will change."
   will_fall = "My light will fall {whereabouts(beam, height)}, and reach {paths(reached)}"
-  if known.is_empty() { return "{will_fall}." }
+  if known.is_empty() { return "{will_fall}.{who_wishes(wishing)}" }
 
   whose = listed(known.map(detail => "{first_name(detail)}’s"))
-  if known.size == reached { "{will_fall}: {whose}." } else { "{will_fall}, {whose} among them." }
+  named = if known.size == reached { ": {whose}" } else { ", {whose} among them" }
+  "{will_fall}{named}.{who_wishes(wishing)}"
+}
+
+fn who_wishes(wishing: Tally) -> Text {
+  if wishing.is_empty() { return "" }
+  light = if wishing.light == 0 { "none wishes" } else { counted(wishing.light, "wishes", "wish") }
+  " {capitalized(light)} for light, and {number_or_none(wishing.dark)} for the dark."
 }
 
 // What came of the choice in an hour that has passed.
@@ -34,6 +49,13 @@ pub fn outcome(night: Night, hour: Hour) -> Text {
   match night.count_turned(hour) {
     _ if shining.reached == 0 => "{fell}."
     0 => "{fell}, but nobody changed their plans."
-    turned => "{fell}, and {number(turned)} changed their plans."
+    turned => "{fell}, and {number(turned)} changed their plans.{what_it_settled(night, hour)}"
   }
+}
+
+// A wish is only settled by light that turns someone.
+fn what_it_settled(night: Night, hour: Hour) -> Text {
+  settled = settled_by_light(night, hour)
+  if settled.is_empty() { return "" }
+  " It granted {counted(settled.light, "wish", "wishes")}, and spoiled {number_or_none(settled.dark)}."
 }

@@ -11,7 +11,10 @@ test "the counts of those who turned agree with whose plans are different" (
     reach = night.height().sight
     night.pass_hour(point(Int(east) * reach / 200, Int(south) * reach / 200), world.roads)
     turned = night.lives.count(life => life.plan.purpose != before[life.person.id])
-    said = outcome(night, night.hour() - 1)
+
+    // What it did to the wishes is checked in light.tests.
+    told = outcome(night, night.hour() - 1)
+    said = told.cut_text(" It granted ").0
     if turned > 0 {
       expect said.ends_with(", and {number(turned)} changed their plans.")
     } else {
