@@ -50,8 +50,9 @@ Every stranger with an errand has one wish. Nobody else has one, including the s
 - The forecast says how many of those it would reach are wishing for each, wherever they live. The
   next page says how many wishes that light granted and spoiled. Neither speaks of wishes if it
   reaches nobody who is wishing. Some set out at nine, so the first light can settle a wish too.
-- In the picture, a wish for light is a green star and a wish for the dark is a violet square. The
-  key is under the picture, and always in view with it.
+- In the picture, a wish for light is a green star and a wish for the dark is a violet square. It
+  takes the place of their dot, or is over their head, or waits at the door if they are about to set
+  out. The key is under the picture, and always in view with it.
 - At moonset, after the endings, each errand has a passage. It says how many in the country got
   their wish, out of how many, and then the same for Withydale. There is no score. If more than half
   of those who live in Withydale got their wish, the errand's thing is outside the kitchen in the

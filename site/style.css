@@ -160,6 +160,14 @@ dialog { background: #121936; color: var(--ink) }
 .key { display: flex; flex-wrap: wrap; gap: 0.1rem 1.1rem; margin: 0.8rem 0 0; padding: 0; list-style: none; font-size: 0.92rem; color: var(--faint) }
 .key li { margin: 0 }
 .key li::before { content: ""; display: inline-block; width: 0.55rem; height: 0.55rem; margin-right: 0.4rem; border-radius: 50% }
+.key .for-light::before {
+  scale: 1.6;
+  border-radius: 0;
+  background: #c8ff5e;
+  clip-path: polygon(50% 0, 63% 32%, 98% 35%, 71% 57%, 79% 90%, 50% 73%, 21% 90%, 29% 57%, 2% 35%, 37% 32%);
+}
+
+.key .for-dark::before { border-radius: 0; background: #b78cff }
 .key .unchanged::before { background: #ffd98f }
 .key .changed::before { background: #8fe3ff }
 .key .held::before { outline: 1.5px solid var(--rose) }

@@ -2,6 +2,7 @@
 import browser
 import math { tau }
 import ../country/atlas { atlas }
+import ../rules/errand { Wish }
 import ../rules/ground { Light }
 import ./brush { Pen, add_circle, box, disc, glow, stroke }
 import ./buildings
@@ -11,6 +12,12 @@ import ./scene { Position, Scene, Walker, pause_begins }
 
 const unchanged = "#ffd98f"
 const changed = "#8fe3ff"
+const outline = "#10142e"
+
+table color_of(wish: Wish) -> Str {
+  :light => "#c8ff5e"
+  :dark  => "#b78cff"
+}
 
 // Below this scale a person is only a dot.
 const figure_scale = 0.3
@@ -51,21 +58,69 @@ pub fn paint_footsteps(pen: Pen, camera: Camera, scene: Scene, light: Light?) {
 }
 
 pub fn paint_walker(pen: Pen, camera: Camera, walker: Walker, progress: F64) {
-  at = walker.position(progress)
-  if at.is_indoors { return }
-  color = if walker.has_turned_by(progress) { changed } else { unchanged }
-  if walker.turn is not none { paint_ripple(pen, camera, at, progress) }
-  if camera.scale < figure_scale {
-    size = (2.0 + 9.0 * camera.scale) / camera.scale
-    disc(pen, "#10142e", at.x, at.y, size + 1.0 / camera.scale)
-    disc(pen, color, at.x, at.y, size)
+  (at, wishing) = (walker.position(progress), walker.wish_at(progress))
+  size = dot_size(camera)
+  if at.is_indoors {
+    // Someone who is about to set out is hidden, but their wish shows at the door.
+    if wishing is some(wish) {
+      paint_wish(pen, camera, wish, at.x + aside(camera, walker), at.y)
+    }
+
     return
   }
 
-  pen.save()
-  pen.translate(at.x, at.y)
-  figures.anyone(pen, color, stride_of(at, progress))
-  pen.restore()
+  color = match wishing {
+    some(wish) => color_of(wish)
+    none => if walker.has_turned_by(progress) { changed } else { unchanged }
+  }
+
+  if walker.turn is not none { paint_ripple(pen, camera, at, progress) }
+  if camera.scale >= figure_scale {
+    pen.save()
+    pen.translate(at.x, at.y)
+    figures.anyone(pen, color, stride_of(at, progress))
+    pen.restore()
+    if wishing is some(wish) {
+      paint_wish(pen, camera, wish, at.x, at.y - 44.0 - 1.5 * size)
+    }
+  } else if wishing is some(wish) {
+    paint_wish(pen, camera, wish, at.x, at.y)
+  } else {
+    disc(pen, outline, at.x, at.y, size + 1.0 / camera.scale)
+    disc(pen, color, at.x, at.y, size)
+  }
+}
+
+// The radius of a dot, in units of the ground.
+fn dot_size(camera: Camera) -> F64 { (2.0 + 9.0 * min(camera.scale, 0.5)) / camera.scale }
+
+// The wishes at one door stand in a row, so that none hides another.
+fn aside(camera: Camera, walker: Walker) -> F64 {
+  3.0 * dot_size(camera) * F64(walker.wishers_ahead)
+}
+
+// A star for light and a square for the dark, as in the key.
+fn paint_wish(pen: Pen, camera: Camera, wish: Wish, x: F64, y: F64) {
+  pen.begin_path()
+  match wish {
+    :light => {
+      tip = dot_size(camera) + 3.0 / camera.scale
+      for corner in 0..10 {
+        (angle, reach) = (tau * F64(corner) / 10.0, if corner % 2 == 0 { tip } else { 0.45 * tip })
+        pen.line_to(x + reach * angle.sin(), y - reach * angle.cos())
+      }
+
+      pen.close_path()
+    }
+    :dark => {
+      half = dot_size(camera) + 0.5 / camera.scale
+      pen.rect(x - half, y - half, 2.0 * half, 2.0 * half)
+    }
+  }
+
+  stroke(pen, outline, 2.0 / camera.scale)
+  pen.fill_style = color_of(wish)
+  pen.fill()
 }
 
 // How many pixels above its feet the middle of a person is drawn.
@@ -73,11 +128,18 @@ pub fn middle_of_figure(camera: Camera) -> F64 {
   if camera.scale < figure_scale { 0.0 } else { 20.0 * camera.scale }
 }
 
-// The pixel at the middle of a person, unless they are hidden by a roof.
-pub fn middle_of(camera: Camera, at: Position) -> (F64, F64)? {
-  if at.is_indoors { return none }
+// The pixel at the middle of a person, or of their wish if that is all that shows from under a
+// roof.
+pub fn middle_of(camera: Camera, walker: Walker, progress: F64) -> (F64, F64)? {
+  at = walker.position(progress)
+  if at.is_indoors and walker.wish_at(progress) is none { return none }
   x = (at.x - camera.x) * camera.scale + camera.width / 2.0
-  (x, (at.y - camera.y) * camera.scale + camera.height / 2.0 - middle_of_figure(camera))
+  y = (at.y - camera.y) * camera.scale + camera.height / 2.0
+  if at.is_indoors {
+    (x + aside(camera, walker) * camera.scale, y)
+  } else {
+    (x, y - middle_of_figure(camera))
+  }
 }
 
 pub fn stride_of(at: Position, progress: F64) -> F64 {

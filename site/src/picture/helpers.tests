@@ -2,6 +2,7 @@
 import json
 import math { tau }
 import test_tabs { BrowserTab, TestColor, css, wait }
+import ../country/helpers as model { Wisher }
 import ../helpers { open_bookmark }
 import ../rules/ground { Point }
 import ../rules/held { Detail }
@@ -85,4 +86,15 @@ pub fn colors_in(tab: BrowserTab, x: F64, y: F64, width: Int, height: Int) -> Li
   }
 
   colors
+}
+
+pub const unchanged = TestColor { r: 255, g: 217, b: 143, a: 255 }
+pub const changed = TestColor { r: 143, g: 227, b: 255, a: 255 }
+pub const for_light = TestColor { r: 200, g: 255, b: 94, a: 255 }
+pub const for_dark = TestColor { r: 183, g: 140, b: 255, a: 255 }
+
+// The color of someone in the dark, who has the wish that the model gives them, if any.
+pub fn color_of(id: Int, hour: Hour, wishers: [Wisher]) -> TestColor {
+  wisher = wishers.first_where(it => it.id == id and it.is_wishing(hour)) else return unchanged
+  if wisher.trade.wants_light { for_light } else { for_dark }
 }

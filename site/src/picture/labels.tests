@@ -1,16 +1,14 @@
-import test_tabs { TestColor, css }
+import test_tabs { css }
+import ../country/helpers as model { wishers }
 import ../country/people { world }
 import ../country/places { Place, chapel }
 import ../rules/ground { point }
 import ./helpers {
-  camera_of, colors_in, edge_toward, has_ring, is_place_ink, is_rose, open_picture, ring_radius,
-  windows,
+  camera_of, changed, color_of, colors_in, edge_toward, has_ring, is_place_ink, is_rose,
+  open_picture, ring_radius, windows,
 }
 
 with test_tabs
-
-const unchanged = TestColor { r: 255, g: 217, b: 143, a: 255 }
-const changed = TestColor { r: 143, g: 227, b: 255, a: 255 }
 
 test "Joss shows inside his ring at the chapel gate, over Martha and clear of the chapel's name" {
   set_time_limit(2m)
@@ -57,14 +55,15 @@ test "in a window where the names can't keep off the people, the people are draw
   tab = open_picture(4, [], [], (260, 330))
   camera = camera_of(tab, 4)
   lives = world.moonrise.after(List.filled(4, none), world.roads).lives
-  spots = lives
-    .map(it => world.roads.steps[it.now.place])
-    .filter(it => not it.is_indoors)
-    .map(it => it.at)
+  out = lives.filter(it => not world.roads.steps[it.now.place].is_indoors)
+  spots = out.map(it => world.roads.at(it.now.place))
+  colors = out.map(it => color_of(it.person.id, 4, wishers([])))
   for i, at in spots {
     (x, y) = (camera.left_of(at), camera.top_of(at))
     is_faded = (x - camera.width / 2.0).abs() > 0.9 * camera.sight()
-    is_on_top = spots[i + 1..].all(other => F64(other.distance(at)) * camera.scale > 5.0)
-    if is_on_top and not is_faded { expect tab.color_at(css("#sky"), x, y) == unchanged }
+
+    // A star reaches further than a dot.
+    is_on_top = spots[i + 1..].all(other => F64(other.distance(at)) * camera.scale > 7.0)
+    if is_on_top and not is_faded { expect tab.color_at(css("#sky"), x, y) == colors[i] }
   }
 }

@@ -22,7 +22,7 @@ pub data Layout { markers: List<Marker>, held: List<Name>, family: List<Name>, p
 pub const family = ["Joss", "Kit", "Ida", "Nan"]
 
 const clearance = 1.0
-const dot_radius = 2.0
+const dot_radius = 4.0
 const furthest_move = 96
 const directions = 32
 
@@ -109,7 +109,7 @@ fn place_names(
   var sheet = sheet_of_held(camera, frame, progress, width_of)
   spots = spots_at(height_at(frame.hour))
   pixels = spots.map(spot => (camera.left_of(spot.at), camera.top_of(spot.at)))
-  bystanders = frame.scene.walkers.filter_map(it => crowd.middle_of(camera, it.position(progress)))
+  bystanders = frame.scene.walkers.filter_map(it => crowd.middle_of(camera, it, progress))
   for i, spot in spots {
     usual = name_below(camera, spot.name, spot.at, 24.0, width_of)
     usual_gap = usual.patch.gap_to(pixels[i].0, pixels[i].1)

@@ -1,13 +1,25 @@
 // What there is to draw of the people in one hour, worked out from their lives.
 import ../rules/doing { Doing }
+import ../rules/errand { Wish }
 import ../rules/life { Life }
 import ../rules/night { Night }
 import ../rules/plan { Token }
 import ../rules/roads { Roads, Step }
+import ../rules/wish { is_wishing, wish_of }
 import ./camera { ease, mix }
 
-// `turn` is the position in the route at which the light changes their mind, if it does.
-pub data Walker { id: Int, doing: Doing, has_turned: Bool, route: List<Step>, turn: Int? = none }
+pub data Walker {
+  id: Int,
+  doing: Doing,
+  has_turned: Bool,
+  // What they are wishing for as the hour strikes. The picture isn't told their errand.
+  wish: Wish?,
+  // How many of those before them are wishing under the same roof.
+  wishers_ahead: Int,
+  route: List<Step>,
+  // The position in the route at which the light changes their mind, if it does.
+  turn: Int? = none,
+}
 
 pub data Scene {
   walkers: List<Walker>,
@@ -28,7 +40,19 @@ pub fn scene_of(night: Night, coming: Night?, roads: Roads) -> Scene {
     }
 
     if is_up_at_home(life.now.doing) { lit_houses.add(life.person.home.house) }
-    walker = Walker { id, doing: life.now.doing, has_turned: life.turns.size > 0, route: path }
+    walker = Walker {
+      id,
+      doing: life.now.doing,
+      has_turned: life.turns.size > 0,
+      wish: if is_wishing(life, night.hour()) { wish_of(life) } else { none },
+      wishers_ahead: if path[0].is_indoors {
+        walkers.count(it => it.wish is not none and it.route[0].id == path[0].id)
+      } else {
+        0
+      },
+      route: path,
+    }
+
     walkers.push(
       if coming is some(later) {
         walker.turned(later.lives[id], night.hour(), roads)
@@ -83,4 +107,9 @@ pub fn Walker.position(self, progress: F64) -> Position {
 
 pub fn Walker.has_turned_by(self, progress: F64) -> Bool {
   @has_turned or (@turn is not none and progress >= pause_begins)
+}
+
+// A wish is over once the light has turned them.
+pub fn Walker.wish_at(self, progress: F64) -> Wish? {
+  if @has_turned_by(progress) { none } else { @wish }
 }

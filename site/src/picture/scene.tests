@@ -1,4 +1,5 @@
 import ../country/atlas { atlas }
+import ../country/helpers as model { aims_from, wishers }
 import ../country/people { world }
 import ../rules/ground { Point, point }
 
@@ -53,5 +54,22 @@ test "the dotted lines are just the footsteps out of doors that people mean to t
 
     // What will be on the table in the morning isn't given away.
     expect scene.tokens.is_empty()
+  }
+}
+
+test "just those who are wishing have a sign, until the light turns them" (choices: [(i8, i8); 8]) {
+  aims = aims_from(choices)
+  all = wishers(aims)
+  var night = copy world.moonrise
+  for hour, aim in aims {
+    later = night.after([aim], world.roads)
+    walkers = scene_of(night, later, world.roads).walkers
+    for progress in [0.0, 1.0] {
+      shown = walkers.filter_map(it => it.wish_at(progress).map(wish => (it.id, wish == :light)))
+      wishing = all.filter(it => it.is_wishing(hour) and (progress == 0.0 or it.lit != hour))
+      expect shown == wishing.map(it => (it.id, it.trade.wants_light))
+    }
+
+    night = later
   }
 }

@@ -34,7 +34,9 @@ pub view Chooser() {
       </button>
     </div>
     <ul class="key" aria-label="Key to the picture">
-      <li class="unchanged">"someone out of doors"</li>
+      <li class="for-light">"wishing for light"</li>
+      <li class="for-dark">"wishing for the dark"</li>
+      <li class="unchanged">"anyone else out"</li>
       <li class="changed">"has changed plans"</li>
       <li class="held">"held"</li>
     </ul>
