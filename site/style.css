@@ -25,7 +25,7 @@ body { background: var(--night) }
   color: var(--ink);
 }
 
-.picture { position: relative; display: grid; grid-template-rows: minmax(0, 1fr) auto }
+.picture { position: relative; display: grid; grid-template-rows: minmax(0, 1fr) auto auto }
 .stage { position: relative }
 .stage canvas { position: absolute; inset: 0; width: 100%; height: 100% }
 
@@ -119,15 +119,15 @@ h1.small { font-size: 1rem; color: var(--faint) }
 .leaf .glimpse p { margin: 0 0 0.2em; color: #f6e3d2 }
 .leaf .why, .leaf .glimpse .why { font-style: italic; color: var(--silver) }
 
-/* Its height is fixed, so that the picture doesn't move as the words change. */
+/* It keeps room for the longest forecast, so that the picture doesn't move as the words change. */
 .forecast {
   display: grid;
   place-content: center;
-  height: 3.4rem;
+  min-height: 3.4rem;
   margin: 0;
   padding: 0 1rem;
   background: #070b1b;
-  font: italic 1.1rem / 1.2 var(--serif);
+  font: italic clamp(0.88rem, 1.32vw, 1.1rem) / 1.2 var(--serif);
   text-align: center;
   text-wrap: balance;
   color: var(--silver);
@@ -157,7 +157,19 @@ dialog { background: #121936; color: var(--ink) }
 .dial .face { fill: #f7f4e4 }
 .dial .sea { fill: #d9d8cc }
 
-.key { display: flex; flex-wrap: wrap; gap: 0.1rem 1.1rem; margin: 0.8rem 0 0; padding: 0; list-style: none; font-size: 0.92rem; color: var(--faint) }
+.key {
+  display: flex;
+  flex-wrap: wrap;
+  justify-content: center;
+  gap: 0 1.1rem;
+  margin: 0;
+  padding: 0 0.5rem 0.35rem;
+  background: #070b1b;
+  list-style: none;
+  font: clamp(0.8rem, 1.15vw, 0.92rem) / 1.2 var(--serif);
+  color: var(--faint);
+}
+
 .key li { margin: 0 }
 .key li::before { content: ""; display: inline-block; width: 0.55rem; height: 0.55rem; margin-right: 0.4rem; border-radius: 50% }
 .key .for-light::before {
@@ -174,7 +186,8 @@ dialog { background: #121936; color: var(--ink) }
 
 /* On a narrow screen the picture stays at the top, and the words scroll under it. */
 @media (max-width: 52rem) and (orientation: portrait) {
-  .book { grid-template: min(100vw + 3rem, 50dvh) minmax(0, 1fr) / minmax(0, 1fr) }
+  .book { grid-template: auto minmax(0, 1fr) / minmax(0, 1fr) }
+  .stage { height: calc(min(100vw + 3rem, 50dvh) - 3.1rem - 1px) }
   .leaf { padding-top: 1.2rem; font-size: 1.08rem }
   h1 { margin-bottom: 1.2rem; font-size: 1.7rem }
   h1.small { position: absolute; clip-path: inset(50%) }
@@ -183,7 +196,7 @@ dialog { background: #121936; color: var(--ink) }
 }
 
 @media (max-width: 52rem) {
-  .forecast { height: 3.1rem; padding: 0 0.5rem; font-size: 0.88rem; line-height: 1.1 }
+  .forecast { min-height: 3.1rem; padding: 0 0.5rem; font-size: 0.88rem; line-height: 1.1 }
 }
 
 @media (prefers-reduced-motion: reduce) {

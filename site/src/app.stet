@@ -16,6 +16,7 @@ view Page() {
       <Stage/>
       <Dial hour={reading.coming?.hour() else @hour}/>
       <clouds.Forecast/>
+      <clouds.Key/>
     </div>
 
     // The key gives each hour a fresh page, scrolled to its top.

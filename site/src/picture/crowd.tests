@@ -9,23 +9,34 @@ with test_tabs
 // What a mark looks like to someone who can't tell the colors apart.
 type Outline = star | square | round
 
-// Goes by how much of the box round a mark is in its solid color. Only a square fills it all.
-fn outline_at(tab: BrowserTab, x: F64, y: F64, reach: Int) -> Outline {
-  color = tab.color_at(css("#sky"), x, y)
-  var filled = List<(Int, Int)>()
-  for down in -reach..=reach {
-    for across in -reach..=reach {
-      pixel = tab.color_at(css("#sky"), x + F64(across), y + F64(down))
-      if pixel == color { filled.push((across, down)) }
+// How much of a pixel is a mark's color, and not its dark edge. It's 0 for a window or a footstep.
+fn share_of(color: TestColor, pixel: TestColor) -> F64 {
+  share = F64(pixel.g - 20) / F64(color.g - 20)
+  is_blend = F64(pixel.r - 16).is_near(share * F64(color.r - 16), 12.0)
+    and F64(pixel.b - 46).is_near(share * F64(color.b - 46), 12.0)
+  if pixel.a == 255 and is_blend { share } else { 0.0 }
+}
+
+// A mark is only a few pixels wide, so this goes by whether its color gathers in five
+// directions from its middle, or in four, or in none.
+fn outline_at(tab: BrowserTab, color: TestColor, x: F64, y: F64) -> Outline {
+  var rays = List<(F64, F64)>()
+  for down in -6..=6 {
+    for across in -6..=6 {
+      (left, top) = (x.floor() + 0.5 + F64(across), y.floor() + 0.5 + F64(down))
+      (east, south) = (left - x, top - y)
+      share = share_of(color, tab.color_at(css("#sky"), left, top))
+      rays.push((south.atan2(east), share * (east * east + south * south)))
     }
   }
 
-  box = Set.of(filled.map(it => it.0)).size * Set.of(filled.map(it => it.1)).size
-  match 100 * filled.size / box {
-    0..=60 => :star
-    61..=99 => :round
-    else => :square
-  }
+  [five, four] = [5.0, 4.0].map(points => {
+    along = rays.sum(((angle, weight)) => weight * (points * angle).cos())
+    along.hypot(rays.sum(((angle, weight)) => weight * (points * angle).sin()))
+      / rays.sum(it => it.1)
+  }) else panic("there are two")
+
+  if five > 0.3 { :star } else if four > 0.15 { :square } else { :round }
 }
 
 test "a wish for light is a green star, one for the dark a violet square, and anyone else a dot" {
@@ -50,7 +61,7 @@ test "a wish for light is a green star, one for the dark a violet square, and an
         and marks.count(other => (other.0 - x).hypot(other.1 - y) < 14.0) == 1
     }) else panic("somebody of each kind stands alone")
 
-    expect tab.color_at(css("#sky"), x, y) == color and outline_at(tab, x, y, 6) == shape
+    expect tab.color_at(css("#sky"), x, y) == color and outline_at(tab, color, x, y) == shape
   }
 }
 

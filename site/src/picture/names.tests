@@ -9,11 +9,11 @@ import ./scene { Scene, scene_of }
 
 // The canvas and the dial, as Chromium lays them out in some windows.
 table Screen   | width: F64 | height: F64 | dial_left: F64 | dial_top: F64 | dial_width: F64 {
-  laptop       | 768.0      | 746.0       | 621.5          | 16.0          | 130.5
-  monitor      | 1312.0     | 1026.0      | 1144.0         | 16.0          | 152.0
+  laptop       | 768.0      | 722.0       | 621.5          | 16.0          | 130.5
+  monitor      | 1312.0     | 1002.0      | 1144.0         | 16.0          | 152.0
   phone        | 390.0      | 349.0       | 297.2          | 4.8           | 88.0
   small_phone  | 360.0      | 269.0       | 267.2          | 4.8           | 88.0
-  turned_phone | 460.0      | 336.0       | 356.0          | 16.0          | 88.0
+  turned_phone | 460.0      | 299.0       | 356.0          | 16.0          | 88.0
 }
 
 fn Screen.dial(self) -> Patch {

@@ -33,13 +33,6 @@ pub view Chooser() {
         "nowhere"
       </button>
     </div>
-    <ul class="key" aria-label="Key to the picture">
-      <li class="for-light">"wishing for light"</li>
-      <li class="for-dark">"wishing for the dark"</li>
-      <li class="unchanged">"anyone else out"</li>
-      <li class="changed">"has changed plans"</li>
-      <li class="held">"held"</li>
-    </ul>
   </section>
 }
 
@@ -60,6 +53,17 @@ pub view Forecast() {
       }
     }
   </p>
+}
+
+// This is under the picture too, so that it stays in view and covers nobody.
+pub view Key() {
+  <ul class="key" aria-label="Key to the picture">
+    <li class="for-light">"wishing for light"</li>
+    <li class="for-dark">"wishing for the dark"</li>
+    <li class="unchanged">"anyone else out"</li>
+    <li class="changed">"has changed plans"</li>
+    <li class="held">"held"</li>
+  </ul>
 }
 
 pub view Onward() {

@@ -1,5 +1,7 @@
 import test_tabs { css, wait }
 import ../helpers { open_after, open_night, pass_hour, pixel_of, shine, text_of }
+import ../picture/helpers as pixels { camera_of, open_picture }
+import ../rules/ground { point }
 
 with test_tabs
 
@@ -74,4 +76,36 @@ test "the forecast says whose wishes the light will reach, and the next page wha
   expect text_of(tab, ".outcome").ends_with(outcome)
   tab.reload()
   expect text_of(tab, ".outcome").ends_with(outcome)
+}
+
+const windows = [(1280, 800), (1920, 1080), (390, 800), (360, 640), (844, 390)]
+
+test "the key is in view with the picture, however far the words are scrolled, and covers nothing" {
+  set_time_limit(3m)
+  (hour, (width, height)) = (each(0, 4, 8), each(windows))
+  tab = open_picture(hour, [], [], (width, height))
+  expect tab.texts(css(".key li"))
+    == ["wishing for light", "wishing for the dark", "anyone else out", "has changed plans", "held"]
+
+  for scroll in [0.0, 5000.0] {
+    tab.scroll_by(css(".leaf"), 0.0, scroll)
+    for item in tab.bounding_boxes(css(".key li")) {
+      expect 0.0 <= item.x and item.x + item.width <= F64(width)
+      expect 0.0 <= item.y and item.y + item.height <= F64(height)
+      for other in ["#sky", ".forecast", ".leaf"] {
+        expect not item.overlaps(tab.bounding_box(css(other)))
+      }
+    }
+  }
+}
+
+test "the picture stays where it is under about the longest forecast that there can be" {
+  set_time_limit(2m)
+  tab = open_picture(4, [], [:watch, :bell, :matchbox], each(windows))
+  (camera, aim) = (camera_of(tab, 4), point(2200, -1240))
+  before = tab.bounding_box(css("#sky"))
+  tab.point_at(css("#sky"), camera.left_of(aim), camera.top_of(aim))
+  tab.pointer_down()
+  expect text_of(tab, ".forecast").contains("Martha’s, Joss’s and Wilf’s among them. Twenty-")
+  expect tab.bounding_box(css("#sky")) == before
 }
