@@ -139,8 +139,9 @@ h1.small { font-size: 1rem; color: var(--faint) }
 .leaf .ending h3 { display: flex; align-items: center; gap: 0.5rem; margin-bottom: 0.4rem; color: var(--rose) }
 .leaf .cause { margin-bottom: 0.4em; font-size: 1rem; line-height: 1.4; color: var(--faint) }
 .leaf .ending .why { margin-bottom: 0.4em }
-.scene { color: #f6e3d2 }
-.farewell { padding-top: 1.4rem; border-top: 1px solid var(--rule) }
+.scene, .luck .home { color: #f6e3d2 }
+.leaf .luck h3 { margin-bottom: 0.4rem; color: var(--lamp) }
+.ending + .luck, .farewell { padding-top: 1.4rem; border-top: 1px solid var(--rule) }
 
 dialog { background: #121936; color: var(--ink) }
 .register { width: min(36rem, 100vw - 1.5rem); max-width: none }

@@ -1,11 +1,13 @@
 // The last page.
 import ../country/people { first_name }
 import ../reading
+import ../words/luck { Passage }
 import ../words/morning { Ending }
 import ./details { DetailIcon }
 
 pub view Endings() {
   for ending in morning.endings(reading.night, reading.held) { <Tale ending={ending}/> }
+  for passage in luck.passages(reading.night) { <Luck passage={passage}/> }
   <section class="farewell">
     if morning.lost(reading.held) is some(lost) { <p class="lost">{lost}</p> }
     <p class="total">{morning.farewell(reading.night)}</p>
@@ -22,5 +24,13 @@ view Tale(ending: Ending) {
     }
     if ending.kept is some(kept) { <p class="cause">{kept}</p> }
     <p class="scene">{ending.scene}</p>
+  </section>
+}
+
+view Luck(passage: Passage) {
+  <section class="luck {passage.errand.name}">
+    <h3>{passage.title}</h3>
+    <p>{passage.country}</p>
+    <p class="home">{passage.home}</p>
   </section>
 }

@@ -1,5 +1,7 @@
-import test_tabs { css }
-import ../helpers { open_bookmark, open_night, pass_hour, shine, text_of }
+import test_tabs { BrowserTab, css }
+import ../country/helpers as model { aims_at }
+import ../helpers { open_after, open_bookmark, open_night, pass_hour, shine, text_of }
+import ../words/helpers as reader { share_in }
 
 with test_tabs
 
@@ -59,4 +61,55 @@ test "someone who turned twice has each choice followed by its own reason" {
   )
   expect second_why.starts_with("Joss had been telling himself that it was too dark")
   expect scene.contains("grass stains on both knees")
+}
+
+// How many got their wish, and out of how many, for mowing, strays, dancing, eels and carts.
+fn shares(tab: BrowserTab, selector: Str) -> List<(Int, Int)> {
+  tab.texts(css(selector)).map(said => share_in(said))
+}
+
+fn in_country(tab: BrowserTab) -> List<(Int, Int)> { shares(tab, ".luck h3 + p") }
+fn in_withydale(tab: BrowserTab) -> List<(Int, Int)> { shares(tab, ".luck p:last-child") }
+
+test "after a dark night, the endings are followed by the wishes, and Ida says nothing" {
+  tab = open_after(aims_at(each(List<(Int, Str)>(), [(7, "the Sallows’")].list())))
+  expect tab.count(css(".ending + .luck")) == 1 and tab.count(css(".luck + .farewell")) == 1
+  expect in_country(tab) == [(0, 29), (0, 27), (0, 21), (25, 25), (26, 26)]
+  expect in_withydale(tab) == [(0, 7), (0, 10), (0, 2), (4, 4), (3, 3)]
+  expect text_of(tab, ".hay .home")
+    .starts_with("Withydale had seven mowers, and none got their wish. There is no haycock")
+  expect text_of(tab, ".eels .home").starts_with(
+    "Withydale had four eel fishers, and all four got their wish. There is a basket of eels"
+  )
+  expect not text_of(tab, ".luck").contains("Ida")
+}
+
+test "light on Mill Street at eleven leaves two of Withydale's errands at exactly half" {
+  set_time_limit(2m)
+  tab = open_after([none, none])
+  shine(tab, ["Mill Street", "nowhere", "nowhere", "nowhere", "nowhere", "nowhere"])
+  expect in_country(tab) == [(3, 29), (2, 27), (1, 21), (23, 25), (25, 26)]
+  expect in_withydale(tab) == [(3, 7), (2, 10), (1, 2), (2, 4), (2, 3)]
+  expect text_of(tab, ".stroll .home").contains("Nobody has left a paper lantern")
+  expect text_of(tab, ".eels .home").contains("There is no basket of eels")
+  expect text_of(tab, ".cart .home").contains("The carrier has left a parcel")
+
+  page = text_of(tab, ".leaf")
+  tab.reload()
+  expect text_of(tab, ".leaf") == page
+}
+
+test "the country's luck isn't Withydale's" {
+  withydale = open_after(aims_at([(4, "Withydale")]))
+  expect in_country(withydale)[4] == (14, 26) and in_withydale(withydale)[4] == (0, 3)
+  withydale.close()
+
+  coldwater = open_after(aims_at([(3, "Coldwater")]))
+  expect in_country(coldwater)[2..4] == [(5, 21), (22, 25)]
+  expect in_withydale(coldwater) == [(0, 7), (0, 10), (0, 2), (4, 4), (3, 3)]
+}
+
+test "three small lights can bring Withydale luck in every errand" {
+  tab = open_after(aims_at([(2, "the hay meadow"), (5, "the fell"), (6, "Chapel Row")]))
+  expect in_withydale(tab) == [(7, 7), (7, 10), (2, 2), (4, 4), (2, 3)]
 }

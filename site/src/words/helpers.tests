@@ -91,3 +91,13 @@ pub fn expect_true_of(account: Str, members: [Life]) {
   turned = members.count(life => life.turns.size > 0)
   expect found[1..].sum(it => it.0) == members.size + turned
 }
+
+// How many got their wish, and out of how many, by the first sentence of a paragraph.
+pub fn share_in(paragraph: Str) -> (Int, Int) {
+  sentence = paragraph.cut('.').0
+  found = numbers_in(sentence).map(it => it.0)
+  wished = found.max() else panic("it gives a count")
+  is_all = sentence.contains(" all ") or sentence.contains(" both ")
+  expect found.size == 2 or is_all or sentence.contains(" none ")
+  (if is_all or found.size == 2 { found.min() else 0 } else { 0 }, wished)
+}
