@@ -7,6 +7,7 @@ import ./brush { Pen }
 import ./camera { Camera, ease }
 import ./crowd
 import ./figures
+import ./garden
 import ./kitchen
 import ./labels
 import ./markers
@@ -80,6 +81,7 @@ fn paint_people(pen: Pen, camera: Camera, frame: Frame, closeness: F64) {
 fn paint_kitchen(pen: Pen, camera: Camera, frame: Frame) {
   progress = frame.motion.progress
   kitchen.paint_room(pen, frame.hour, frame.motion.seconds, frame.scene.tokens)
+  for errand in frame.scene.at_the_door { garden.paint_thing(pen, errand) }
   for walker in frame.scene.walkers[..family.size] {
     at = walker.position(progress)
     if walker.turn is not none { crowd.paint_ripple(pen, camera, at, progress) }

@@ -1,7 +1,8 @@
 // What there is to draw of the people in one hour, worked out from their lives.
 import ../rules/doing { Doing }
-import ../rules/errand { Wish }
+import ../rules/errand { Errand, Wish }
 import ../rules/life { Life }
+import ../rules/luck { luck_of }
 import ../rules/night { Night }
 import ../rules/plan { Token }
 import ../rules/roads { Roads, Step }
@@ -28,6 +29,8 @@ pub data Scene {
   // The houses where somebody is up.
   lit_houses: List<Int>,
   tokens: List<Token>,
+  // The errands that have left something outside the kitchen.
+  at_the_door: List<Errand>,
 }
 
 // `coming` is the same night an hour later, once the light has been chosen.
@@ -63,7 +66,14 @@ pub fn scene_of(night: Night, coming: Night?, roads: Roads) -> Scene {
   }
 
   tokens = night.lives.flat_map(life => life.plan.tokens).filter(_ => night.is_over())
-  Scene { walkers, footsteps: footsteps.values(), lit_houses: lit_houses.keys(), tokens }
+  at_the_door = luck_of(night).filter(it => it.reaches_the_kitchen()).map(it => it.errand)
+  Scene {
+    walkers,
+    footsteps: footsteps.values(),
+    lit_houses: lit_houses.keys(),
+    tokens,
+    at_the_door,
+  }
 }
 
 fn is_up_at_home(doing: Doing) -> Bool {

@@ -1,0 +1,75 @@
+import test_tabs { BrowserTab, css, wait }
+import ../country/helpers as model { aims_at }
+import ../country/people { world }
+import ../rules/plan { Plan, Stop }
+import ./helpers { camera_of, open_picture }
+
+// The color at one spot of each thing.
+table Thing | x: Int | y: Int | color: (Int, Int, Int) {
+  haycock   | 121    | 66     | (220, 185, 92)
+  cheese    | -45    | 38     | (224, 154, 43)
+  lantern   | -128   | 46     | (255, 233, 176)
+  eels      | 28     | 40     | (201, 151, 90)
+  parcel    | -98    | 44     | (192, 138, 85)
+}
+
+fn things_in(tab: BrowserTab) -> List<Thing> {
+  camera = camera_of(tab, 8)
+  Thing.all.filter(it => {
+    spot = point(it.x, it.y)
+    color = tab.color_at(css("#sky"), camera.left_of(spot), camera.top_of(spot))
+    (color.r, color.g, color.b) == it.color
+  })
+}
+
+const luckiest: List<(Int, Str)> = [(2, "the hay meadow"), (5, "the fell"), (6, "Chapel Row")]
+
+test "a thing is outside the kitchen just if more than half of Withydale got that wish"
+    with test_tabs {
+  set_time_limit(2m)
+  cases: List<(List<(Int, Str)>, List<Thing>)> = [
+    ([], [:eels, :parcel]),
+    ([(2, "Mill Street")], [:parcel]),
+    ([(4, "Withydale")], [:haycock, :cheese, :lantern]),
+    ([(3, "Coldwater")], [:eels, :parcel]),
+    ([(7, "the Sallows’")], [:eels, :parcel]),
+  ]
+
+  (lights, things) = each(cases)
+  expect things_in(open_picture(8, aims_at(lights), [], (1280, 800))) == things
+}
+
+test "all five can be seen at once, on a phone too, and they go when the moon rises again"
+    with test_tabs {
+  set_time_limit(2m)
+  tab = open_picture(8, aims_at(luckiest), [], each((1280, 800), (390, 800)))
+  expect things_in(tab) == Thing.all
+  tab.click("Rise again")
+  wait(2s)
+  expect things_in(tab).is_empty()
+}
+
+// The house ends 3 units below its foot, and Duchess begins at 94 when she is in the lane.
+test "the five keep to the garden, clear of the house, the names and the lane" with test_tabs {
+  set_time_limit(2m)
+  tab = open_picture(8, aims_at(luckiest), [], (1280, 800))
+  camera = camera_of(tab, 8)
+  for y in [16, 88] {
+    for x in -156..=156 by 2 {
+      spot = point(x, y)
+      expect tab.color_at(css("#sky"), camera.left_of(spot), camera.top_of(spot)).a < 240
+    }
+  }
+
+  for errand in Errand.all { expect 16 < place_of(errand).y < 88 }
+}
+
+fn mornings_of(plan: Plan) -> List<Stop> {
+  [plan.morning] + plan.forks.flat_map(fork => mornings_of(fork.plan))
+}
+
+test "however the night goes, nobody is in the garden at moonset" {
+  for stop in world.moonrise.lives.flat_map(life => mornings_of(life.plan)) {
+    expect world.roads.steps[stop.place].is_indoors
+  }
+}
