@@ -1,5 +1,6 @@
 import test_tabs { css }
-import ../helpers { open_bookmark, open_night, pass_hour, shine, text_of }
+import ../country/helpers as model { aims_at }
+import ../helpers { open_after, open_bookmark, open_night, pass_hour, shine, text_of }
 
 with test_tabs
 
@@ -57,4 +58,21 @@ test "the register can be walked by keyboard, and goes quietly if another tab be
 
   open_night().click("Rise again")
   expect text_of(tab, "h2") == "Nine o’clock" and tab.count(css(".register")) == 0
+}
+
+test "a stranger's wish follows the register's hour" {
+  set_time_limit(2m)
+  tab = open_after(aims_at([(2, "Mill Street")]))
+  tab.click("Look beneath the numbers")
+  tab.click(css("[role=treeitem]", showing: "The Dunnocks"))
+  tab.press("right")
+  tab.click(css("[role=treeitem]", showing: "Tom Dunnock"))
+  for (hour, ending) in [
+    (0, ". Tom hasn’t set out yet, and will be wishing for light."),
+    (1, ". Tom is wishing for light."),
+    (8, ". Tom’s wish for light has gone unanswered."),
+  ] {
+    tab.type("Hour", "{hour}")
+    expect text_of(tab, ".entry").ends_with(ending)
+  }
 }

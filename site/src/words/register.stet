@@ -1,10 +1,11 @@
 // The lives beneath the summaries, for a reader who wants to check the moon's sums afterward.
 import extra/viewers/trees { Item }
 import ../country/atlas { atlas }
-import ../rules/hours { Height }
+import ../rules/hours { Height, Hour }
 import ../rules/life { Life }
 import ../rules/night { Night }
 import ../rules/summary { Group, summarize }
+import ../rules/wish { has_got_wish, standing_of, wish_of }
 import ./summaries
 import ./voice
 
@@ -58,7 +59,7 @@ pub fn entry(night: Night, id: Str) -> Text {
   (kind, rest) = id.cut(' ')
   number = rest?.to_int() else panic("every other id ends in a number")
   match kind {
-    "person" => person_entry(night.lives[number])
+    "person" => person_entry(night.lives[number]) + wish_entry(night.lives[number], night.hour())
     "house" => group_entry(night, :house(number), :households)
     "street" => group_entry(night, :street(number), :streets)
     "valley" => group_entry(night, :valley(number), :valleys)
@@ -74,4 +75,18 @@ fn person_entry(life: Life) -> Text {
   now = "{life.person.name} is {life.now.doing.words}."
   turn = life.turns.last() else return "{now} The plan for tonight is to {life.plan.purpose}."
   "{now} Since the light at {voice.clock(turn.hour)}, the plan has been to {life.plan.purpose}."
+}
+
+fn wish_entry(life: Life, hour: Hour) -> Text {
+  (some(wish), some(standing)) = (wish_of(life), standing_of(life, hour)) else return ""
+  name = life.person.name.cut(' ').0
+  what = if wish == :light { "for light" } else { "for the dark" }
+  is_granted = has_got_wish(life, hour)
+  match standing {
+    :to_come => " {name} hasn’t set out yet, and will be wishing {what}."
+    :wishing => " {name} is wishing {what}."
+    :lit(at) => " {name}’s wish {what} was {if is_granted { "granted" } else { "spoiled" }} by the light at {voice.clock(at)}."
+    :unlit =>
+      " {name}’s wish {what} {if is_granted { "has been granted" } else { "has gone unanswered" }}."
+  }
 }

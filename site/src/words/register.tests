@@ -1,3 +1,4 @@
+import ../country/helpers as model { aims_at, aims_from, wishers }
 import ../country/people { world }
 import ../country/places { Valley }
 import ../rules/ground { Point, point }
@@ -26,7 +27,8 @@ fn checked(item: Item, night: Night) -> List<Life> {
     life = night.lives[item.id.strip_prefix("person ")?.to_int() else panic("a leaf is a person")]
     expect item.label == life.person.name and item.detail == life.now.doing.words
     expect said.starts_with("{item.label} is {item.detail}. ")
-    expect said.ends_with(" to {life.plan.purpose}.")
+    (_, some(rest)) = said.cut_text(" to {life.plan.purpose}.") else panic("it gives the plan")
+    expect rest.is_empty() == (life.person.errand is none)
     expect said.contains("Since the light") == (life.turns.size > 0)
     return [life]
   }
@@ -55,4 +57,54 @@ test "someone who turned twice is entered with the later turn" {
   aims: List<Point?> = [point(-58, 92), none, none, none, Valley.withydale.green()]
   expect entry(world.moonrise.after(aims, world.roads), "person 0")
     == "Joss Tolley is sitting under the sky. Since the light at one o’clock, the plan has been to go in to his father’s grave."
+}
+
+test "each wish is entered as it stood at that hour, and nobody else has one" (
+  choices: [(i8, i8); 8],
+  pick: u8,
+) {
+  (aims, hour) = (aims_from(choices), Int(pick) % 9)
+  (night, all) = (world.moonrise.after(aims[..hour], world.roads), wishers(aims[..hour]))
+  for id in 0..night.lives.size {
+    expect entry(night, "person {id}").contains("wish") == all.any(it => it.id == id)
+  }
+
+  for it in all {
+    (what, if_lit, if_dark) = if it.trade.wants_light {
+      ("for light", "granted", "gone unanswered")
+    } else {
+      ("for the dark", "spoiled", "been granted")
+    }
+
+    expect entry(night, "person {it.id}").ends_with(match it.lit {
+      some(lit) => "wish {what} was {if_lit} by the light at {voice.clock(lit)}."
+      none if hour < it.from => "will be wishing {what}."
+      none if hour < it.home => "is wishing {what}."
+      none => "wish {what} has {if_dark}."
+    })
+  }
+}
+
+test "after light on Mill Street, two who share a house in Chapel Row have had different luck" {
+  aims = aims_at([(2, "Mill Street")])
+  for (name, from, to, ending) in [
+    ("Polly Bagshaw", 2, 2, ". Polly is wishing for the dark."),
+    (
+      "Polly Bagshaw",
+      3,
+      8,
+      ". Polly’s wish for the dark was spoiled by the light at eleven o’clock.",
+    ),
+    ("Jem Bagshaw", 8, 8, ". Jem’s wish for the dark has been granted."),
+    ("Tom Dunnock", 8, 8, ". Tom’s wish for light has gone unanswered."),
+    ("Joss Tolley", 0, 8, ". The plan for tonight is to search the fell for the old ewe."),
+  ] {
+    person = world.moonrise.lives.first_where(it => it.person.name == name)?.person
+      else panic("they live here")
+    expect (atlas.streets[person.home.street].name == "Chapel Row") == name.ends_with("Bagshaw")
+    for hour in from..=to {
+      expect entry(world.moonrise.after(aims[..hour], world.roads), "person {person.id}")
+        .ends_with(ending)
+    }
+  }
 }
