@@ -2,7 +2,7 @@
 import ../rules/doing { Doing }
 import ../rules/errand { Errand, Wish }
 import ../rules/life { Life }
-import ../rules/luck { luck_of }
+import ../rules/luck
 import ../rules/night { Night }
 import ../rules/plan { Token }
 import ../rules/roads { Roads, Step }
@@ -66,13 +66,12 @@ pub fn scene_of(night: Night, coming: Night?, roads: Roads) -> Scene {
   }
 
   tokens = night.lives.flat_map(life => life.plan.tokens).filter(_ => night.is_over())
-  at_the_door = luck_of(night).filter(it => it.reaches_the_kitchen()).map(it => it.errand)
   Scene {
     walkers,
     footsteps: footsteps.values(),
     lit_houses: lit_houses.keys(),
     tokens,
-    at_the_door,
+    at_the_door: luck.at_the_door(night),
   }
 }
 

@@ -3,6 +3,9 @@ import ./ground { Light, Point }
 import ./hours { Height, Hour, height_at, moonset }
 import ./life { Life, Turn, is_reached, keeps_plan, takes_turn }
 import ./roads { Roads }
+import ./wish {
+  counts_wishes_reached, is_wishing, settled_by_light, settles_once, wants_dark, wants_light,
+}
 
 // One of the moon's choices, with how many paths its light reached.
 pub data Shining { light: Light?, reached: Int }
@@ -103,6 +106,16 @@ pub fn Night.pass_hour(edit self, aim: Point?, roads: Roads) {
     }
   }
 
+  // A wish is settled just once, and the wishes that the light settles are those that were
+  // forecast.
+  claim every i, life in old @lives {
+    hour == moonset or settles_once(life, @lives[i], hour, light, roads)
+  }
+
+  claim if hour < moonset {
+    counts_wishes_reached(settled_by_light(self, hour), old self, light, roads)
+  }
+
   // The record of the hour has the light that fell, and how many paths it reached.
   claim if hour < moonset { @past[hour].light == light }
   claim if hour < moonset {
@@ -132,6 +145,19 @@ pub fn Night.pass_hour(edit self, aim: Point?, roads: Roads) {
         == life.turns.any(turn => turn.hour == earlier)
     }
   }
+
+  prove every i, life in old @lives {
+    (@lives[i].turns.first()?.hour == hour and @lives[i].person.errand is not none)
+      == (is_wishing(life, hour) and is_reached(life, hour, light, roads))
+  }
+
+  prove @lives.count(it => wants_light(it) and it.turns.first()?.hour == hour)
+    == (old @lives).count(
+      it => wants_light(it) and is_wishing(it, hour) and is_reached(it, hour, light, roads)
+    )
+  prove @lives.count(it => wants_dark(it) and it.turns.first()?.hour == hour) == (old @lives).count(
+    it => wants_dark(it) and is_wishing(it, hour) and is_reached(it, hour, light, roads)
+  )
 
   @past.push(shining)
 }

@@ -8,7 +8,7 @@ import ./life { Address, Life, is_reached }
 import ./night { Night }
 import ./roads { Roads }
 import ./summary { Group, Summary, is_true_of, summarize }
-import ./wish { Tally, is_wishing, tally }
+import ./wish { Tally, is_wishing, tally, wants_dark, wants_light }
 
 // The kitchen is in street 0 of valley 0, and the valleys next to that are numbered 1 and 2.
 const near_valleys = 3
@@ -85,20 +85,45 @@ fn glimpse(night: Night, detail: Detail) -> Glimpse {
   Glimpse { detail, why, closely: life.now.closely }
 }
 
+// Whether someone is wishing, and has their home in one of this hour's summaries.
+spec fn is_heard(life: Life, night: Night) -> Bool {
+  is_wishing(life, night.hour()) and is_in_sight(life.person.home, night.height())
+}
+
+spec fn count_heard(night: Night, errand: Errand) -> Int {
+  night.lives.count(life => is_heard(life, night) and life.person.errand == errand)
+}
+
 fn hear(night: Night) -> Heard {
-  (hour, height) = (night.hour(), night.height())
-  wishing = night.lives.filter(
-    life => is_wishing(life, hour) and group_of(life.person.home, height) is not none
-  )
-  wishes = tally(wishing, _ => true)
-  if height is :valleys | :country { return Heard { wishes, errands: [] } }
+  claim result.wishes.light == night.lives.count(it => is_heard(it, night) and wants_light(it))
+  claim result.wishes.dark == night.lives.count(it => is_heard(it, night) and wants_dark(it))
 
-  errands = Errand.all.map(errand => Asking {
-    errand,
-    people: wishing.count(life => life.person.errand == errand),
-  })
+  // From midnight to two she hears no errand. Otherwise she hears each that has a wisher, once.
+  claim every it in result.errands { it.people == count_heard(night, it.errand) }
+  claim every errand: Errand {
+    result.errands.any(it => it.errand == errand)
+      == (night.past.size is not 3..=5 and count_heard(night, errand) > 0)
+  }
 
+  claim every j in 0..result.errands.size {
+    every i in 0..j { result.errands[i].errand != result.errands[j].errand }
+  }
+
+  wishes = tally(night.lives, life => can_hear(life, night))
+  if night.height() is :valleys | :country { return Heard { wishes, errands: [] } }
+  errands = Errand.all.map(errand => asking(night, errand))
   Heard { wishes, errands: errands.filter(it => it.people > 0) }
+}
+
+fn asking(night: Night, errand: Errand) -> Asking {
+  claim result.errand == errand and result.people == count_heard(night, errand)
+
+  people = night.lives.count(life => life.person.errand == errand and can_hear(life, night))
+  Asking { errand, people }
+}
+
+fn can_hear(life: Life, night: Night) -> Bool {
+  is_wishing(life, night.hour()) and group_of(life.person.home, night.height()) is not none
 }
 
 pub fn tell(night: Night, held: Held) -> Telling {
@@ -126,6 +151,8 @@ pub fn tell(night: Night, held: Held) -> Telling {
       }
     }
   }
+
+  claim result.heard == hear(night)
 
   // The held details are seen closely, as they really are, and nothing else is.
   claim result.glimpses.map(it => it.detail) == held.details and result.glimpses.size <= 3
