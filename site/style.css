@@ -198,6 +198,7 @@ dialog { background: #121936; color: var(--ink) }
 
 @media (max-width: 52rem) {
   .forecast { min-height: 3.1rem; padding: 0 0.5rem; font-size: 0.88rem; line-height: 1.1 }
+  .register .entry { min-height: 7.3em }
 }
 
 @media (prefers-reduced-motion: reduce) {
