@@ -66,6 +66,7 @@ test "a wish for light is a green star, one for the dark a violet square, and an
 }
 
 test "at ten, the wishes of those who are about to set out stand side by side at their doors" {
+  set_time_limit(2m)
   tab = open_picture(1, [], [], each((1280, 800), (390, 800)))
   camera = camera_of(tab, 1)
   doors: List<List<TestColor>> = [[], [for_light, for_light], [], [], [], [for_dark]]

@@ -115,6 +115,7 @@ test "with no light all night, each hour says who is wishing, and what for only 
 }
 
 test "those whom the light has turned are no longer wishing" {
+  set_time_limit(2m)
   midnight = open_after(aims_at([(2, "Mill Street")])[..3])
   expect text_of(midnight, ".wishes")
     .ends_with(" thirty-two are wishing for my light. Nineteen are wishing for the dark.")

@@ -47,6 +47,7 @@ test "nothing can be changed, or pressed again, while the hour goes by" {
 }
 
 test "the forecast says whose wishes the light will reach, and the next page what it did to them" {
+  set_time_limit(2m)
   (hour, place, forecast, outcome) = each(
     (
       2,

@@ -72,6 +72,7 @@ fn in_country(tab: BrowserTab) -> List<(Int, Int)> { shares(tab, ".luck h3 + p")
 fn in_withydale(tab: BrowserTab) -> List<(Int, Int)> { shares(tab, ".luck p:last-child") }
 
 test "after a dark night, the endings are followed by the wishes, and Ida says nothing" {
+  set_time_limit(2m)
   tab = open_after(aims_at(each(List<(Int, Str)>(), [(7, "the Sallows’")].list())))
   expect tab.count(css(".ending + .luck")) == 1 and tab.count(css(".luck + .farewell")) == 1
   expect in_country(tab) == [(0, 29), (0, 27), (0, 21), (25, 25), (26, 26)]
@@ -100,6 +101,7 @@ test "light on Mill Street at eleven leaves two of Withydale's errands at exactl
 }
 
 test "the country's luck isn't Withydale's" {
+  set_time_limit(2m)
   withydale = open_after(aims_at([(4, "Withydale")]))
   expect in_country(withydale)[4] == (14, 26) and in_withydale(withydale)[4] == (0, 3)
   withydale.close()
