@@ -11,7 +11,7 @@ at last one figure for the whole country. At five you set, and find out what you
   lighting it doesn't reach them.
 - **Part the clouds** once an hour. Touch or drag on the picture, give it the focus and use the
   arrow keys, or choose a place by name. The dotted lines are where people mean to walk, and the
-  higher you are, the wider your light falls.
+  higher you are, the wider your light falls. Some wish for your light, and some for the dark.
 - **At moonset,** the moon says what her last light did, as she has for every other. Each ending is
   traced to the choice that caused it, and the seven tales have 23 endings between them. "Look
   beneath the numbers" then opens any hour, down to each person.
@@ -128,6 +128,26 @@ someone means to take this hour, or the one that they stand on. Light doesn't ge
   drawn, that a choice is saved at once, the sentences that say where it fell and what it did, that
   each of the eight choices gets one, and that every ending can be reached.
 
+**Every wish is settled just once, by whether the light reached that person while they wished.**
+
+- Proved: just those with an errand have a wish, and it's the one in the table above. In each hour,
+  a wish is put down to that hour's light just if the light reaches their path while they are
+  wishing. Once it's settled it never changes, and none is left open at moonset.
+- Proved: the counts of those wishing are exact, for the homes in that hour's summaries, and so are
+  the counts for each errand. From midnight to two, the paragraph is given no errand. It's only ever
+  given counts, and no person.
+- Proved: the forecast's counts of wishes are exact, and are the same as those that the light is
+  then found to have granted and spoiled.
+- Proved: at moonset, and not before, each errand has exact counts for the country and Withydale.
+  The picture is given a thing just when those in Withydale who got that wish outnumber those who
+  didn't.
+- Only tested, against a plain model that goes by people's plans and where the light falls: who has
+  which errand, and that the hours in which they can be turned run from setting out to starting for
+  home. So are the numbers in the sentences, the register's entries, which people are given a star
+  or a square, and that Ida is in the family's lines only if she is at home. That those lines agree
+  with the other endings, and that the moon's fixed words name no errand from midnight to two, has
+  only been checked by reading.
+
 **The picture can be read.** All of this is only tested.
 
 - People are drawn over the names of places, and a held person over anyone else on their spot. Of
@@ -138,6 +158,10 @@ someone means to take this hour, or the one that they stand on. Light doesn't ge
   from 360 by 640 to 1920 by 1080, with an estimated width for the letters. In the smallest, a
   crowded name can end up nearer to another place than to its own. In a window with no room at all,
   names overlap sooner than being left out. A pointer keeps to its line even under the dial's arc.
+- Stars, squares and dots differ in shape as well as colour, though in a crowd one can lie over
+  another. The key covers nothing, and a very long forecast doesn't move the picture, in five
+  windows. The five things keep to the garden, where nobody is at moonset, clear of the house and of
+  Duchess.
 - In each of the Tolleys' endings, whoever is said to be sitting is drawn sitting, and the bell, jar,
   bag, note and mushrooms are where the words put them. The note is drawn where it's found, under
   the teapot. The bell is on Duchess if Joss has put it back, and isn't drawn if he left it on the
@@ -155,7 +179,7 @@ It's all in site/src.
 
 | Folder | What's in it |
 |-|-|
-| rules | Light, paths, plans, summaries, held details and the bookmark, with their claims |
+| rules | Light, paths, plans, summaries, wishes, held details and the bookmark, with their claims |
 | country | The map and its people, grown from fixed seeds when the page is built |
 | tales | The seven nights that are written by hand |
 | words | The moon's sentences. The claims about the endings are in morning.stet |
