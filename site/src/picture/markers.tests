@@ -117,7 +117,7 @@ test "Joss has his pointer from the moment that ten strikes, while the moon is s
 
   // The middle of the picture is still near the kitchen's, which is 40 units to the north.
   expect text_of(tab, "h2") == "Ten o’clock"
-  expect has_pointer(tab, Camera { ..camera_of(tab, 1), y: -38.0 }, Place.bridge.at())
+  expect has_pointer(tab, Camera { ..camera_of(tab, 1), y: -39.5 }, Place.bridge.at())
 }
 
 test "at any moment of a walk or a climb, a pointer is at the edge and on the line to its person" (

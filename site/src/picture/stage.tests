@@ -120,7 +120,7 @@ test "the kitchen at moonset shows who and what came home" {
   wool = (243, 238, 226)
   dress = (63, 125, 107)
   dark = open_bookmark(`{"aims":[null,null,null,null,null,null,null,null]}`)
-  expect color_in_kitchen(dark, -112, 104) == wool and color_in_kitchen(dark, -50, -12) != wool
+  expect color_in_kitchen(dark, -117, 106) == wool and color_in_kitchen(dark, -55, -10) != wool
   expect color_in_kitchen(dark, 26, -20) != dress
   dark.close()
 
@@ -128,7 +128,7 @@ test "the kitchen at moonset shows who and what came home" {
   lit = open_bookmark(
     `{"aims":[{"x":-58,"y":92},null,{"x":2700,"y":480},null,null,null,null,null]}`
   )
-  expect color_in_kitchen(lit, -112, 104) != wool and color_in_kitchen(lit, -50, -12) == wool
+  expect color_in_kitchen(lit, -117, 106) != wool and color_in_kitchen(lit, -55, -10) == wool
   expect color_in_kitchen(lit, 26, -20) == dress
 }
 
