@@ -60,6 +60,24 @@ Every stranger with an errand has one wish. Nobody else has one, including the s
   with their endings.
 - The register gives each stranger's wish, if any, and how it stood when the chosen hour struck.
 
+## What they changed their plans to
+
+From ten to moonset, after what the last light did and the wishes that it settled, one more sentence
+says what those whom it turned now mean to do: "Now two mean to dance on the green, and one to pull
+up and look at the moon." If the clouds stayed shut, or nobody turned, there is no such sentence.
+
+- It counts just those whom that light turned, wherever they live, and names nobody. Its numbers add
+  up to the number who changed their plans in that hour.
+- Those with the same plan are counted together, in the register's words for it. The largest group
+  comes first, and groups of one size go in the alphabetical order of their plans. If a plan has a
+  comma of its own, semicolons divide the list.
+- Two older rules keep some plans back. From midnight to two, no stranger's plan is given, since
+  "mow by moonlight" says what their wish was for. From ten to four, the plan of one of the seven
+  with tales is given only while their detail is held, since it's a close report of one person. At
+  moonset every plan is given.
+- Those whose plans are kept back are still counted, together and last, however many they are: "Now
+  one means to tell the bees, and thirty-five have plans that I can’t make out from here."
+
 ## Rules and limits that the owner has settled
 
 - It's three details at a time, and not three in all. At ten a reader can swap, and so can read that
