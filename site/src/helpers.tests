@@ -2,6 +2,7 @@
 import json
 import test_tabs { BrowserTab, css, open_blank_tab, wait }
 import ./rules/ground { Point }
+import ./rules/held { Detail }
 
 // Few frames are drawn, so that a whole night takes little time.
 pub fn open_night() -> BrowserTab {
@@ -35,8 +36,9 @@ pub fn open_bookmark(saved: Str) -> BrowserTab {
   tab
 }
 
-pub fn open_after(aims: [Point?]) -> BrowserTab {
-  open_bookmark(`{"aims":` + json.encode(aims.list()) + "}")
+pub fn open_after(aims: [Point?], held: [Detail] = []) -> BrowserTab {
+  details = `{"details":` + json.encode(held.list()) + "}"
+  open_bookmark(`{"aims":` + json.encode(aims.list()) + `,"held":` + details + "}")
 }
 
 // Where a point on the ground is drawn. At moonrise the picture is 320 units across its shorter

@@ -14,7 +14,7 @@ pub view Heading() {
   </hgroup>
   <p class="opening">{voice.opening(reading.night.hour())}</p>
   if reading.night.hour() > 0 {
-    <p class="outcome">{light.outcome(reading.night, reading.night.hour() - 1)}</p>
+    <p class="outcome">{light.outcome(reading.night, reading.held)}</p>
   }
 }
 

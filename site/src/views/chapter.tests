@@ -4,6 +4,7 @@ import ../country/people { world }
 import ../country/spots { spots_at }
 import ../helpers { open_after, open_bookmark, open_night, pass_hour, shine, text_of }
 import ../rules/ground { Point }
+import ../rules/held { Detail }
 import ../words/helpers as reader
 
 with test_tabs
@@ -46,7 +47,7 @@ test "moonset says what the last light did, after the opening and before the end
     ),
     (
       "the Tolleys’",
-      "I let my light fall on the Tolleys’. It reached three people’s paths, and three changed their plans.",
+      "I let my light fall on the Tolleys’. It reached three people’s paths, and three changed their plans. Now one means to bring Duchess home, one to carry the moon home without spilling it, and one to keep one hive back.",
     ),
     ("the Dunnocks’", "I let my light fall on the Dunnocks’. It reached nobody’s path."),
     ("nowhere", "I kept the clouds shut, and nobody changed their plans."),
@@ -88,9 +89,85 @@ test "each of the eight choices gets its sentence on the next page, with exact c
     )
     lit = model.wishers(aims).filter(it => it.lit == aims.size - 1)
     granted = lit.count(it => it.trade.wants_light)
-    expect reader.numbers_in(said).map(it => it.0)
+    expect reader.numbers_in(said.cut_text(" Now ").0).map(it => it.0)
       == [reached, turned, granted, lit.size - granted].filter(it => it > 0)
+    expect reader.plans_in(said).sum(it => it.0) == turned
   }
+}
+
+test "the next page says what those who were turned now mean to do" {
+  set_time_limit(3m)
+  (held, earlier, hour, place, ending) = each(
+    (
+      List<Detail>(),
+      List<(Int, Str)>(),
+      6,
+      "Chapel Row",
+      "three changed their plans. It granted two wishes, and spoiled one. Now two mean to dance on the green, and one to pull up and look at the moon.",
+    ),
+    ([], [], 1, "the Garlands’", "and spoiled one. Now one means to pull up and look at the moon."),
+    (
+      [:bell, :jar],
+      [],
+      0,
+      "the doorstep",
+      "two changed their plans. Now one means to follow the hoofprints, as far as the chapel gate; and one to keep the moon hidden until morning.",
+    ),
+    (
+      [],
+      [(1, "the Garlands’")],
+      6,
+      "the hay meadow",
+      "four people’s paths, and three changed their plans. It granted three wishes, and spoiled none. Now three mean to mow by moonlight.",
+    ),
+    (
+      [:jar, :ribbon],
+      [],
+      6,
+      "Pump Lane",
+      "eleven people’s paths, and four changed their plans. It granted one wish, and spoiled one. Now one means to carry the moon home without spilling it, one to dance on the green, one to keep one hive back, and one to pull up and look at the moon.",
+    ),
+    (
+      [:bell],
+      [],
+      7,
+      "the lane top",
+      "three people’s paths, and one changed their plans. Now one means to bring Duchess home.",
+    ),
+    // The same light on Pump Lane turns Kit and Nan, but this time the moon has lost them.
+    (
+      [],
+      [],
+      6,
+      "Pump Lane",
+      " Now one means to dance on the green, one to pull up and look at the moon, and two have plans that I can’t make out from here.",
+    ),
+    // At one o'clock she knows only the plan of someone she holds.
+    (
+      [:ribbon],
+      [],
+      4,
+      "Withydale",
+      " Now one means to tell the bees, and thirty-five have plans that I can’t make out from here.",
+    ),
+  )
+
+  tab = open_after(aims_at(earlier)[..hour], held: held)
+  shine(tab, [place])
+  expect text_of(tab, ".outcome").ends_with(ending)
+  expect tab.count(css(".outcome + .ending")) == if hour == 7 { 1 } else { 0 }
+  tab.reload()
+  expect text_of(tab, ".outcome").ends_with(ending)
+}
+
+test "a detail that is put down at ten takes its owner's new plan with it" {
+  tab = open_night()
+  for thing in ["a sheep’s bell", "a jam jar"] { tab.click(thing) }
+  shine(tab, ["the doorstep"])
+  tab.click("a sheep’s bell")
+  expect text_of(tab, ".outcome").ends_with(
+    " Now one means to keep the moon hidden until morning, and one has a plan that I can’t make out from here."
+  )
 }
 
 test "with no light all night, each hour says who is wishing, and what for only from low down" {

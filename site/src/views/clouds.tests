@@ -19,7 +19,7 @@ test "the page says whose paths the light will reach, and afterward what it did"
 
   pass_hour(tab)
   expect text_of(tab, ".outcome")
-    == "I let my light fall on the gate. It reached one person’s path, and one changed their plans."
+    == "I let my light fall on the gate. It reached one person’s path, and one changed their plans. Now one has a plan that I can’t make out from here."
   expect tab.texts(css(".summaries p"))[0].ends_with("One has had a change of plan tonight.")
   expect text_of(tab, ".chooser [aria-pressed=true]") == "nowhere"
 }
@@ -53,19 +53,19 @@ test "the forecast says whose wishes the light will reach, and the next page wha
       2,
       "Mill Street",
       "reach nine people’s paths. Six wish for light, and three for the dark.",
-      ", and nine changed their plans. It granted six wishes, and spoiled three.",
+      ", and nine changed their plans. It granted six wishes, and spoiled three. Now nine have plans that I can’t make out from here.",
     ),
     (
       4,
       "Withydale",
       "reach forty people’s paths. Sixteen wish for light, and fifteen for the dark.",
-      ", and thirty-six changed their plans. It granted sixteen wishes, and spoiled fifteen.",
+      ", and thirty-six changed their plans. It granted sixteen wishes, and spoiled fifteen. Now thirty-six have plans that I can’t make out from here.",
     ),
     (
       3,
       "Coldwater",
       " Five wish for light, and three for the dark.",
-      " It granted five wishes, and spoiled three.",
+      " It granted five wishes, and spoiled three. Now eight have plans that I can’t make out from here.",
     ),
     (7, "the Sallows’", "reach five people’s paths.", ", but nobody changed their plans."),
   )

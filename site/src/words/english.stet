@@ -37,6 +37,14 @@ pub fn listed(items: [Text]) -> Text {
   if items.size == 1 { last } else { "{items[..items.size - 1].join(", ")} and {last}" }
 }
 
+// Clauses need a pause before the last, and a longer pause than any that's inside one of them.
+pub fn listed_clauses(clauses: [Text]) -> Text {
+  if clauses.size < 2 { return listed(clauses) }
+  pause = if clauses.any(it => it.has(',')) { "; " } else { ", " }
+  last = clauses.size - 1
+  "{clauses[..last].join(pause)}{pause}and {clauses[last]}"
+}
+
 expect [1, 13, 20, 41, 100, 215, 371].map(n => number(n)) == [
   "one",
   "thirteen",
@@ -48,4 +56,6 @@ expect [1, 13, 20, 41, 100, 215, 371].map(n => number(n)) == [
 ]
 
 expect listed(["a"]) == "a" and listed(["a", "b", "c"]) == "a, b and c"
+expect listed_clauses(["a, b"]) == "a, b" and listed_clauses(["a", "b"]) == "a, and b"
+expect listed_clauses(["a", "b", "c, d"]) == "a; b; and c, d"
 expect capitalized("the mere") == "The mere"

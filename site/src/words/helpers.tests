@@ -101,3 +101,19 @@ pub fn share_in(paragraph: Str) -> (Int, Int) {
   expect found.size == 2 or is_all or sentence.contains(" none ")
   (if is_all or found.size == 2 { found.min() else 0 } else { 0 }, wished)
 }
+
+// Each count in the sentence about new plans, with its plan if one is given.
+pub fn plans_in(outcome: Str) -> List<(Int, Text?)> {
+  sentence = outcome.cut_text(" Now ").1 else return []
+  var found = List<(Int, Text?)>()
+  for piece in sentence.replace(".", "").replace(";", ",").split_text(", ") {
+    (before, purpose) = piece.cut_text(" to ")
+    if numbers_in(before).first() is some((people, _)) {
+      found.push((people, purpose.map(it => "{it}")))
+    } else if edit found[found.size - 1].1 is some(begun) {
+      begun.add(", {piece}")
+    }
+  }
+
+  found
+}

@@ -2,11 +2,12 @@
 import ../country/people { first_name }
 import ../country/spots { whereabouts }
 import ../rules/ground { Light }
-import ../rules/held { Detail }
+import ../rules/held { Detail, Held }
 import ../rules/hours { Height, Hour, height_at }
+import ../rules/new_plans { NewPlans, new_plans }
 import ../rules/night { Night }
 import ../rules/wish { Tally, settled_by_light }
-import ./english { capitalized, counted, listed, number, number_or_none }
+import ./english { capitalized, counted, listed, listed_clauses, number, number_or_none }
 
 fn paths(reached: Int) -> Text {
   if reached == 0 {
@@ -40,8 +41,9 @@ fn who_wishes(wishing: Tally) -> Text {
   " {capitalized(light)} for light, and {number_or_none(wishing.dark)} for the dark."
 }
 
-// What came of the choice in an hour that has passed.
-pub fn outcome(night: Night, hour: Hour) -> Text {
+// What came of the choice in the hour that has just passed.
+pub fn outcome(night: Night, held: Held) -> Text {
+  hour = night.hour() - 1
   shining = night.past[hour]
   beam = shining.light else return "I kept the clouds shut, and nobody changed their plans."
   fell =
@@ -50,6 +52,7 @@ pub fn outcome(night: Night, hour: Hour) -> Text {
     _ if shining.reached == 0 => "{fell}."
     0 => "{fell}, but nobody changed their plans."
     turned => "{fell}, and {number(turned)} changed their plans.{what_it_settled(night, hour)}"
+      + " {what_they_mean(new_plans(night, held))}"
   }
 }
 
@@ -58,4 +61,20 @@ fn what_it_settled(night: Night, hour: Hour) -> Text {
   settled = settled_by_light(night, hour)
   if settled.is_empty() { return "" }
   " It granted {counted(settled.light, "wish", "wishes")}, and spoiled {number_or_none(settled.dark)}."
+}
+
+fn what_they_mean(plans: NewPlans) -> Text {
+  var parts = List<Text>()
+  for i, group in plans.told {
+    who = if i == 0 { counted(group.people, "means", "mean") } else { number(group.people) }
+    parts.push("{who} to {group.purpose}")
+  }
+
+  if plans.untold > 0 {
+    parts.push(
+      "{counted(plans.untold, "has a plan", "have plans")} that I can’t make out from here"
+    )
+  }
+
+  "Now {listed_clauses(parts)}."
 }

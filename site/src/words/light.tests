@@ -1,9 +1,9 @@
 import ../country/helpers as model { aims_from, wishers }
 import ../country/people { world }
 import ../country/spots { spots_at }
-import ../rules/ground { point }
+import ../rules/ground { Point, point }
 import ../rules/wish { wishing_in_light }
-import ./helpers { numbers_in }
+import ./helpers { numbers_in, plans_in }
 
 fn forecast_of(night: Night, light: Light?) -> Text {
   reached = night.count_reached(light, world.roads)
@@ -22,7 +22,7 @@ test "light on a named place is told by that name, and the paths are counted" (h
 
   light = night.light_on(spot.at)
   before = forecast_of(night, light)
-  after = outcome(night.after([spot.at], world.roads), night.hour())
+  after = outcome(night.after([spot.at], world.roads), Held())
   for (said, opening) in [
     (before, "My light will fall on {spot.name}, and reach "),
     (after, "I let my light fall on {spot.name}. It reached "),
@@ -64,7 +64,7 @@ test "the forecast counts the wishes that the light would reach, and the next pa
   for hour, aim in aims {
     before = forecast_of(night, night.light_on(aim))
     night.pass_hour(aim, world.roads)
-    after = outcome(night, hour)
+    after = outcome(night, Held())
 
     lit = wishers(aims).filter(it => it.lit == hour)
     for said in [before, after] { expect said.contains("wish") == (lit.size > 0) }
@@ -92,4 +92,64 @@ test "the forecast keeps a held person's name out of the sentence about wishes" 
   ] {
     expect forecast(light, :people, 3, [:bell], wishing).ends_with(ending)
   }
+}
+
+// A plain model of the sentence about new plans. It compares what people mean to do before and
+// after an hour, and looks at no turn or errand. The first seven people have the tales.
+fn plans_expected(before: Night, after: Night, held: Held) -> List<(Int, Text?)> {
+  var told = List<Text>(), untold = 0
+  for id, life in after.lives {
+    if life.plan.purpose == before.lives[id].plan.purpose { continue }
+    is_told = if id < 7 {
+      after.hour() == 8 or held.has(Detail.all[id])
+    } else {
+      after.hour() is not 3..=5
+    }
+
+    if is_told { told.push(life.plan.purpose) } else { untold += 1 }
+  }
+
+  var expected = List<(Int, Text?)>()
+  for people in reverse 1..=told.size {
+    for purpose in Set.of(told).keys().sorted() {
+      if told.count(it => it == purpose) == people { expected.push((people, purpose)) }
+    }
+  }
+
+  if untold > 0 { expected.push((untold, none)) }
+  expected
+}
+
+fn expect_plans_told(aims: [Point?], details: [Detail]) {
+  var night = copy world.moonrise, held = Held()
+  for detail in details { held.toggle(detail, 1) }
+  for aim in aims {
+    before = copy night
+    night.pass_hour(aim, world.roads)
+    said = outcome(night, held)
+    expect plans_in(said) == plans_expected(before, night, held)
+    if night.hour() is 3..=5 {
+      for word in ["mow", "stray", "found", "dance", "eel", "cart", "pull up"] {
+        expect not said.contains(word)
+      }
+    }
+  }
+}
+
+test "the new plans are those of a plain model" (choices: [(i8, i8); 8], details: List<Detail>) {
+  expect_plans_told(aims_from(choices), details)
+}
+
+test "light on any named place, in any hour, has its new plans told as the model does" {
+  set_time_limit(2m)
+  hour = each(0..8)
+  details =
+    each([Detail.bell, :jar, :ticket], [Detail.ribbon, :matchbox, :fiddle], [Detail.watch; 3])
+  for spot in spots_at(height_at(hour)) {
+    expect_plans_told(model.aims_at([(hour, spot.name)])[..hour + 1], details)
+  }
+}
+
+test "someone who turns a second time is told of again, with the later plan" {
+  expect_plans_told(model.aims_at([(0, "the doorstep"), (4, "Withydale")]), [:bell, :jar])
 }

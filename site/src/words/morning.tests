@@ -12,9 +12,9 @@ test "the counts of those who turned agree with whose plans are different" (
     night.pass_hour(point(Int(east) * reach / 200, Int(south) * reach / 200), world.roads)
     turned = night.lives.count(life => life.plan.purpose != before[life.person.id])
 
-    // What it did to the wishes is checked in light.tests.
-    told = outcome(night, night.hour() - 1)
-    said = told.cut_text(" It granted ").0
+    // What it did to the wishes, and the new plans, are checked in light.tests.
+    told = outcome(night, Held())
+    said = told.cut_text(" Now ").0.cut_text(" It granted ").0
     if turned > 0 {
       expect said.ends_with(", and {number(turned)} changed their plans.")
     } else {
