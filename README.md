@@ -78,6 +78,10 @@ up and look at the moon." If the clouds stayed shut, or nobody turned, there is 
 - Those whose plans are kept back are still counted, together and last, however many they are: "Now
   one means to tell the bees, and thirty-five have plans that I can’t make out from here."
 
+**An open question for the owner.** The sentence was asked for with every plan in it. Should either
+older rule give way to it? Until you say so, both are kept. `can_make_out` in rules/new_plans.stet
+decides.
+
 ## Rules and limits that the owner has settled
 
 - It's three details at a time, and not three in all. At ten a reader can swap, and so can read that
@@ -166,6 +170,19 @@ someone means to take this hour, or the one that they stand on. Light doesn't ge
   with the other endings, and that the moon's fixed words name no errand from midnight to two, has
   only been checked by reading.
 
+**Every number in the sentence about new plans is exact, and they add up to those who turned.**
+
+- Proved: each plan is given once, with the exact number whom the last light turned to it, apart
+  from any whose plans are kept back. Their count is exact too, and all the counts together are the
+  number who turned in that hour. The largest group is first, and ties go in the order of their
+  plans' text.
+- Proved: from midnight to two, only a held person's plan is given. At other hours before moonset,
+  so is that of anyone with an errand, and nobody else's. At moonset everyone's is.
+- Only tested, against a plain model that compares people's plans before and after each hour: the
+  sentence itself, and that the seven with tales are those whom the details follow and have no
+  errand. That no plan's words name a person has only been checked by reading. One names Duchess,
+  the ewe.
+
 **The picture can be read.** All of this is only tested.
 
 - People are drawn over the names of places, and a held person over anyone else on their spot. Of
@@ -197,7 +214,7 @@ It's all in site/src.
 
 | Folder | What's in it |
 |-|-|
-| rules | Light, paths, plans, summaries, wishes, held details and the bookmark, with their claims |
+| rules | Light, paths, plans old and new, summaries, wishes, held details and the bookmark, with their claims |
 | country | The map and its people, grown from fixed seeds when the page is built |
 | tales | The seven nights that are written by hand |
 | words | The moon's sentences. The claims about the endings are in morning.stet |
