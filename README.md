@@ -11,10 +11,11 @@ at last one figure for the whole country. At five you set, and find out what you
   lighting it doesn't reach them.
 - **Part the clouds** once an hour. Touch or drag on the picture, give it the focus and use the
   arrow keys, or choose a place by name. The dotted lines are where people mean to walk, and the
-  higher you are, the wider your light falls. Some wish for your light, and some for the dark.
+  higher you are, the wider your light falls. Some wish for your light, and some for the dark. A
+  forecast under the picture says how many paths your light would reach.
 - **At moonset,** the moon says what her last light did, as she has for every other. Each ending is
   traced to the choice that caused it, and the seven tales have 23 endings between them. "Look
-  beneath the numbers" then opens any hour, down to each person.
+  beneath the numbers" then opens the register, which shows any hour, down to each person.
 
 A night takes about ten minutes, and the browser keeps your place. A detail is saved when you take
 it, and your light when you move on to the next hour.
@@ -94,119 +95,123 @@ decides.
 
 ## The rules that it keeps
 
-The proofs stop at the values that the page is given. What it then writes and draws is only tested,
-and so is handing each rule the right night. A proof says nothing of a call that panics, as one
-would if a plan named a place that isn't on the map.
+The proofs are about what the page works out: who turns, what is counted and which passages are
+picked. A *turn* is a change of plan. Three gaps apply to every rule below.
+
+- What the page then writes, draws and saves is only tested. So is that it asks each rule about the
+  right night and the right details.
+- The proofs take the map and the tales as given. Who lives where, who carries each detail, who has
+  which errand and which footsteps are under a roof are only tested.
+- The proofs don't rule out a crash, as there would be if a plan named a place that isn't on the
+  map.
 
 **Every summary is true of the lives beneath it.** People are counted with their home, wherever they
 have got to, and the sentences say so. Nobody is born or dies before moonset.
 
-- Proved: a summary's total, each of its counts, and its count of those who changed plans are exact.
-  Nobody in the group is left out or counted twice. As she climbs, the moon tells of each household
-  in the kitchen's lane, each street in its valley, the three nearest valleys, and then the country
-  as one. There is no other summary, and nobody is in two. Blurring never calls a sleeper awake or
-  the reverse, or mistakes indoors for out.
-- Only tested: the sentences that are made from summaries, which are read back into numbers and
-  checked by a head count, on the page and in the register. So are the addresses, that every home
-  that's told of is in the picture, and the people, windows and footsteps that are drawn.
+- Proved: every count in a summary is exact, including its total and how many have changed plans.
+  Nobody in the group is left out or counted twice.
+- Proved: as she climbs, the moon sums up each household in the kitchen's lane, then each street in
+  its valley, then three valleys, and then the country. There is no other summary, and nobody is in
+  two.
+- Proved: the vaguer words from higher up never mix up asleep and awake, or indoors and out.
+- Only tested: the sentences, which are read back into numbers and checked by a head count, on the
+  page and in the register. So are the people, windows and footsteps that are drawn, and that every
+  home that's told of is in the picture.
 
 **Only the details that you hold are reported closely from high up.**
 
-- Proved: no more than three are held at a time, none is held before it has been seen or after the
-  moon has moved on without it, and a change that's asked for after ten o'clock is refused.
-- Proved: the close reports that are worked out for an hour are for just the held details. Each is
-  its owner's passage for that hour, and has a reason just when they turned in the last hour, which
-  is the reason for that turn. A summary of a street doesn't say what anyone who is awake indoors is
-  doing, one of a valley says only asleep, indoors or out, and the country's says only asleep or
-  awake. The details that the forecast is given are just the held ones whose owners the light would
-  reach.
+- Proved: no more than three are held at a time. None is held before it has been seen, or after the
+  moon has moved on without it. After ten o'clock, none can be taken or put down.
+- Proved: until moonset, each hour has a close passage for each held detail, and for no other. It's
+  that person's passage for that hour. If they turned in the last hour, and only then, it gives
+  their reason.
+- Proved: a street's summary says of those indoors only whether they are asleep. A valley's says
+  only asleep, indoors or out, and the country's only asleep or awake.
+- Proved: the forecast picks out just those held people whom the light would reach.
 - Proved: there is no ending before moonset. Then there is one for each of the family and each held
-  neighbour, and no other. It has a cause for each of their turns, in order, with that turn's hour
-  and reason, the light that fell in that hour, and how many people it turned.
-- Proved: from ten to four, the picture is given one marker for each held detail, which is a ring or
-  a pointer, and no other. At nine and at moonset it's given none. Which of the two it is, where it
-  goes and that it's painted are only tested.
-- Checked as the page opens: a saved place that holds too much, or something that can't have been
-  seen yet, or that it lists as left behind, is set aside, and the night begins again.
-- Only tested: who carries each detail and when it's first seen, that the page offers nothing that
-  was left behind and no change after ten, and that from high up it names and rings nobody else,
-  keeps the kitchen's roof on, and doesn't offer the register.
+  neighbour, and no other. It gives each of their turns in order, with its hour, its reason, the
+  light that caused it and how many people that light turned.
+- Proved: from ten to four, each held detail has one ring or arrow, and nobody else has any. There
+  are none at nine or at moonset. Which of the two it is, and where it goes, are only tested.
+- Checked as the page opens: a saved night that holds too much, or a detail that's unseen or left
+  behind, is set aside, and the night begins again.
+- Only tested: when each detail is first seen, and that the page offers nothing that was left behind
+  and no change after ten. So is that from high up it keeps the kitchen's roof on, doesn't offer the
+  register, and names nobody who isn't held. A held person's own passage is the exception, and can
+  mention someone else, as Kit's mentions Nan.
 
 **People change their plans only when the light reaches their path.** A path is the footsteps that
 someone means to take this hour, or the one that they stand on. Light doesn't get under a roof.
 
-- Proved: unless one of those footsteps is out of doors and inside the light, a person keeps their
-  plan, and ends the hour where it says. If one is, and their story has a turn for that hour, they
-  turn once, at the first such footstep, and take that turn's reason and its plan. The number of
-  paths reached is exact, and is never less than the number who turned. A path runs from where they
-  are to where they mean to be, with no jump and no repeat.
-- Proved: a whole night is those hours in order, each with the light that was chosen for it, and a
-  later hour never rewrites an earlier one. The light has the size that's set for the moon's height,
-  which grows as she climbs. A choice is saved only if the saved choices are still those that it
-  followed, and "Rise again" forgets only a night that is over. So a tab that has fallen behind
-  can't wind the night back, except by "Start over", which asks first.
-- Only tested: the five sizes themselves, that no light is small enough to fall between two
-  footsteps, that the light is drawn where it falls, that it can be put on any footstep that's
-  drawn, that a choice is saved at once, the sentences that say where it fell and what it did, that
-  each of the eight choices gets one, and that every ending can be reached.
+- Proved: if none of those footsteps is out of doors and in the light, a person keeps their plan,
+  and ends the hour where it says.
+- Proved: if one is, and their story has a turn for that hour, they turn once, at the first lit
+  footstep. They take that turn's reason and its new plan.
+- Proved: the number of paths reached is exact, and is never less than the number who turned. A path
+  runs from where they are to where they mean to be, and skips and repeats no footstep.
+- Proved: a night is its hours in order, each with the light that was chosen for it. A later light
+  never changes whom an earlier one reached or turned. The light grows as the moon climbs.
+- Proved: a choice is added to the saved night only if that night is still the one it was made in,
+  and "Rise again" forgets only a night that is over.
+- Only tested: that a choice is saved at once, and that a tab that has fallen behind can't wind the
+  night back, except by "Start over", which asks first. If two tabs save within a few milliseconds,
+  one change may be lost.
+- Only tested: the light's five sizes, that none can fall between two footsteps, that it's drawn
+  where it falls, and that it can be put on any footstep that's drawn. So is that each of the eight
+  choices gets a true sentence, and that every ending can be reached.
 
 **Every wish is settled just once, by whether the light reached that person while they wished.**
 
-- Proved: just those with an errand have a wish, and it's the one in the table above. In each hour,
-  a wish is put down to that hour's light just if the light reaches their path while they are
-  wishing. Once it's settled it never changes, and none is left open at moonset.
-- Proved: the counts of those wishing are exact, for the homes in that hour's summaries, and so are
-  the counts for each errand. From midnight to two, the paragraph is given no errand. It's only ever
-  given counts, and no person.
-- Proved: the forecast's counts of wishes are exact, and are the same as those that the light is
-  then found to have granted and spoiled.
+- Proved: just those with an errand have a wish, for light or for the dark as the table above says.
+- Proved: a light settles a wish if it reaches that person's path while they are wishing, and never
+  otherwise. A settled wish never changes, and none is left open at moonset.
+- Proved: the counts of those wishing are exact, in all and for each errand, for the homes in that
+  hour's summaries. They name nobody, and from midnight to two they give no errand.
+- Proved: the forecast's counts of wishes are exact, and are the same as those that the light then
+  grants and spoils.
 - Proved: at moonset, and not before, each errand has exact counts for the country and Withydale.
-  The picture is given a thing just when those in Withydale who got that wish outnumber those who
-  didn't.
-- Only tested, against a plain model that goes by people's plans and where the light falls: who has
-  which errand, and that the hours in which they can be turned run from setting out to starting for
-  home. So are the numbers in the sentences, the register's entries, which people are given a star
-  or a square, and that Ida is in the family's lines only if she is at home. That those lines agree
-  with the other endings, and that the moon's fixed words name no errand from midnight to two, has
-  only been checked by reading.
+  Its thing is left outside the kitchen just when more than half of Withydale's got their wish.
+- Only tested, against a plain model: that people wish from setting out until they start for home,
+  and that a wish which no light reached is settled then. So are the numbers in the sentences, the
+  register's entries, who is drawn as a star or a square, and that Ida is in the family's lines only
+  if she is at home.
+- Only checked by reading: that those lines agree with the other endings, and that the moon's fixed
+  words name no errand from midnight to two.
 
 **Every number in the sentence about new plans is exact, and they add up to those who turned.**
 
-- Proved: each plan is given once, with the exact number whom the last light turned to it, apart
-  from any whose plans are kept back. Their count is exact too, and all the counts together are the
-  number who turned in that hour. The largest group is first, and ties go in the order of their
-  plans' text.
-- Proved: from midnight to two, only a held person's plan is given. At other hours before moonset,
-  so is that of anyone with an errand, and nobody else's. At moonset everyone's is.
-- Only tested, against a plain model that compares people's plans before and after each hour: the
-  sentence itself, and that the seven with tales are those whom the details follow and have no
-  errand. That no plan's words name a person has only been checked by reading. One names Duchess,
-  the ewe.
+- Proved: each plan that's told is told once, with an exact count. The count of those whose plans
+  are kept back is exact too, and together they are the number who turned in that hour.
+- Proved: among the plans that are told, the largest group is first, and ties are alphabetical.
+- Proved: a held person's new plan is always told. Someone with an errand has theirs told except
+  from midnight to two. Anyone else's is told only at moonset.
+- Only tested, against a plain model: the sentence itself, which puts those who are kept back last,
+  and that none of the seven with tales has an errand.
+- Only checked by reading: that no plan's words name a person. One names Duchess, the ewe.
 
 **The picture can be read.** All of this is only tested.
 
 - People are drawn over the names of places, and a held person over anyone else on their spot. Of
   two held people on one footstep only one dot shows, with both names.
-- While the picture is still, no name touches another name, a ring, a pointer or the dial, or leaves
+- While the picture is still, no name touches another name, a ring, an arrow or the dial, or leaves
   the square that the moon can see. Each place keeps its name, which moves aside if it has to. That
   is tested for every three details and every place that their owners can be in, in five windows
   from 360 by 640 to 1920 by 1080, with an estimated width for the letters. In the smallest, a
   crowded name can end up nearer to another place than to its own. In a window with no room at all,
-  names overlap sooner than being left out. A pointer keeps to its line even under the dial's arc.
+  names overlap sooner than being left out. An arrow keeps to its line even under the dial's arc.
 - Stars, squares and dots differ in shape as well as colour, though in a crowd one can lie over
   another. The key covers nothing, and a very long forecast doesn't move the picture, in five
   windows. The five things keep to the garden, where nobody is at moonset, clear of the house and of
   Duchess.
-- In each of the Tolleys' endings, whoever is said to be sitting is drawn sitting, and the bell, jar,
-  bag, note and mushrooms are where the words put them. The note is drawn where it's found, under
-  the teapot. The bell is on Duchess if Joss has put it back, and isn't drawn if he left it on the
-  thorn tree or has it in his pocket. Other things in the words, such as the bread, aren't drawn,
-  and the cat never leaves the room.
+- In each of the Tolleys' endings, whoever is said to be sitting is drawn sitting, and the bell,
+  jar, bag, note and mushrooms are where the words put them. The note is drawn where it's found,
+  under the teapot. The bell is on Duchess if Joss has put it back, and isn't drawn if he left it on
+  the thorn tree or has it in his pocket. Other things in the words, such as the bread, aren't
+  drawn, and the cat never leaves the room.
 
 Someone whose mind is made up can be reached and carry on, so the page gives both counts. Apart
 from Ida's note and the hour of the baby's birth, whether the passages agree with each other has
-only been checked by reading. A browser has no lock on its storage, so if two tabs save within a few
-milliseconds, one change may be lost.
+only been checked by reading.
 
 ## The code
 
