@@ -64,3 +64,65 @@ All of it was on the built site, in Chromium.
 - **On a small phone held sideways, the picture moves.** At 568 by 320 and 640 by 360, a long
   forecast shrinks it under the finger. At 568 by 320 and eleven o'clock, "the hay meadow" is cut
   off. README.md promises neither for these windows.
+
+## 2027-01-09, a second look, of 0137c13
+
+The code is the same as in the review above, and I looked where that one didn't. There are two more
+small bugs, both for readers who use an aid to see or hear the page. I found no wrong count, no
+wrong turn and no lost night.
+
+### What I tried
+
+All of it was on the built site, in Chromium.
+
+- The ticket's seven cases, each before and after a reload. All were right. Saves in the older form,
+  which doesn't list what was left behind, still open.
+- The keyboard alone, on the page and in the register, the text that a screen reader is given, high
+  contrast, a 24-pixel default font, printing, and the register on four small phone screens.
+- Back to a page that the browser had kept while the night moved on. Leaving the page, freezing its
+  tab and turning the phone, each in mid-hour.
+- The names on the picture, measured as they're really drawn, where the tests estimate their width.
+  In 130 random pictures in each of nine windows, none touched another name, a ring, an arrow or the
+  dial. The font was Liberation Serif, the only one of the page's fonts that I had.
+- Five last pictures against their endings, and each tale's passages for each hour in which it can
+  turn.
+- Frame rates at three heights, which stayed above 50 a second while people walked, and four idle
+  minutes at one o'clock, in which memory levelled off under 5 MB.
+
+### Bugs
+
+1. **In high contrast, the key loses four of its five marks.**
+   - Input: open any hour with forced colours on, as a Windows contrast theme has them. I turned
+     them on through DevTools, in both a dark and a light theme, and looked at eleven o'clock.
+   - Right answer: the key shows the star, the square and the two dots beside their words. README.md
+     says that the key is always in view with the picture, and nothing else on the page says what
+     those marks mean.
+   - What it did: "wishing for light", "wishing for the dark", "anyone else out" and "has changed
+     plans" each had a blank beside them. Only the ring for "held" was left. The picture still drew
+     its green stars, violet squares and dots.
+
+2. **Four of the nine hours begin with two words run together, when read out or copied.**
+   - Input: open nine o'clock, ten, two or moonset. Select the opening paragraph, or look at it in
+     Chromium's accessibility tree, which is what a screen reader is given. I had no screen reader
+     to listen with.
+   - Right answer: "I come up no higher than a windowsill", "I am over the chimneys", "I tip, very
+     slightly" and "I come down behind the knoll", as they look on the screen. The first of these
+     opens the story.
+   - What it did: both gave "Icome up", "Iam over", "Itip, very slightly" and "Icome down". The
+     other five hours were right.
+
+### For the owner to decide
+
+- **The keys don't scroll the story when the page opens.** At 1366 by 768, half of nine o'clock and
+  all of its buttons are out of view. Page Down, Space, End and the down arrow do nothing until the
+  reader clicks on the words or tabs to a button. Tabbing jumps past the words, and at moonset it
+  jumps past every ending to "Rise again". Page Down works once an hour has passed, but not after a
+  reload or a click on the picture.
+- **A night can't be printed.** Printing moonset gives one sheet with a scroll bar on it. Mine
+  stopped in the middle of Joss's ending, the first of five, and its key had lost the same four
+  marks. Nothing promises printing, but it's the obvious way to keep a night before "Rise again".
+- **Someone can be lit while "fishing", and still get their wish for the dark.** Keep the clouds
+  shut until three, and light the mere. The page has said that three are fishing, and only two of
+  them lose their wish. Moonset then says that wherever a line wasn't left in the dark, "somebody
+  went home early". The third was about to start for home, so this follows README.md's rule, but the
+  page never gives that rule.
