@@ -62,3 +62,86 @@ test "on a small phone held sideways, no place moves the picture or hides its ca
     expect is_in_view(tab, "#sky, .forecast, .key li", window)
   }
 }
+
+// Windows of this width, from the lowest to a tall one. Most are a whole number of rems high, or a
+// pixel less, since a layout is tightest just where it gives way to another.
+fn windows_of(width: Int) -> List<(Int, Int)> {
+  [240, 256, 271, 272, 288, 319, 320, 360, 400, 431, 432, 512, 640, 900, width, width - 1].map(
+    height => (width, height)
+  )
+}
+
+fn expect_roomy(tab: BrowserTab, window: (Int, Int)) {
+  picture = picture_of(tab)
+  expect picture.width >= 160.0 and picture.height >= 160.0
+  expect not scrolls_sideways(tab)
+
+  // Nothing lies over anything else, and the dial is on the picture.
+  parts = tab.bounding_boxes(css("#sky, .forecast, .key, .leaf"))
+  for i, part in parts { expect not parts[..i].any(other => part.overlaps(other)) }
+  dial = tab.bounding_box(css(".dial"))
+  expect parts.filter(part => part.overlaps(dial)) == [picture]
+
+  if window.1 >= 320 {
+    expect is_in_view(tab, "#sky, .forecast, .key li, .leaf", window)
+
+    // This is three lines of words.
+    expect tab.bounding_box(css(".leaf")).height >= 84.0
+  }
+}
+
+test "in any window from 320 by 240, all can be read, and a light leaves the picture as it is" {
+  set_time_limit(5m)
+  width = each(320, 360, 426, 480, 511, 512, 568, 639, 640, 720, 832, 833, 1100, 2560)
+  tab = open_picture(4, [], [:watch, :bell, :matchbox], (1280, 800))
+  var in_the_dark = List<BoundingBox>()
+  for window in windows_of(width) {
+    tab.resize(window.0, window.1)
+    expect_roomy(tab, window)
+    in_the_dark.push(picture_of(tab))
+  }
+
+  // This light has about the longest forecast that there can be.
+  tab.resize(1280, 800)
+  (camera, aim) = (camera_of(tab, 4), point(2200, -1240))
+  tab.point_at(css("#sky"), camera.left_of(aim), camera.top_of(aim))
+  tab.pointer_down()
+  tab.pointer_up()
+  expect text_of(tab, ".forecast").contains("Martha’s, Joss’s and Wilf’s among them. Twenty-")
+  for i, window in windows_of(width) {
+    tab.resize(window.0, window.1)
+    expect_roomy(tab, window)
+    expect picture_of(tab) == in_the_dark[i]
+  }
+}
+
+test "where the words have least room, no hour and no dialog has to be scrolled sideways" {
+  set_time_limit(3m)
+  hour = each(0..=8)
+  tab = open_picture(hour, [point(-58, 92)], [:bell, :jar, :ticket], (1280, 800))
+  for (width, height) in [(320, 240), (320, 320), (512, 320)] {
+    tab.resize(width, height)
+    expect not scrolls_sideways(tab)
+    if hour is not 1 | 8 { continue }
+    tab.click(if hour == 1 { "Start over" } else { "Look beneath the numbers" })
+    wait(1s)
+    expect is_in_view(tab, "dialog", (width, height)) and not scrolls_sideways(tab)
+    tab.click(if hour == 1 { "Cancel" } else { "Close" })
+  }
+}
+
+test "the five usual windows keep the picture that the names are tested on, and their words" {
+  set_time_limit(2m)
+  tab = open_picture(2, [], [], (1280, 800))
+  for (window, picture, words) in [
+    ((1280, 800), (768.0, 722.0), (512.0, 800.0)),
+    ((1920, 1080), (1312.0, 1002.0), (608.0, 1080.0)),
+    ((390, 800), (390.0, 349.0), (390.0, 364.0)),
+    ((360, 640), (360.0, 269.0), (360.0, 284.0)),
+    ((844, 390), (460.0, 299.0), (384.0, 390.0)),
+  ] {
+    tab.resize(window.0, window.1)
+    boxes = tab.bounding_boxes(css("#sky, .leaf"))
+    expect boxes.map(box => (box.width.round(), box.height.round())) == [picture, words]
+  }
+}
