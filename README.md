@@ -27,6 +27,15 @@ It's written in Stet, whose pages are experimental. It has only been tried in Ch
     stet prove
     stet release        # writes the site to site/dist
 
+## Reading it
+
+- **In any window at least 320 pixels wide and 240 high,** the picture is at least 160 pixels each
+  way, choosing a light doesn't move or resize it, and nothing has to be scrolled sideways. From 320
+  high, the picture, the forecast, the key and the words are all in view at once. In a lower window,
+  or with the browser's letters enlarged, the whole page may scroll instead. It then goes back to
+  the top as each hour starts and ends. Where there's no room for the forecast and the key under the
+  picture, they are beside it.
+
 ## Wishes
 
 Every stranger with an errand has one wish. Nobody else has one, including the seven with tales.
@@ -53,7 +62,7 @@ Every stranger with an errand has one wish. Nobody else has one, including the s
   reaches nobody who is wishing. Some set out at nine, so the first light can settle a wish too.
 - In the picture, a wish for light is a green star and a wish for the dark is a violet square. It
   takes the place of their dot, or is over their head, or waits at the door if they are about to set
-  out. The key is under the picture, and always in view with it.
+  out. The key is under the picture or beside it, and never scrolls away without it.
 - At moonset, after the endings, each errand has a passage. It says how many in the country got
   their wish, out of how many, and then the same for Withydale. There is no score. If more than half
   of those who live in Withydale got their wish, the errand's thing is outside the kitchen in the
@@ -198,11 +207,14 @@ someone means to take this hour, or the one that they stand on. Light doesn't ge
   is tested for every three details and every place that their owners can be in, in five windows
   from 360 by 640 to 1920 by 1080, with an estimated width for the letters. In the smallest, a
   crowded name can end up nearer to another place than to its own. In a window with no room at all,
-  names overlap sooner than being left out. An arrow keeps to its line even under the dial's arc.
+  as when the picture is under about 200 pixels, names overlap or run off its edge sooner than being
+  left out. An arrow keeps to its line even under the dial's arc.
 - Stars, squares and dots differ in shape as well as colour, though in a crowd one can lie over
-  another. The key covers nothing, and a very long forecast doesn't move the picture, in five
-  windows. The five things keep to the garden, where nobody is at moonset, clear of the house and of
+  another. The five things keep to the garden, where nobody is at moonset, clear of the house and of
   Duchess.
+- The limits on windows are tested in 224 of them, from 320 by 240 up, with the clouds shut and
+  under a very long forecast. In each, the key covers nothing. The only font tried is the one that
+  the testing machine has.
 - In each of the Tolleys' endings, whoever is said to be sitting is drawn sitting, and the bell,
   jar, bag, note and mushrooms are where the words put them. The note is drawn where it's found,
   under the teapot. The bell is on Duchess if Joss has put it back, and isn't drawn if he left it on

@@ -19,14 +19,14 @@ body { background: var(--night) }
 /* The picture is on the left, and the words scroll beside it. */
 .book {
   display: grid;
-  grid-template-columns: minmax(0, 1fr) clamp(24rem, 40vw, 38rem);
+  grid-template-columns: minmax(0, 1fr) clamp(min(24rem, 50vw), 40vw, 38rem);
   height: 100dvh;
   background: var(--night);
   color: var(--ink);
 }
 
-.picture { position: relative; display: grid; grid-template-rows: minmax(0, 1fr) auto auto }
-.stage { position: relative }
+.picture { position: relative; display: grid; grid-template-rows: 1fr auto auto }
+.stage { position: relative; min-height: 160px }
 .stage canvas { position: absolute; inset: 0; width: 100%; height: 100% }
 
 .leaf {
@@ -119,10 +119,9 @@ h1.small { font-size: 1rem; color: var(--faint) }
 .leaf .glimpse p { margin: 0 0 0.2em; color: #f6e3d2 }
 .leaf .why, .leaf .glimpse .why { font-style: italic; color: var(--silver) }
 
-/* It keeps room for the longest forecast, so that the picture doesn't move as the words change. */
 .forecast {
   display: grid;
-  place-content: center;
+  place-items: center;
   min-height: 3.4rem;
   margin: 0;
   padding: 0 1rem;
@@ -133,8 +132,13 @@ h1.small { font-size: 1rem; color: var(--faint) }
   color: var(--silver);
 }
 
+/* The longest forecast lies unseen behind the real one, so the picture doesn't move as that changes. */
+.forecast::after { content: attr(data-longest); visibility: hidden }
+.forecast::after, .forecast span { grid-area: 1 / 1 }
+
 .onward { display: flex; flex-wrap: wrap; align-items: center; gap: 0.6rem 1rem; padding-bottom: 2.4rem }
 .onward button { flex: none; padding: 0.65rem 1.2rem; border-radius: 2rem; font: 1.05rem var(--serif) }
+.leaf button { max-width: 100%; white-space: normal }
 
 .leaf .ending h3 { display: flex; align-items: center; gap: 0.5rem; margin-bottom: 0.4rem; color: var(--rose) }
 .leaf .cause { margin-bottom: 0.4em; font-size: 1rem; line-height: 1.4; color: var(--faint) }
@@ -186,9 +190,12 @@ dialog { background: #121936; color: var(--ink) }
 .key .held::before { outline: 1.5px solid var(--rose) }
 
 /* On a narrow screen the picture stays at the top, and the words scroll under it. */
-@media (max-width: 52rem) and (orientation: portrait) {
+@media (max-width: 52rem) and (orientation: portrait), (width < 32rem) {
   .book { grid-template: auto minmax(0, 1fr) / minmax(0, 1fr) }
+
+  /* Here a forecast can't change the stage's height, so the words have the room that it doesn't use. */
   .stage { height: calc(min(100vw + 3rem, 50dvh) - 3.1rem - 1px) }
+  .forecast::after { display: none }
   .leaf { padding-top: 1.2rem; font-size: 1.08rem }
   h1 { margin-bottom: 1.2rem; font-size: 1.7rem }
   h1.small { position: absolute; clip-path: inset(50%) }
@@ -199,6 +206,21 @@ dialog { background: #121936; color: var(--ink) }
 @media (max-width: 52rem) {
   .forecast { min-height: 3.1rem; padding: 0 0.5rem; font-size: 0.88rem; line-height: 1.1 }
   .register .entry { min-height: 7.3em }
+}
+
+/* If the window is short as well, the forecast and the key go beside the picture. */
+@media (width < 32rem) and (height < 432px), (width < 40rem) and (height < 20rem), (height < 17rem) {
+  .picture { grid-template: 1fr auto / max(160px, min(45vw, 100dvh)) minmax(0, 1fr) }
+  .stage { grid-row: 1 / 3; height: auto }
+  .dial { grid-area: 1 / 1 / 3 / 2; top: 0.3rem; right: 0.3rem; width: 3.5rem }
+  .forecast::after { display: block }
+}
+
+/* If that leaves no room for the words, the whole page scrolls, and they come after the picture. */
+@media (width < 40rem) and (height < 20rem), (height < 17rem) {
+  .book { display: block; height: auto }
+  .stage { min-height: max(160px, min(45vw, 100dvh - 3rem)) }
+  .leaf { padding-top: 0.6rem }
 }
 
 @media (prefers-reduced-motion: reduce) {

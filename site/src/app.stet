@@ -11,6 +11,14 @@ import ./views/register { Register }
 view Page() {
   live hour = reading.night.hour()
 
+  // In a window so small that the whole page scrolls, this brings the picture back into view as an
+  // hour starts to go by, and starts the next one at its top.
+  task scroll_to_top {
+    restart on @hour, reading.is_choosing
+
+    Window.scroll("html", 0, 0)
+  }
+
   <main class="book dark">
     <div class="picture">
       <Stage/>

@@ -145,3 +145,14 @@ test "the five usual windows keep the picture that the names are tested on, and 
     expect boxes.map(box => (box.width.round(), box.height.round())) == [picture, words]
   }
 }
+
+test "where the whole page scrolls, the picture is in view while an hour goes by, and after it" {
+  tab = open_picture(0, [], [], (320, 240))
+  tab.click("the gate")
+  expect not is_in_view(tab, "#sky", (320, 240))
+  tab.click(css("#onward"))
+  wait(1s)
+  expect is_in_view(tab, "#sky", (320, 240))
+  wait(4s)
+  expect text_of(tab, "h2") == "Ten o’clock" and is_in_view(tab, "#sky", (320, 240))
+}

@@ -38,24 +38,26 @@ pub view Chooser() {
 
 // This is a caption to the picture, so it can be seen however the light is aimed.
 pub view Forecast() {
-  <p class="forecast" role="status">
-    if reading.night.is_over() {
-      "I have no more light to give."
-    } else {
-      {
-        light.forecast(
-          reading.light,
-          reading.night.height(),
-          reading.reached,
-          reading.held_reached,
-          reading.wishing_reached,
-        )
+  <p class="forecast" role="status" data-longest={light.longest_forecast}>
+    <span>
+      if reading.night.is_over() {
+        "I have no more light to give."
+      } else {
+        {
+          light.forecast(
+            reading.light,
+            reading.night.height(),
+            reading.reached,
+            reading.held_reached,
+            reading.wishing_reached,
+          )
+        }
       }
-    }
+    </span>
   </p>
 }
 
-// This is under the picture too, so that it stays in view and covers nobody.
+// This is with the picture too, so that it stays in view and covers nobody.
 pub view Key() {
   <ul class="key" aria-label="Key to the picture">
     <li class="for-light">"wishing for light"</li>

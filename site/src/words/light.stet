@@ -1,5 +1,6 @@
 // What the moon says about her light, before it falls and after.
 import ../country/people { first_name }
+import ../country/places { Valley }
 import ../country/spots { whereabouts }
 import ../rules/ground { Light }
 import ../rules/held { Detail, Held }
@@ -34,6 +35,16 @@ pub fn forecast(
   named = if known.size == reached { ": {whose}" } else { ", {whose} among them" }
   "{will_fall}{named}.{who_wishes(wishing)}"
 }
+
+// The page keeps room for this. Each of its parts is as long as that part can be, though no light
+// has them all.
+pub const longest_forecast = forecast(
+  Light { center: Valley.withydale.meadow().moved(100, 200), radius: 0 },
+  :streets,
+  37,
+  [:watch, :fiddle, :matchbox],
+  Tally { light: 23, dark: 23 },
+)
 
 fn who_wishes(wishing: Tally) -> Text {
   if wishing.is_empty() { return "" }

@@ -153,3 +153,17 @@ test "light on any named place, in any hour, has its new plans told as the model
 test "someone who turns a second time is told of again, with the later plan" {
   expect_plans_told(model.aims_at([(0, "the doorstep"), (4, "Withydale")]), [:bell, :jar])
 }
+
+test "no forecast is longer than the one that the page keeps room for" (choices: [(i8, i8); 8]) {
+  var night = copy world.moonrise
+  for aim in aims_from(choices) {
+    light = night.light_on(aim)
+    reached = night.count_reached(light, world.roads)
+    wishing = wishing_in_light(night, light, world.roads)
+
+    // These are the three with the longest names, whether or not the light finds them.
+    said = forecast(light, night.height(), reached, [:watch, :bell, :matchbox], wishing)
+    expect said.char_count() <= longest_forecast.char_count()
+    night.pass_hour(aim, world.roads)
+  }
+}
