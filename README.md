@@ -35,6 +35,10 @@ It's written in Stet, whose pages are experimental. It has only been tried in Ch
   or with the browser's letters enlarged, the whole page may scroll instead. It then goes back to
   the top as each hour starts and ends. Where there's no room for the forecast and the key under the
   picture, they are beside it.
+- **The usual keys scroll the words** as soon as the page opens, and wherever the focus is: Page
+  Down, Page Up, Space, Home, End and the up and down arrows. On the picture the arrows move the
+  light instead, until moonset. Space presses a button that has the focus, and the register and the
+  "Start over" question keep their own keys. Tab stops at the picture, the words and each button.
 
 ## Wishes
 
@@ -240,4 +244,5 @@ It's all in site/src.
 
 The page uses Stet's look, icons, dialog and tree view. It leaves out extra/zoomable, since how far
 you can see has to be the hour's choice and not the reader's. It leaves out extra/data_table, since
-the register is a tree, and widgets/shortcuts, since every choice is an ordinary button.
+the register is a tree, and widgets/shortcuts, since every choice is an ordinary button, and the
+only other keys are those that move the light or scroll.

@@ -88,7 +88,7 @@ h1.small { font-size: 1rem; color: var(--faint) }
 .leaf section { margin: 0.8rem 0 1rem }
 .leaf .hint { margin: 0.3rem 0 0.8rem; font-size: 0.98rem; line-height: 1.4; color: var(--faint) }
 
-#sky:focus-visible { outline: 2px solid var(--silver); outline-offset: -3px }
+#sky:focus-visible, .leaf:focus-visible { outline: 2px solid var(--silver); outline-offset: -3px }
 .stage.choosing #sky { cursor: crosshair; touch-action: none }
 
 .choices { display: flex; flex-wrap: wrap; gap: 0.45rem }

@@ -6,6 +6,7 @@ import ./views/clouds
 import ./views/details
 import ./views/dial { Dial }
 import ./views/endings
+import ./views/leaf { Leaf }
 import ./views/register { Register }
 
 view Page() {
@@ -19,7 +20,7 @@ view Page() {
     Window.scroll("html", 0, 0)
   }
 
-  <main class="book dark">
+  <main class="book dark" on.keydown={leaf.scroll_by_key(event)}>
     <div class="picture">
       <Stage/>
       <Dial hour={reading.coming?.hour() else @hour}/>
@@ -28,7 +29,7 @@ view Page() {
     </div>
 
     // The key gives each hour a fresh page, scrolled to its top.
-    <article key={@hour} class="leaf">
+    <Leaf key={@hour}>
       <h1 class.small={@hour > 0}>"The Moon Loses the Details"</h1>
       if @hour == 0 {
         <p class="hint blurb">
@@ -37,7 +38,7 @@ view Page() {
       }
       <chapter.Heading/>
       if reading.night.is_over() { <Moonset/> } else { <Choosing/> }
-    </article>
+    </Leaf>
     <dialog.ConfirmDialog/>
   </main>
 }

@@ -128,7 +128,7 @@ fn aim(event: PointerEvent) {
 
 // An arrow key moves the light by half its radius. If the clouds are shut, it starts in the middle.
 fn nudge(event: KeyEvent) {
-  if event.alt or event.ctrl or event.meta { return }
+  if event.alt or event.ctrl or event.meta or reading.night.is_over() { return }
   height = reading.night.height()
   (from, stride) = (reading.aim else height.middle(), height.light_radius / 2)
   reading.aim_at(match event.key {
@@ -140,6 +140,7 @@ fn nudge(event: KeyEvent) {
   })
 
   event.prevent_default()
+  event.stop_propagation()
 }
 
 pub view Stage() {
