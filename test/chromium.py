@@ -78,6 +78,9 @@ class Tab:
 
     def visit(self, path, selector):
         self.send("Page.navigate", url=self.address + path)
+        self.wait_for(selector)
+
+    def wait_for(self, selector):
         assert becomes_true(lambda: self.call("it => !!document.querySelector(it)", selector))
 
     def open_night(self, hour, held=(), aims=()):
