@@ -24,6 +24,7 @@ It's written in Stet, whose pages are experimental. It has only been tried in Ch
 
     stet run --watch    # serves it at http://127.0.0.1:8080 (needs Node 22.15 or later)
     stet test           # the page's tests need Chromium
+    stet test --scripts # also runs those in test/, which need Python 3.10 or later
     stet prove
     stet release        # writes the site to site/dist
 
@@ -39,6 +40,8 @@ It's written in Stet, whose pages are experimental. It has only been tried in Ch
   Down, Page Up, Space, Home, End and the up and down arrows. On the picture the arrows move the
   light instead, until moonset. Space presses a button that has the focus, and the register and the
   "Start over" question keep their own keys. Tab stops at the picture, the words and each button.
+- **If the browser's graphics are reset,** the whole picture comes back by itself, as soon as the
+  browser can draw again. The hour, the held details and the chosen light stay as they were.
 
 ## Wishes
 

@@ -15,7 +15,9 @@ pub fn make_clouds(pen: Pen) -> CanvasPattern? {
   var rng = random.new(5)
   lattice = List.filled_by(64 * 64, _ => rng.float())
   tile = OffscreenCanvas(tile_size, tile_size)
-  tile_pen = try tile.get_context("2d")
+
+  // This keeps the tile off the GPU, where a reset would spoil it and all that's painted after it.
+  tile_pen = try tile.get_context("2d", will_read_frequently: true)
   tile_pen.fill_style = "#8496d2"
   for y in 0..tile_size {
     for x in 0..tile_size {

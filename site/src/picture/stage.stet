@@ -1,5 +1,6 @@
 // The two canvases, and the loop that keeps them painted. The land is only painted when the camera
-// moves, and everything that lives or drifts is on the canvas above it.
+// moves or the browser's graphics are reset, and everything that lives or drifts is on the canvas
+// above it.
 import browser
 import ../country/people { world }
 import ../reading
@@ -22,6 +23,9 @@ const seconds_to_walk = 0.9 * F64(reading.hour_length.ms()) / 1000.0
 
 var motion = Motion { altitude: F64(Int(reading.night.height())) }
 var is_dragging = false
+
+// What the land was painted for, unless the browser has wiped it since.
+var land_painted: (Camera, F64)? = none
 
 live scene = scene_of(reading.night, reading.coming, world.roads)
 
@@ -103,15 +107,15 @@ fn dial_over(canvas: HTMLCanvasElement) -> Patch {
 
 fn animate(sky_canvas: HTMLCanvasElement) {
   land_canvas = document.element("canvas#land")
+  land_canvas.on_contextrestored(_ => @land_painted = none)
   clouds = sky.make_clouds(sky_canvas.get_context("2d") else return) else return
-  var land_painted: (Camera, F64)? = none
   var last_frame = await Window.next_frame()
   loop {
     camera = Camera(@motion.altitude, F64(sky_canvas.client_width), F64(sky_canvas.client_height))
     fit = (camera, window.device_pixel_ratio)
-    if land_painted != fit and fresh_pen(land_canvas, camera) is some(pen) {
+    if @land_painted != fit and fresh_pen(land_canvas, camera) is some(pen) {
       land.paint(pen, camera)
-      land_painted = fit
+      @land_painted = fit
     }
 
     paint_sky(sky_canvas, camera, clouds)
