@@ -40,6 +40,8 @@ It's written in Stet, whose pages are experimental. It has only been tried in Ch
   Down, Page Up, Space, Home, End and the up and down arrows. On the picture the arrows move the
   light instead, until moonset. Space presses a button that has the focus, and the register and the
   "Start over" question keep their own keys. Tab stops at the picture, the words and each button.
+- **In high contrast,** the words and buttons take the reader's colours. Each mark in the key keeps
+  the shape and colour that it has in the picture, on a dark patch of its own.
 - **If the browser's graphics are reset,** the whole picture comes back by itself, as soon as the
   browser can draw again. The hour, the held details and the chosen light stay as they were.
 

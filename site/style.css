@@ -187,7 +187,29 @@ dialog { background: #121936; color: var(--ink) }
 .key .for-dark::before { border-radius: 0; background: #b78cff }
 .key .unchanged::before { background: #ffd98f }
 .key .changed::before { background: #8fe3ff }
-.key .held::before { outline: 1.5px solid var(--rose) }
+.key .held::before { outline: 1.5px solid #ffa9b8 }
+
+@media (forced-colors: active) {
+  /* The picture is dark in any theme, so its outline stays pale. The rest follow the theme. */
+  #sky { forced-color-adjust: none }
+  .glimpse > svg { color: inherit }
+  .choices button[aria-pressed="true"] { --silver: Highlight; --night: HighlightText; --ring: Highlight }
+
+  /* The marks keep the picture's colours. Those are pale, so each has a patch of night behind it. */
+  .key li { position: relative; display: flex; align-items: center }
+  .key li::before { z-index: 1; forced-color-adjust: none }
+  .key .held::before { outline-width: 2px }
+
+  .key li::after {
+    content: "";
+    position: absolute;
+    inset: 0 auto 0 -0.25rem;
+    width: 1.05rem;
+    border-radius: 0.2rem;
+    background: var(--night);
+    forced-color-adjust: none;
+  }
+}
 
 /* On a narrow screen the picture stays at the top, and the words scroll under it. */
 @media (max-width: 52rem) and (orientation: portrait), (width < 32rem) {
