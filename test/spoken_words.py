@@ -42,3 +42,24 @@ with open_tab() as tab:
         tab.open_night(hour)
         for [text] in [copied(tab, ".opening"), spoken(tab, ".opening")]:
             assert text.startswith(opening), f"hour {hour} begins {text[:20]!r}"
+
+
+def expect_as_written(tab, selector):
+    """A heading may be shown in capitals. Otherwise each has just the text that the page wrote."""
+    written = tab.call("it => [...document.querySelectorAll(it)].map(it => it.textContent)", selector)
+    assert written
+    for given in [copied(tab, selector), spoken(tab, selector)]:
+        for text, source in zip(given, written, strict=True):
+            words = " ".join(source.split())
+            assert text in [words, words.upper()], f"{words!r} is given as {text!r}"
+
+
+# Joss and Ida turn in this night, so it has their reasons and their causes too.
+AIMS = [{"x": -58, "y": 92}, None, {"x": 2700, "y": 480}]
+
+with open_tab() as tab:
+    for hour in range(9):
+        tab.open_night(hour, held=["bell", "jar", "ticket"], aims=AIMS)
+        expect_as_written(tab, "p, h1, h2, h3, h4, li, button")
+    tab.click("Look beneath the numbers")
+    expect_as_written(tab, "dialog :is(p, h2, button)")
