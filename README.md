@@ -42,6 +42,7 @@ It's written in Stet, whose pages are experimental. It has only been tried in Ch
   "Start over" question keep their own keys. Tab stops at the picture, the words and each button.
 - **In high contrast,** the words and buttons take the reader's colours. Each mark in the key keeps
   the shape and colour that it has in the picture, on a dark patch of its own.
+- **Copied or read out,** every passage has the words and spaces that it has on the screen.
 - **If the browser's graphics are reset,** the whole picture comes back by itself, as soon as the
   browser can draw again. The hour, the held details and the chosen light stay as they were.
 

@@ -75,6 +75,9 @@ h1.small { font-size: 1rem; color: var(--faint) }
   color: var(--faint);
 }
 
+/* Otherwise the space after a large "I" is dropped from what is copied or read out. */
+.opening { white-space: pre-wrap }
+
 .opening::first-letter {
   initial-letter: 2;
   margin-right: 0.45rem;

@@ -12,7 +12,9 @@ pub view Heading() {
     <h2 id="hour" tabindex="-1">{capitalized(voice.clock(reading.night.hour()))}</h2>
     <p>{voice.in_sight(reading.night.height())}</p>
   </hgroup>
-  <p class="opening">{voice.opening(reading.night.hour())}</p>
+
+  // This paragraph's style keeps its spaces, and would keep its line breaks too.
+  <p class="opening">{voice.opening(reading.night.hour()).replace("\n", " ")}</p>
   if reading.night.hour() > 0 {
     <p class="outcome">{light.outcome(reading.night, reading.held)}</p>
   }
