@@ -98,16 +98,14 @@ up and look at the moon." If the clouds stayed shut, or nobody turned, there is 
 - Those whose plans are kept back are still counted, together and last, however many they are: "Now
   one means to tell the bees, and thirty-five have plans that I can’t make out from here."
 
-**An open question for the owner.** The sentence was asked for with every plan in it. Should either
-older rule give way to it? Until you say so, both are kept. `can_make_out` in rules/new_plans.stet
-decides.
-
 ## Rules and limits that the owner has settled
 
 - It's three details at a time, and not three in all. At ten a reader can swap, and so can read that
   hour's passage for six.
 - At midnight and two the moon tells of three valleys. Far Ember is at the edge of her sight, and
   can be lit, but has no name or summary then.
+- Neither older rule gives way to the sentence about new plans. It keeps back a stranger's plan from
+  midnight to two, and until moonset the plan of one of the seven whose detail isn't held.
 - After moonset the register gives everyone's plan, held or not. It never gives a close passage.
 - At 39 houses outside Pump Lane, a garden path that counts as out of doors is drawn across the
   house. The paths stay where they are, since moving them would change saved nights.
