@@ -12,7 +12,7 @@ at last one figure for the whole country. At five you set, and find out what you
 - **Part the clouds** once an hour. Touch or drag on the picture, give it the focus and use the
   arrow keys, or choose a place by name. The dotted lines are where people mean to walk, and the
   higher you are, the wider your light falls. Some wish for your light, and some for the dark. A
-  forecast under the picture says how many paths your light would reach.
+  forecast by the picture says how many paths your light would reach.
 - **At moonset,** the moon says what her last light did, as she has for every other. Each ending is
   traced to the choice that caused it, and the seven tales have 23 endings between them. "Look
   beneath the numbers" then opens the register, which shows any hour, down to each person.
@@ -22,11 +22,11 @@ it, and your light when you move on to the next hour.
 
 It's written in Stet, whose pages are experimental. It has only been tried in Chromium.
 
-    stet run --watch    # serves it at http://127.0.0.1:8080 (needs Node 22.15 or later)
-    stet test           # the page's tests need Chromium
-    stet test --scripts # also runs those in test/, which need Python 3.10 or later
+    stet run --watch       # serves it at http://127.0.0.1:8080 (needs Node 22.15 or later)
+    stet test              # the page's tests need Chromium
+    stet test --scripts    # also runs the scripts in test/, which need Python 3.10 or later
     stet prove
-    stet release        # writes the site to site/dist
+    stet release           # writes the site to site/dist
 
 ## Reading it
 
@@ -72,7 +72,7 @@ Every stranger with an errand has one wish. Nobody else has one, including the s
   reaches nobody who is wishing. Some set out at nine, so the first light can settle a wish too.
 - In the picture, a wish for light is a green star and a wish for the dark is a violet square. It
   takes the place of their dot, or is over their head, or waits at the door if they are about to set
-  out. The key is under the picture or beside it, and never scrolls away without it.
+  out. The key is under the picture or beside it. From 320 pixels high, it's always in view.
 - At moonset, after the endings, each errand has a passage. It says how many in the country got
   their wish, out of how many, and then the same for Withydale. There is no score. If more than half
   of those who live in Withydale got their wish, the errand's thing is outside the kitchen in the
@@ -220,14 +220,22 @@ someone means to take this hour, or the one that they stand on. Light doesn't ge
 - Stars, squares and dots differ in shape as well as colour, though in a crowd one can lie over
   another. The five things keep to the garden, where nobody is at moonset, clear of the house and of
   Duchess.
-- The limits on windows are tested in 224 of them, from 320 by 240 up, with the clouds shut and
-  under a very long forecast. In each, the key covers nothing. The only font tried is the one that
-  the testing machine has.
 - In each of the Tolleys' endings, whoever is said to be sitting is drawn sitting, and the bell,
   jar, bag, note and mushrooms are where the words put them. The note is drawn where it's found,
   under the teapot. The bell is on Duchess if Joss has put it back, and isn't drawn if he left it on
   the thorn tree or has it in his pocket. Other things in the words, such as the bread, aren't
   drawn, and the cat never leaves the room.
+
+**A reader who zooms in, uses high contrast, listens or has only a keyboard can read the whole night
+and make every choice.** All of this is only tested.
+
+- The limits on windows are tested in over 200 of them, from 320 by 240 up, with the clouds shut and
+  under a very long forecast. In each, the key covers nothing. The tests have just one font.
+- The keys are tested in three layouts, after nine steps that leave the focus in different places.
+- High contrast is tested on the screen's pixels, in Chromium's own light and dark themes. So is
+  that the picture comes back, from each height, when Chromium's GPU process is restarted.
+- Each hour's passages are compared with what selecting them gives, and with what a screen reader
+  is given. Nobody has listened with one.
 
 Someone whose mind is made up can be reached and carry on, so the page gives both counts. Apart
 from Ida's note and the hour of the baby's birth, whether the passages agree with each other has
@@ -235,7 +243,7 @@ only been checked by reading.
 
 ## The code
 
-It's all in site/src.
+It's all in site/src. The scripts in test/ drive Chromium, to do what a page test can't.
 
 | Folder | What's in it |
 |-|-|
