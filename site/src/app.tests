@@ -1,10 +1,10 @@
 import test_tabs { BrowserTab, css, wait }
 import ./country/people { world }
-import ./country/spots { spots_at }
 import ./helpers { open_night, pass_hour, pixel_of, text_of }
 import ./rules/held { Detail }
 import ./rules/night { Night }
-import ./words/helpers as reader
+import ./testing/aims { aim_named }
+import ./testing/sentences { expect_true_of, members_of, numbers_in }
 
 with test_tabs
 
@@ -19,7 +19,7 @@ fn expect_told(tab: BrowserTab, night: Night, held: [Detail]) {
   names = tab.texts(css(".summaries b"))
   expect names.size == [6, 4, 3, 1, 3, 4, 6][night.hour() - 1]
   for i, said in tab.texts(css(".summaries p")) {
-    reader.expect_true_of(said[names[i].size..], reader.members_of(names[i], night))
+    expect_true_of(said[names[i].size..], members_of(names[i], night))
   }
 
   expect tab.texts(css(".glimpse p:last-child")) == held.map(it => passage_of(it, night))
@@ -43,13 +43,12 @@ test "in every hour of a well-lit night, the page is true and keeps to what is h
     "the doorstep", "the Dunnocks’", "the orchard", "Coldwater", "Withydale", "High Harle",
     "the mere",
   ] {
-    spot = spots_at(night.height()).first_where(it => it.name == place) else panic("no such spot")
     hour = night.hour()
-    night.pass_hour(spot.at, world.roads)
+    night.pass_hour(aim_named(hour, place), world.roads)
 
     tab.click(place)
     will_reach = text_of(tab, ".forecast").cut_text(", and reach ").1 else ""
-    expect (reader.numbers_in(will_reach).first()?.0 else 0) == night.past[hour].reached
+    expect (numbers_in(will_reach).first()?.0 else 0) == night.past[hour].reached
     pass_hour(tab)
     expect_told(tab, night, [:jar, :ribbon])
   }

@@ -1,10 +1,11 @@
 import ../rules/ground { Point, point }
 import ../rules/hours { Height, moonset }
 import ../rules/telling { group_of }
+import ../testing/branches { branches_of }
 
-fn plans_in(plan: Plan) -> List<Plan> { [plan] + plan.forks.flat_map(fork => plans_in(fork.plan)) }
-
-fn every_plan() -> List<Plan> { world.moonrise.lives.flat_map(life => plans_in(life.plan)) }
+fn every_plan() -> List<Plan> {
+  world.moonrise.lives.flat_map(life => branches_of(life.plan))
+}
 
 test "the Tolleys are alone in their kitchen, and no house has fewer than two people" {
   lives = world.moonrise.lives

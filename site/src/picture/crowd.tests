@@ -1,6 +1,7 @@
 import test_tabs { BrowserTab, TestColor, css, wait }
-import ../country/helpers as model { wishers }
 import ../country/people { world }
+import ../testing/aims { night_at }
+import ../testing/wishers { wishers }
 import ./helpers as pixels { camera_of, for_dark, for_light, open_picture }
 import ./scene { scene_of }
 
@@ -44,7 +45,7 @@ test "a wish for light is a green star, one for the dark a violet square, and an
   (hour, window) = each((2, (1280, 800)), (2, (390, 800)), (4, (1280, 800)))
   tab = open_picture(hour, [], [], window)
   camera = camera_of(tab, hour)
-  night = world.moonrise.after(List.filled(hour, none), world.roads)
+  night = night_at(hour)
   marks = scene_of(night, none, world.roads).walkers.filter_map(walker => {
     (x, y) = try middle_of(camera, walker, 0.0)
     (x, y, pixels.color_of(walker.id, hour, wishers([])))

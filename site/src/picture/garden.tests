@@ -1,7 +1,7 @@
 import test_tabs { BrowserTab, css, wait }
-import ../country/helpers as model { aims_at }
 import ../country/people { world }
-import ../rules/plan { Plan, Stop }
+import ../testing/aims { aims_at }
+import ../testing/branches { branches_of }
 import ./helpers { camera_of, open_picture }
 
 // The color at one spot of each thing.
@@ -64,12 +64,8 @@ test "the five keep to the garden, clear of the house, the names and the lane" w
   for errand in Errand.all { expect 16 < place_of(errand).y < 88 }
 }
 
-fn mornings_of(plan: Plan) -> List<Stop> {
-  [plan.morning] + plan.forks.flat_map(fork => mornings_of(fork.plan))
-}
-
 test "however the night goes, nobody is in the garden at moonset" {
-  for stop in world.moonrise.lives.flat_map(life => mornings_of(life.plan)) {
-    expect world.roads.steps[stop.place].is_indoors
+  for plan in world.moonrise.lives.flat_map(life => branches_of(life.plan)) {
+    expect world.roads.steps[plan.morning.place].is_indoors
   }
 }

@@ -2,11 +2,12 @@
 import json
 import math { tau }
 import test_tabs { BrowserTab, TestColor, css, wait }
-import ../country/helpers as model { Wisher }
 import ../helpers { open_bookmark }
 import ../rules/ground { Point }
 import ../rules/held { Detail }
 import ../rules/hours { Hour, height_at }
+import ../testing/aims { aims_before }
+import ../testing/wishers { Wisher }
 import ./camera { Camera }
 import ./crowd
 
@@ -14,7 +15,7 @@ pub const windows = [(1280, 800), (1920, 1080), (390, 800)]
 
 // Opens the night at an hour. The clouds stayed shut in the hours that have no aim.
 pub fn open_picture(hour: Hour, aims: [Point?], held: [Detail], window: (Int, Int)) -> BrowserTab {
-  chosen = json.encode(List.filled_by(hour, i => aims.get(i) else none))
+  chosen = json.encode(aims_before(hour, aims))
   details = held.map(it => "\"{it.name}\"").join(",")
   tab = open_bookmark(`{"aims":` + chosen + `,"held":{"details":[` + details + `]}}`)
   tab.resize(window.0, window.1)

@@ -5,7 +5,8 @@ import ../country/places { Place }
 import ../rules/ground { Point }
 import ../rules/held { Detail }
 import ../rules/life { Life }
-import ../tales/helpers as ways { aims_of, nights_of }
+import ../testing/aims { aims_of }
+import ../testing/branches { nights_of }
 import ./helpers { camera_of, open_picture }
 
 // What a reader may look for at moonset, with the words for it, and the color at one spot of it.

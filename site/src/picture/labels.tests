@@ -1,8 +1,9 @@
 import test_tabs { css }
-import ../country/helpers as model { wishers }
 import ../country/people { world }
 import ../country/places { Place, chapel }
 import ../rules/ground { point }
+import ../testing/aims { night_at }
+import ../testing/wishers { wishers }
 import ./helpers {
   camera_of, changed, color_of, colors_in, edge_toward, has_ring, is_place_ink, is_rose,
   open_picture, ring_radius, windows,
@@ -54,7 +55,7 @@ test "in a window where the names can't keep off the people, the people are draw
   set_time_limit(2m)
   tab = open_picture(4, [], [], (260, 330))
   camera = camera_of(tab, 4)
-  lives = world.moonrise.after(List.filled(4, none), world.roads).lives
+  lives = night_at(4).lives
   out = lives.filter(it => not world.roads.steps[it.now.place].is_indoors)
   spots = out.map(it => world.roads.at(it.now.place))
   colors = out.map(it => color_of(it.person.id, 4, wishers([])))

@@ -1,11 +1,11 @@
 import test_tabs { BrowserTab, css, wait }
 import ../country/people { world }
 import ../country/places { Place }
-import ../country/spots { spots_at }
 import ../helpers { text_of }
 import ../rules/ground { Point, point }
 import ../rules/hours { Height, Hour, height_at }
 import ../rules/night { Night }
+import ../testing/aims { aim_named, night_at }
 import ./helpers as pixels { camera_of, edge_toward, has_pointer, has_ring, open_picture, windows }
 import ./scene { scene_of }
 
@@ -77,7 +77,7 @@ test "from ten to four, whoever is held has a ring or else a pointer, and nobody
   window = each((1500, 500), (390, 800))
   held = each([Detail.bell, :ticket, :watch], [Detail.jar, :ribbon, :fiddle])
   tab = open_picture(1, [], held, window)
-  var night = world.moonrise.after([none], world.roads)
+  var night = night_at(1)
 
   // With reduced motion, the people are at the end of their walk while the hour goes by.
   tab.set_reduced_motion(true)
@@ -86,8 +86,7 @@ test "from ten to four, whoever is held has a ring or else a pointer, and nobody
   ] {
     hour = night.hour()
     expect_marked(tab, hour, night, held)
-    spot = spots_at(night.height()).first_where(it => it.name == place) else panic("no such spot")
-    night.pass_hour(spot.at, world.roads)
+    night.pass_hour(aim_named(hour, place), world.roads)
     tab.click(place)
     tab.click(css("#onward"))
     wait(2s)

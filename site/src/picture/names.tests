@@ -1,9 +1,9 @@
 import ../country/people { world }
-import ../rules/ground { Point, point }
 import ../rules/held { Detail }
 import ../rules/hours { Hour }
 import ../rules/roads { Step }
-import ../tales/helpers { aims_of, nights_of }
+import ../testing/aims { aim_near_home, aims_of, night_at }
+import ../testing/branches { nights_of }
 import ./frame { Motion }
 import ./scene { Scene, scene_of }
 
@@ -93,7 +93,7 @@ fn expect_legible(
 // Everywhere that the carrier of a detail can be when an hour strikes.
 fn steps_of(detail: Detail, hour: Hour) -> List<Step> {
   places = nights_of(detail).map(night => {
-    world.moonrise.after(aims_of(night)[..hour], world.roads).lives[detail.owner].now.place
+    night_at(hour, aims: aims_of(night)).lives[detail.owner].now.place
   })
 
   Set.of(places).keys().map(place => world.roads.steps[place])
@@ -122,8 +122,7 @@ test "whoever is held, and wherever they can be when an hour strikes, every name
   set_time_limit(3m)
   hour = each(1..=7)
   steps = Detail.all.map(detail => steps_of(detail, hour))
-  var scene =
-    scene_of(world.moonrise.after(List.filled(hour, none), world.roads), none, world.roads)
+  var scene = scene_of(night_at(hour), none, world.roads)
   for screen in Screen.all {
     expect_all_legible(screen, hour, edit scene, [], Detail.all, steps)
   }
@@ -137,9 +136,8 @@ test "in any night and any font, every name can be read before an hour's walk an
 ) {
   held = Set.of(details).keys()
   var night = copy world.moonrise
-  for (east, south) in choices {
-    reach = night.height().sight
-    later = night.after([point(Int(east) * reach / 200, Int(south) * reach / 200)], world.roads)
+  for choice in choices {
+    later = night.after([aim_near_home(night.hour(), choice)], world.roads)
     scene = scene_of(night, if night.is_over() { none } else { later }, world.roads)
     for progress in [0.0, 1.0] {
       expect_legible(screen, night.hour(), scene, held, progress, 0.4 + F64(spread) / 2000.0)

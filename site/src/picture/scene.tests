@@ -1,7 +1,8 @@
 import ../country/atlas { atlas }
-import ../country/helpers as model { aims_from, wishers }
 import ../country/people { world }
 import ../rules/ground { Point, point }
+import ../testing/aims { aim_near_home, aims_from, night_at }
+import ../testing/wishers { wishers }
 
 fn spot_of(position: Position) -> Point {
   point(position.x.to_int_clamped(-99999, 99999), position.y.to_int_clamped(-99999, 99999))
@@ -9,12 +10,10 @@ fn spot_of(position: Position) -> Point {
 
 test "everyone walks from where they were to where they'll be, and turns only in the light" (
   hour: u8,
-  east: i8,
-  south: i8,
+  choice: (i8, i8),
 ) {
-  night = world.moonrise.after(List.filled(Int(hour) % 8, none), world.roads)
-  reach = night.height().sight
-  aim = point(Int(east) * reach / 200, Int(south) * reach / 200)
+  night = night_at(Int(hour) % 8)
+  aim = aim_near_home(night.hour(), choice)
   later = night.after([aim], world.roads)
 
   for walker in scene_of(night, later, world.roads).walkers {
@@ -33,7 +32,7 @@ test "everyone walks from where they were to where they'll be, and turns only in
 }
 
 test "a window is lit just when somebody who lives there is awake behind it" (hour: u8) {
-  night = world.moonrise.after(List.filled(Int(hour) % 9, none), world.roads)
+  night = night_at(Int(hour) % 9)
   up = night.lives.filter(life => {
     step = world.roads.steps[life.now.place]
     is_at_home = step.is_indoors and step.at.distance(atlas.houses[life.person.home.house].at) < 100

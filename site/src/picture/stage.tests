@@ -5,6 +5,7 @@ import ../country/spots { spots_at }
 import ../helpers { open_bookmark, open_night, pass_hour, pixel_of, shine, text_of }
 import ../rules/bookmark { Bookmark }
 import ../rules/hours { Height }
+import ../testing/aims { night_at }
 
 with test_tabs
 
@@ -239,7 +240,7 @@ test "in a window of any shape, no footstep is drawn that the light can't be put
     tab = open_at(hour)
     tab.resize(width, height)
     wait(2s)
-    night = world.moonrise.after(List.filled(hour, none), world.roads)
+    night = night_at(hour)
     box = tab.bounding_box(css("#sky"))
     camera = Camera(F64(hour), box.width, box.height)
     steps = scene_of(night, none, world.roads).footsteps.filter(step => {

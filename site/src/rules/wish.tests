@@ -1,11 +1,12 @@
-import ../country/helpers { Trade, aims_at, aims_from, wishers }
 import ../country/people { world }
+import ../testing/aims { aims_at, aims_from, night_at }
+import ../testing/wishers { Trade, wishers }
 import ./ground { Point }
 
 fn expect_as_modelled(aims: [Point?]) {
   model = wishers(aims)
   for hour in 0..=8 {
-    lives = world.moonrise.after(aims[..hour], world.roads).lives
+    lives = night_at(hour, aims: aims).lives
     expect lives.count(life => standing_of(life, hour) is not none) == model.size
     for it in model {
       life = lives[it.id]

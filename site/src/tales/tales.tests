@@ -1,12 +1,10 @@
 import ../rules/held { Detail }
-import ./helpers { nights_of }
-
-fn plans_in(plan: Plan) -> List<Plan> { [plan] + plan.forks.flat_map(fork => plans_in(fork.plan)) }
+import ../testing/branches { branches_of, nights_of }
 
 test "the moon can bring about every ending" (detail: Detail) {
   tale = all()[detail.owner]
   reached = nights_of(detail).map(it => it.lives[0].now.closely)
-  expect Set.of(reached) == Set.of(plans_in(tale.plan).map(plan => plan.morning.closely))
+  expect Set.of(reached) == Set.of(branches_of(tale.plan).map(plan => plan.morning.closely))
 }
 
 test "each detail belongs to the right person" {
@@ -21,7 +19,7 @@ test "there are words for every hour that a detail can be held, and for every tu
 ) {
   first = all()[detail.owner].plan
   expect first.stops.size == 8 and first.stops[detail.from..].all(stop => stop.closely != "")
-  for plan in plans_in(first) {
+  for plan in branches_of(first) {
     expect plan.morning.closely != ""
     for fork in plan.forks {
       expect fork.why != "" and fork.plan.stops.all(stop => stop.closely != "")
@@ -34,7 +32,7 @@ test "there are words for every hour that a detail can be held, and for every tu
 
 // Everybody is counted at moonrise, so a birth before moonset would make the counts one short.
 test "the baby at Harle farm is only ever spoken of as still to come" {
-  stops = plans_in(neighbours.martha()).flat_map(plan => plan.stops + [plan.morning])
+  stops = branches_of(neighbours.martha()).flat_map(plan => plan.stops + [plan.morning])
   sentences = stops.flat_map(stop => sentences_in(stop.closely))
   signs = ["baby", "girl", "pulse", "it’s over", "minute old"]
   of_the_baby = sentences.filter(it => signs.any(sign => it.contains(sign)))
@@ -47,7 +45,7 @@ fn sentences_in(passage: Str) -> List<Text> {
 }
 
 test "a light that comes after Ida has left her note can't change what it says" {
-  endings = plans_in(ida.plan()).filter(plan => plan.tokens.has(:note_under_teapot))
+  endings = branches_of(ida.plan()).filter(plan => plan.tokens.has(:note_under_teapot))
   notes = endings.map(plan => quotation_in(plan.morning.closely))
   expect notes.size == 2
   for note in notes {

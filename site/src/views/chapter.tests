@@ -1,11 +1,11 @@
 import test_tabs { css }
-import ../country/helpers as model { aims_at }
 import ../country/people { world }
-import ../country/spots { spots_at }
 import ../helpers { open_after, open_bookmark, open_night, pass_hour, shine, text_of }
 import ../rules/ground { Point }
 import ../rules/held { Detail }
-import ../words/helpers as reader
+import ../testing/aims { aim_named, aims_at }
+import ../testing/sentences { new_plans_in, numbers_in }
+import ../testing/wishers { wishers }
 
 with test_tabs
 
@@ -75,7 +75,7 @@ test "each of the eight choices gets its sentence on the next page, with exact c
   var night = copy world.moonrise, aims = List<Point?>()
   expect tab.count(css(".outcome")) == 0
   for place in places {
-    aim = spots_at(night.height()).first_where(it => it.name == place).map(it => it.at)
+    aim = aim_named(night.hour(), place)
     reached = night.count_reached(night.light_on(aim), world.roads)
     before = night.lives.map(life => life.plan.purpose)
     night.pass_hour(aim, world.roads)
@@ -87,11 +87,11 @@ test "each of the eight choices gets its sentence on the next page, with exact c
     expect said.starts_with(
       if aim is none { "I kept the clouds shut" } else { "I let my light fall on {place}." }
     )
-    lit = model.wishers(aims).filter(it => it.lit == aims.size - 1)
+    lit = wishers(aims).filter(it => it.lit == aims.size - 1)
     granted = lit.count(it => it.trade.wants_light)
-    expect reader.numbers_in(said.cut_text(" Now ").0).map(it => it.0)
+    expect numbers_in(said.cut_text(" Now ").0).map(it => it.0)
       == [reached, turned, granted, lit.size - granted].filter(it => it > 0)
-    expect reader.plans_in(said).sum(it => it.0) == turned
+    expect new_plans_in(said).sum(it => it.0) == turned
   }
 }
 

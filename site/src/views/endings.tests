@@ -1,7 +1,7 @@
 import test_tabs { BrowserTab, css }
-import ../country/helpers as model { aims_at }
 import ../helpers { open_after, open_bookmark, open_night, pass_hour, shine, text_of }
-import ../words/helpers as reader { share_in }
+import ../testing/aims { aims_at }
+import ../testing/sentences { share_in }
 
 with test_tabs
 

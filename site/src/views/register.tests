@@ -1,6 +1,6 @@
 import test_tabs { css }
-import ../country/helpers as model { aims_at }
 import ../helpers { open_after, open_bookmark, open_night, pass_hour, shine, text_of }
+import ../testing/aims { aims_at }
 
 with test_tabs
 

@@ -1,9 +1,10 @@
-import ../country/helpers as model { aims_from, wishers }
 import ../country/people { world }
 import ../country/spots { spots_at }
 import ../rules/ground { Point, point }
 import ../rules/wish { wishing_in_light }
-import ./helpers { numbers_in, plans_in }
+import ../testing/aims { aims_at, aims_from, night_at }
+import ../testing/sentences { new_plans_in, numbers_in }
+import ../testing/wishers { wishers }
 
 fn forecast_of(night: Night, light: Light?) -> Text {
   reached = night.count_reached(light, world.roads)
@@ -11,7 +12,7 @@ fn forecast_of(night: Night, light: Light?) -> Text {
 }
 
 test "light on a named place is told by that name, and the paths are counted" (hour: u8, pick: u8) {
-  night = world.moonrise.after(List.filled(Int(hour) % 8, none), world.roads)
+  night = night_at(Int(hour) % 8)
   spots = spots_at(night.height())
   spot = spots[Int(pick) % spots.size]
   radius = [26, 120, 480, 1400, 2800, 1400, 480, 120][night.hour()]
@@ -127,7 +128,7 @@ fn expect_plans_told(aims: [Point?], details: [Detail]) {
     before = copy night
     night.pass_hour(aim, world.roads)
     said = outcome(night, held)
-    expect plans_in(said) == plans_expected(before, night, held)
+    expect new_plans_in(said) == plans_expected(before, night, held)
     if night.hour() is 3..=5 {
       for word in ["mow", "stray", "found", "dance", "eel", "cart", "pull up"] {
         expect not said.contains(word)
@@ -146,12 +147,12 @@ test "light on any named place, in any hour, has its new plans told as the model
   details =
     each([Detail.bell, :jar, :ticket], [Detail.ribbon, :matchbox, :fiddle], [Detail.watch; 3])
   for spot in spots_at(height_at(hour)) {
-    expect_plans_told(model.aims_at([(hour, spot.name)])[..hour + 1], details)
+    expect_plans_told(aims_at([(hour, spot.name)])[..hour + 1], details)
   }
 }
 
 test "someone who turns a second time is told of again, with the later plan" {
-  expect_plans_told(model.aims_at([(0, "the doorstep"), (4, "Withydale")]), [:bell, :jar])
+  expect_plans_told(aims_at([(0, "the doorstep"), (4, "Withydale")]), [:bell, :jar])
 }
 
 test "no forecast is longer than the one that the page keeps room for" (choices: [(i8, i8); 8]) {

@@ -1,9 +1,10 @@
 import ../country/atlas { atlas }
-import ../country/helpers as model { Trade, aims_from, wishers }
 import ../country/people { world }
 import ../country/places { Valley }
-import ../tales/helpers as ways { aims_of, nights_of }
-import ./helpers { share_in }
+import ../testing/aims { aims_from, aims_of, night_at }
+import ../testing/branches { nights_of }
+import ../testing/sentences { share_in }
+import ../testing/wishers { Trade, wishers }
 
 const things = ["haycock", "cheese", "paper lantern", "basket of eels", "parcel"]
 
@@ -15,9 +16,7 @@ test "each passage has the exact counts, and the thing is found just if over hal
   choices: [(i8, i8); 8],
 ) {
   aims = aims_from(choices)
-  for hour in 0..8 {
-    expect passages(world.moonrise.after(aims[..hour], world.roads)).is_empty()
-  }
+  for hour in 0..8 { expect passages(night_at(hour, aims: aims)).is_empty() }
 
   told = passages(world.moonrise.after(aims, world.roads))
   expect told.size == 5

@@ -1,15 +1,15 @@
 import ../country/people { world }
 import ../rules/ground { point }
+import ../testing/aims { aim_near_home, night_at }
 import ./light { outcome }
 
 test "the counts of those who turned agree with whose plans are different" (
   choices: [(i8, i8); 8],
 ) {
   var night = copy world.moonrise
-  for (east, south) in choices {
+  for choice in choices {
     before = night.lives.map(life => life.plan.purpose)
-    reach = night.height().sight
-    night.pass_hour(point(Int(east) * reach / 200, Int(south) * reach / 200), world.roads)
+    night.pass_hour(aim_near_home(night.hour(), choice), world.roads)
     turned = night.lives.count(life => life.plan.purpose != before[life.person.id])
 
     // What it did to the wishes, and the new plans, are checked in light.tests.
@@ -37,7 +37,7 @@ test "a choice is told from the height of its own hour, with how many it turned"
 test "held neighbours are told of by their own names, and none of them is lost" {
   var held = Held()
   for detail in [Detail.watch, :matchbox, :fiddle] { held.toggle(detail, 1) }
-  night = world.moonrise.after(List.filled(8, none), world.roads)
+  night = night_at(8)
   expect endings(night, held)[4..].filter_map(it => it.kept) == [
     "Nothing that I did changed Martha’s plan, which was to feel her way to a birth at High Harle.",
     "Nothing that I did changed Wilf’s plan, which was to walk past a certain gate.",

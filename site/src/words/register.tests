@@ -1,8 +1,9 @@
-import ../country/helpers as model { aims_at, aims_from, wishers }
 import ../country/people { world }
 import ../country/places { Valley }
 import ../rules/ground { Point, point }
-import ./helpers { expect_true_of, nights_after }
+import ../testing/aims { aim_near_home, aims_at, aims_from, night_at }
+import ../testing/sentences { expect_true_of }
+import ../testing/wishers { wishers }
 
 fn people_in(item: Item) -> List<Text> {
   if item.children.is_empty() { return [item.id] }
@@ -40,7 +41,7 @@ fn checked(item: Item, night: Night) -> List<Life> {
 
 test "every entry is true of the people under it" (choices: [(i8, i8); 8], hour: u8) {
   set_time_limit(2m)
-  night = nights_after(choices)[Int(hour) % 9]
+  night = night_at(Int(hour) % 9, aims: List.filled_by(8, i => some(aim_near_home(i, choices[i]))))
   expect checked(outline(night), night).size == night.lives.size
 }
 
@@ -64,7 +65,7 @@ test "each wish is entered as it stood at that hour, and nobody else has one" (
   pick: u8,
 ) {
   (aims, hour) = (aims_from(choices), Int(pick) % 9)
-  (night, all) = (world.moonrise.after(aims[..hour], world.roads), wishers(aims[..hour]))
+  (night, all) = (night_at(hour, aims: aims), wishers(aims[..hour]))
   for id in 0..night.lives.size {
     expect entry(night, "person {id}").contains("wish") == all.any(it => it.id == id)
   }
@@ -103,8 +104,7 @@ test "after light on Mill Street, two who share a house in Chapel Row have had d
       else panic("they live here")
     expect (atlas.streets[person.home.street].name == "Chapel Row") == name.ends_with("Bagshaw")
     for hour in from..=to {
-      expect entry(world.moonrise.after(aims[..hour], world.roads), "person {person.id}")
-        .ends_with(ending)
+      expect entry(night_at(hour, aims: aims), "person {person.id}").ends_with(ending)
     }
   }
 }

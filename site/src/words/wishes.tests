@@ -1,9 +1,9 @@
-import ../country/helpers as model { Trade, aims_from, wishers }
-import ../country/people { world }
 import ../rules/held { Held }
 import ../rules/telling { tell }
 import ../rules/wish { Tally }
-import ./helpers { members_of, numbers_in }
+import ../testing/aims { aims_from, night_at }
+import ../testing/sentences { members_of, numbers_in }
+import ../testing/wishers { Trade, wishers }
 import ./summaries { name_of }
 
 table word_for(trade: Trade) -> Str {
@@ -27,7 +27,7 @@ fn expect_counted(sentence: Str, trades: [Trade], can_hear: Bool) {
 test "the paragraph counts just those in the summaries who are wishing" (choices: [(i8, i8); 8]) {
   aims = aims_from(choices)
   for hour in 1..=7 {
-    night = world.moonrise.after(aims[..hour], world.roads)
+    night = night_at(hour, aims: aims)
     told = tell(night, Held())
     ids = told.summaries
       .flat_map(it => members_of(name_of(it.group), night))

@@ -4,7 +4,13 @@ import ../rules/ground { Point }
 import ../rules/held { Detail }
 import ../rules/life { Life, Person }
 import ../rules/night { Night }
-import ./tales
+import ../rules/plan { Plan }
+import ../tales/tales
+
+// A plan, and every plan that light could lead to from it.
+pub fn branches_of(plan: Plan) -> List<Plan> {
+  [plan] + plan.forks.flat_map(fork => branches_of(fork.plan))
+}
 
 // Every night that the moon could give one person. Each hour she leaves them dark, or lights a
 // footstep of their path if there's one in her sight.
@@ -26,9 +32,4 @@ pub fn nights_of(detail: Detail) -> List<Night> {
   tale = tales.all()[detail.owner]
   person = Person { id: 0, name: tale.first_name, home: atlas.houses[tale.house].address }
   every_night(Night([Life(person, tale.plan)]))
-}
-
-// The choices that were made in a night, as they are saved.
-pub fn aims_of(night: Night) -> List<Point?> {
-  night.past.map(it => it.light.map(beam => beam.center))
 }

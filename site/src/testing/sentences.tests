@@ -2,22 +2,9 @@
 import ../country/atlas { atlas }
 import ../country/people { world }
 import ../country/places { Valley }
-import ../rules/ground { point }
 import ../rules/life { Life }
 import ../rules/night { Night }
-import ./english { number }
-
-// The night at each of its nine hours. A choice is in two-hundredths of what the moon can see.
-pub fn nights_after(choices: [(i8, i8); 8]) -> List<Night> {
-  var night = copy world.moonrise, nights: List<Night> = [world.moonrise]
-  for (east, south) in choices {
-    reach = night.height().sight
-    night.pass_hour(point(Int(east) * reach / 200, Int(south) * reach / 200), world.roads)
-    nights.push(night)
-  }
-
-  nights
-}
+import ../words/english { number }
 
 const spelled = """
   one two three four five six seven eight nine ten eleven twelve thirteen fourteen fifteen sixteen
@@ -103,7 +90,7 @@ pub fn share_in(paragraph: Str) -> (Int, Int) {
 }
 
 // Each count in the sentence about new plans, with its plan if one is given.
-pub fn plans_in(outcome: Str) -> List<(Int, Text?)> {
+pub fn new_plans_in(outcome: Str) -> List<(Int, Text?)> {
   sentence = outcome.cut_text(" Now ").1 else return []
   var found = List<(Int, Text?)>()
   for piece in sentence.replace(".", "").replace(";", ",").split_text(", ") {

@@ -1,10 +1,9 @@
 // A slow, plain model of the wishes, from the owner's words. It goes by what people mean to do and
 // by where the light falls, and looks at no errand, fork or turn.
+import ../country/people { world }
 import ../rules/ground { Point }
 import ../rules/hours { height_at }
 import ../rules/life { Life }
-import ./people { world }
-import ./spots { spots_at }
 
 // `purpose` is in their plan at moonrise.
 pub table Trade | purpose: Str                     | wants_light: Bool {
@@ -45,26 +44,4 @@ fn wisher(life: Life, aims: [Point?]) -> Wisher? {
   }
 
   Wisher { id: life.person.id, trade, from, home, lit: none }
-}
-
-// A night's eight aims. A choice is in two-hundredths of what the moon can see, from the middle of
-// it, and one in four keeps the clouds shut.
-pub fn aims_from(choices: [(i8, i8); 8]) -> List<Point?> {
-  List.filled_by(8, hour => {
-    (height, (east, south)) = (height_at(hour), choices[hour])
-    aim = height.middle().moved(Int(east) * height.sight / 200, Int(south) * height.sight / 200)
-    if Int(east).floor_mod(4) == 3 { none } else { some(aim) }
-  })
-}
-
-// A night's eight aims, with the light on these places in these hours, and the clouds shut
-// otherwise.
-pub fn aims_at(lights: [(Int, Str)]) -> List<Point?> {
-  var aims: List<Point?> = List.filled(8, none)
-  for (hour, place) in lights {
-    spot = spots_at(height_at(hour)).first_where(it => it.name == place) else panic("no such spot")
-    aims[hour] = spot.at
-  }
-
-  aims
 }
