@@ -1,9 +1,10 @@
 import test_tabs { BrowserTab, css, wait }
 import ./country/people { world }
-import ./helpers { open_night, pass_hour, pixel_of, text_of }
+import ./picture/helpers { pixel_of }
 import ./rules/held { Detail }
 import ./rules/night { Night }
 import ./testing/aims { aim_named }
+import ./testing/page { open_night, pass_hour, text_of }
 import ./testing/sentences { expect_true_of, members_of, numbers_in }
 
 with test_tabs

@@ -1,24 +1,13 @@
 // How the style sheet shares out a window.
 import test_tabs { BoundingBox, BrowserTab, css, wait }
 import ./country/spots { spots_at }
-import ./helpers { open_night, shine, text_of }
-import ./picture/helpers as pixels { camera_of, has_ring, open_picture }
+import ./picture/helpers as pixels { camera_of, has_ring }
 import ./rules/ground { point }
+import ./testing/page { is_in_view, open_at, open_night, shine, text_of }
 
 with test_tabs
 
 fn picture_of(tab: BrowserTab) -> BoundingBox { tab.bounding_box(css("#sky")) }
-
-fn is_inside(box: BoundingBox, window: (Int, Int)) -> Bool {
-  0.0 <= box.x
-    and box.x + box.width <= F64(window.0) + 0.5
-    and 0.0 <= box.y
-    and box.y + box.height <= F64(window.1) + 0.5
-}
-
-fn is_in_view(tab: BrowserTab, selector: Str, window: (Int, Int)) -> Bool {
-  tab.bounding_boxes(css(selector)).all(box => is_inside(box, window))
-}
 
 fn scrolls_sideways(tab: BrowserTab) -> Bool {
   tab.overflows_horizontally(css("html, .leaf, .forecast, .key, dialog"))
@@ -33,7 +22,7 @@ test "a window that is zoomed far in has a picture to touch, and a forecast and 
   shine(tab, ["nowhere", "nowhere"])
   wait(4s)
   (before, camera) = (picture_of(tab), camera_of(tab, 2))
-  expect before.width >= 160.0 and before.height >= 160.0 and is_inside(before, window)
+  expect before.width >= 160.0 and before.height >= 160.0 and is_in_view(tab, css("#sky"), window)
 
   // Joss is at the fold.
   expect has_ring(tab, camera, point(180, -1080))
@@ -47,25 +36,25 @@ test "a window that is zoomed far in has a picture to touch, and a forecast and 
   expect picture_of(tab) == before
   expect text_of(tab, ".forecast")
     == "My light will fall on Pump Lane, and reach ten people’s paths. Six wish for light, and two for the dark."
-  expect is_in_view(tab, ".forecast, .key li", window) and not scrolls_sideways(tab)
+  expect is_in_view(tab, css(".forecast, .key li"), window) and not scrolls_sideways(tab)
 }
 
 test "on a small phone held sideways, no place moves the picture or hides its captions" {
   set_time_limit(2m)
   window = each((568, 320), (640, 360))
-  tab = open_picture(2, [], [:bell, :jar, :ticket], window)
+  tab = open_at(2, held: [:bell, :jar, :ticket], window: window)
   before = picture_of(tab)
   expect spots_at(:streets).size == 10
   for spot in spots_at(:streets) {
     tab.click(spot.name)
     expect text_of(tab, ".forecast").contains(spot.name) and picture_of(tab) == before
-    expect is_in_view(tab, "#sky, .forecast, .key li", window)
+    expect is_in_view(tab, css("#sky, .forecast, .key li"), window)
   }
 }
 
 // Windows of this width, from the lowest to a tall one. Most are a whole number of rems high, or a
 // pixel less, since a layout is tightest just where it gives way to another.
-fn windows_of(width: Int) -> List<(Int, Int)> {
+fn windows_as_wide_as(width: Int) -> List<(Int, Int)> {
   [240, 256, 271, 272, 288, 319, 320, 360, 400, 431, 432, 512, 640, 900, width, width - 1].map(
     height => (width, height)
   )
@@ -83,7 +72,7 @@ fn expect_roomy(tab: BrowserTab, window: (Int, Int)) {
   expect parts.filter(part => part.overlaps(dial)) == [picture]
 
   if window.1 >= 320 {
-    expect is_in_view(tab, "#sky, .forecast, .key li, .leaf", window)
+    expect is_in_view(tab, css("#sky, .forecast, .key li, .leaf"), window)
 
     // This is three lines of words.
     expect tab.bounding_box(css(".leaf")).height >= 84.0
@@ -93,9 +82,9 @@ fn expect_roomy(tab: BrowserTab, window: (Int, Int)) {
 test "in any window from 320 by 240, all can be read, and a light leaves the picture as it is" {
   set_time_limit(5m)
   width = each(320, 360, 426, 480, 511, 512, 568, 639, 640, 720, 832, 833, 1100, 2560)
-  tab = open_picture(4, [], [:watch, :bell, :matchbox], (1280, 800))
+  tab = open_at(4, held: [:watch, :bell, :matchbox])
   var in_the_dark = List<BoundingBox>()
-  for window in windows_of(width) {
+  for window in windows_as_wide_as(width) {
     tab.resize(window.0, window.1)
     expect_roomy(tab, window)
     in_the_dark.push(picture_of(tab))
@@ -108,7 +97,7 @@ test "in any window from 320 by 240, all can be read, and a light leaves the pic
   tab.pointer_down()
   tab.pointer_up()
   expect text_of(tab, ".forecast").contains("Martha’s, Joss’s and Wilf’s among them. Twenty-")
-  for i, window in windows_of(width) {
+  for i, window in windows_as_wide_as(width) {
     tab.resize(window.0, window.1)
     expect_roomy(tab, window)
     expect picture_of(tab) == in_the_dark[i]
@@ -118,21 +107,21 @@ test "in any window from 320 by 240, all can be read, and a light leaves the pic
 test "where the words have least room, no hour and no dialog has to be scrolled sideways" {
   set_time_limit(3m)
   hour = each(0..=8)
-  tab = open_picture(hour, [point(-58, 92)], [:bell, :jar, :ticket], (1280, 800))
+  tab = open_at(hour, aims: [point(-58, 92)], held: [:bell, :jar, :ticket])
   for (width, height) in [(320, 240), (320, 320), (512, 320)] {
     tab.resize(width, height)
     expect not scrolls_sideways(tab)
     if hour is not 1 | 8 { continue }
     tab.click(if hour == 1 { "Start over" } else { "Look beneath the numbers" })
     wait(1s)
-    expect is_in_view(tab, "dialog", (width, height)) and not scrolls_sideways(tab)
+    expect is_in_view(tab, css("dialog"), (width, height)) and not scrolls_sideways(tab)
     tab.click(if hour == 1 { "Cancel" } else { "Close" })
   }
 }
 
 test "the five usual windows keep the picture that the names are tested on, and their words" {
   set_time_limit(2m)
-  tab = open_picture(2, [], [], (1280, 800))
+  tab = open_at(2)
   for (window, picture, words) in [
     ((1280, 800), (768.0, 722.0), (512.0, 800.0)),
     ((1920, 1080), (1312.0, 1002.0), (608.0, 1080.0)),
@@ -147,12 +136,12 @@ test "the five usual windows keep the picture that the names are tested on, and 
 }
 
 test "where the whole page scrolls, the picture is in view while an hour goes by, and after it" {
-  tab = open_picture(0, [], [], (320, 240))
+  tab = open_at(0, window: (320, 240))
   tab.click("the gate")
-  expect not is_in_view(tab, "#sky", (320, 240))
+  expect not is_in_view(tab, css("#sky"), (320, 240))
   tab.click(css("#onward"))
   wait(1s)
-  expect is_in_view(tab, "#sky", (320, 240))
+  expect is_in_view(tab, css("#sky"), (320, 240))
   wait(4s)
-  expect text_of(tab, "h2") == "Ten o’clock" and is_in_view(tab, "#sky", (320, 240))
+  expect text_of(tab, "h2") == "Ten o’clock" and is_in_view(tab, css("#sky"), (320, 240))
 }

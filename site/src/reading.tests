@@ -1,5 +1,6 @@
 import test_tabs { css, wait }
-import ./helpers { open_bookmark, open_night, pass_hour, shine, text_of }
+import ./testing/aims { aims_at }
+import ./testing/page { open_at, open_night, open_saved, pass_hour, saved_at, shine, text_of }
 
 with test_tabs
 
@@ -44,7 +45,7 @@ test "two tabs that pass the same hour at once pass it only once" {
   second.click("the chimney")
 
   // This is the first tab's save, of which the second hasn't heard yet.
-  second.store(:local, "bookmark", `{"aims":[{"x":-58,"y":92}]}`, is_heard: false)
+  second.store(:local, "bookmark", saved_at(1, aims: aims_at([(0, "the gate")])), is_heard: false)
   second.click(css("#onward"))
   wait(8s)
   first.reload()
@@ -92,45 +93,51 @@ test "a bookmark that was tampered with can't break the rules" {
     == "I let my light fall east of the water butt. It reached nobody’s path."
 }
 
+test "a bookmark that has only its aims opens, with nothing held" {
+  tab = open_saved(`{"aims":[{"x":-58,"y":92},null]}`)
+  expect text_of(tab, "h2") == "Eleven o’clock" and tab.count(css(".glimpse")) == 0
+  expect text_of(tab, ".summaries").contains("One has had a change of plan tonight.")
+}
+
 test "a bookmark with too many hours opens at moonset" {
-  tab = open_bookmark(`{"aims":[null,null,null,null,null,null,null,null,{"x":-58,"y":92},null]}`)
+  tab = open_saved(`{"aims":[null,null,null,null,null,null,null,null,{"x":-58,"y":92},null]}`)
   expect text_of(tab, "h2") == "Five o’clock" and text_of(tab, ".total").contains("not one had")
 }
 
 test "a bookmark can't hold a detail that hasn't been seen yet" {
-  early = open_bookmark(`{"aims":[],"held":{"details":["fiddle"]}}`)
+  early = open_at(0, held: [:fiddle])
   expect text_of(early, "h2") == "Nine o’clock" and early.count(css(".glimpse")) == 0
   expect text_of(early, ".room") == "I have room for three."
   early.close()
 
-  in_time = open_bookmark(`{"aims":[null],"held":{"details":["fiddle"]}}`)
+  in_time = open_at(1, held: [:fiddle])
   expect text_of(in_time, ".glimpse p").starts_with("Ezra Sallow can no longer close his fingers")
 }
 
 test "a bookmark can't hold a detail that was left behind" {
-  tab = open_bookmark(`{"aims":[null],"held":{"details":["jar"]},"left_behind":["jar"]}`)
+  tab = open_saved(`{"aims":[null],"held":{"details":["jar"]},"left_behind":["jar"]}`)
   expect text_of(tab, "h2") == "Nine o’clock" and tab.count(css(".glimpse")) == 0
 }
 
 // In the tests that pass `is_heard: false`, another tab saves while this one is frozen, and so
 // doesn't hear of it.
 test "a tab that missed a fresh start can't take a detail that hasn't been seen yet" {
-  tab = open_bookmark(`{"aims":[null]}`)
-  tab.store(:local, "bookmark", `{"aims":[],"held":{"details":["jar"]}}`, is_heard: false)
+  tab = open_at(1)
+  tab.store(:local, "bookmark", saved_at(0, held: [:jar]), is_heard: false)
   tab.click("a fiddle")
   expect text_of(tab, "h2") == "Nine o’clock" and text_of(tab, ".glimpse h4") == "A jam jar"
 }
 
 test "a tab that was left at ten can't change the details of a night that has gone higher" {
-  tab = open_bookmark(`{"aims":[null]}`)
-  tab.store(:local, "bookmark", `{"aims":[null,null,null,null]}`, is_heard: false)
+  tab = open_at(1)
+  tab.store(:local, "bookmark", saved_at(4), is_heard: false)
   tab.click("a fiddle")
   expect text_of(tab, "h2") == "One o’clock" and tab.count(css(".glimpse")) == 0
 }
 
 test "a tab that was left behind can't undo the choices of a later one" {
   tab = open_night()
-  tab.store(:local, "bookmark", `{"aims":[null,null,null]}`, is_heard: false)
+  tab.store(:local, "bookmark", saved_at(3), is_heard: false)
   shine(tab, ["the gate"])
   expect text_of(tab, "h2") == "Midnight" and not text_of(tab, ".summaries").contains("change of")
   expect text_of(tab, ".forecast").starts_with("The clouds are shut.")
@@ -140,8 +147,8 @@ test "a tab that was left behind can't undo the choices of a later one" {
 }
 
 test "a tab that was left at moonset can't wipe out a newer night without asking" {
-  tab = open_bookmark(`{"aims":[null,null,null,null,null,null,null,null]}`)
-  tab.store(:local, "bookmark", `{"aims":[null,null,null]}`, is_heard: false)
+  tab = open_at(8)
+  tab.store(:local, "bookmark", saved_at(3), is_heard: false)
   tab.click("Rise again")
   expect text_of(tab, "h2") == "Midnight"
 }
@@ -149,7 +156,7 @@ test "a tab that was left at moonset can't wipe out a newer night without asking
 test "a tab that missed only a change of details still plays out its hour, and goes on" {
   tab = open_night()
   tab.click("the gate")
-  tab.store(:local, "bookmark", `{"aims":[],"held":{"details":["jar"]}}`, is_heard: false)
+  tab.store(:local, "bookmark", saved_at(0, held: [:jar]), is_heard: false)
   tab.click(css("#onward"))
   wait(1s)
   expect text_of(tab, "h2") == "Nine o’clock" and text_of(tab, ".forecast").contains("on the gate")

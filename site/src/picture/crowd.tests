@@ -1,8 +1,9 @@
 import test_tabs { BrowserTab, TestColor, css, wait }
 import ../country/people { world }
 import ../testing/aims { night_at }
+import ../testing/page { open_at }
 import ../testing/wishers { wishers }
-import ./helpers as pixels { camera_of, for_dark, for_light, open_picture }
+import ./helpers as pixels { camera_of, for_dark, for_light }
 import ./scene { scene_of }
 
 with test_tabs
@@ -43,7 +44,7 @@ fn outline_at(tab: BrowserTab, color: TestColor, x: F64, y: F64) -> Outline {
 test "a wish for light is a green star, one for the dark a violet square, and anyone else a dot" {
   set_time_limit(3m)
   (hour, window) = each((2, (1280, 800)), (2, (390, 800)), (4, (1280, 800)))
-  tab = open_picture(hour, [], [], window)
+  tab = open_at(hour, window: window)
   camera = camera_of(tab, hour)
   night = night_at(hour)
   marks = scene_of(night, none, world.roads).walkers.filter_map(walker => {
@@ -68,7 +69,7 @@ test "a wish for light is a green star, one for the dark a violet square, and an
 
 test "at ten, the wishes of those who are about to set out stand side by side at their doors" {
   set_time_limit(2m)
-  tab = open_picture(1, [], [], each((1280, 800), (390, 800)))
+  tab = open_at(1, window: each((1280, 800), (390, 800)))
   camera = camera_of(tab, 1)
   doors: List<List<TestColor>> = [[], [for_light, for_light], [], [], [], [for_dark]]
   for house, colors in doors {
@@ -86,7 +87,7 @@ test "at ten, the wishes of those who are about to set out stand side by side at
 
 test "someone who is near enough to be a figure has their wish over their head" {
   set_time_limit(2m)
-  tab = open_picture(1, [], [], (1280, 800))
+  tab = open_at(1)
   camera = camera_of(tab, 1)
   tab.set_frame_rate(20)
   wait(2s)

@@ -2,7 +2,8 @@ import test_tabs { BrowserTab, css, wait }
 import ../country/people { world }
 import ../testing/aims { aims_at }
 import ../testing/branches { branches_of }
-import ./helpers { camera_of, open_picture }
+import ../testing/page { open_at }
+import ./helpers { camera_of }
 
 // The color at one spot of each thing.
 table Thing | x: Int | y: Int | color: (Int, Int, Int) {
@@ -36,13 +37,13 @@ test "a thing is outside the kitchen just if more than half of Withydale got tha
   ]
 
   (lights, things) = each(cases)
-  expect things_in(open_picture(8, aims_at(lights), [], (1280, 800))) == things
+  expect things_in(open_at(8, aims: aims_at(lights))) == things
 }
 
 test "all five can be seen at once, on a phone too, and they go when the moon rises again"
     with test_tabs {
   set_time_limit(2m)
-  tab = open_picture(8, aims_at(luckiest), [], each((1280, 800), (390, 800)))
+  tab = open_at(8, aims: aims_at(luckiest), window: each((1280, 800), (390, 800)))
   expect things_in(tab) == Thing.all
   tab.click("Rise again")
   wait(2s)
@@ -52,7 +53,7 @@ test "all five can be seen at once, on a phone too, and they go when the moon ri
 // The house ends 3 units below its foot, and Duchess begins at 94 when she is in the lane.
 test "the five keep to the garden, clear of the house, the names and the lane" with test_tabs {
   set_time_limit(2m)
-  tab = open_picture(8, aims_at(luckiest), [], (1280, 800))
+  tab = open_at(8, aims: aims_at(luckiest))
   camera = camera_of(tab, 8)
   for y in [16, 88] {
     for x in -156..=156 by 2 {

@@ -1,27 +1,15 @@
 // Reads the picture back from its pixels.
-import json
 import math { tau }
-import test_tabs { BrowserTab, TestColor, css, wait }
-import ../helpers { open_bookmark }
+import test_tabs { BrowserTab, TestColor, css }
 import ../rules/ground { Point }
-import ../rules/held { Detail }
 import ../rules/hours { Hour, height_at }
-import ../testing/aims { aims_before }
+import ../testing/page { usual_windows }
 import ../testing/wishers { Wisher }
 import ./camera { Camera }
 import ./crowd
 
-pub const windows = [(1280, 800), (1920, 1080), (390, 800)]
-
-// Opens the night at an hour. The clouds stayed shut in the hours that have no aim.
-pub fn open_picture(hour: Hour, aims: [Point?], held: [Detail], window: (Int, Int)) -> BrowserTab {
-  chosen = json.encode(aims_before(hour, aims))
-  details = held.map(it => "\"{it.name}\"").join(",")
-  tab = open_bookmark(`{"aims":` + chosen + `,"held":{"details":[` + details + `]}}`)
-  tab.resize(window.0, window.1)
-  wait(2s)
-  tab
-}
+// The first three of the usual windows, in which a name has room to keep to its usual place.
+pub const roomy_windows = usual_windows[..3].list()
 
 pub fn camera_of(tab: BrowserTab, hour: Hour) -> Camera {
   box = tab.bounding_box(css("#sky"))
@@ -98,4 +86,12 @@ pub const for_dark = TestColor { r: 183, g: 140, b: 255, a: 255 }
 pub fn color_of(id: Int, hour: Hour, wishers: [Wisher]) -> TestColor {
   wisher = wishers.first_where(it => it.id == id and it.is_wishing(hour)) else return unchanged
   if wisher.trade.wants_light { for_light } else { for_dark }
+}
+
+// Where a point on the ground is drawn. At moonrise the picture is 320 units across its shorter
+// side, and centered 40 units above the foot of the house.
+pub fn pixel_of(tab: BrowserTab, x: Int, y: Int) -> (F64, F64) {
+  box = tab.bounding_box(css("#sky"))
+  scale = min(box.width, box.height) / 320.0
+  (box.width / 2.0 + F64(x) * scale, box.height / 2.0 + F64(y + 40) * scale)
 }

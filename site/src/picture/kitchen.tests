@@ -2,12 +2,12 @@ import test_tabs { BrowserTab, css }
 import ../country/atlas { atlas }
 import ../country/people { world }
 import ../country/places { Place }
-import ../rules/ground { Point }
 import ../rules/held { Detail }
 import ../rules/life { Life }
 import ../testing/aims { aims_of }
 import ../testing/branches { nights_of }
-import ./helpers { camera_of, open_picture }
+import ../testing/page { open_at }
+import ./helpers { camera_of }
 
 // What a reader may look for at moonset, with the words for it, and the color at one spot of it.
 table Sight       | words: Str                  | x: Int | y: Int | color: (Int, Int, Int) {
@@ -26,8 +26,6 @@ table Sight       | words: Str                  | x: Int | y: Int | color: (Int,
   ida_sitting     | "Ida is in her chair"       | 18     | -21    | (63, 125, 107)
 }
 
-fn open_moonset(aims: [Point?]) -> BrowserTab { open_picture(8, aims, [], (1280, 800)) }
-
 fn shows(tab: BrowserTab, sight: Sight) -> Bool {
   (camera, spot) = (camera_of(tab, 8), point(sight.x, sight.y))
   color = tab.color_at(css("#sky"), camera.left_of(spot), camera.top_of(spot))
@@ -35,22 +33,22 @@ fn shows(tab: BrowserTab, sight: Sight) -> Bool {
 }
 
 test "Ida is drawn sitting, with her bag on her knees or behind the door" with test_tabs {
-  pump_lane = open_moonset([none, none, atlas.streets[0].middle()])
+  pump_lane = open_at(8, aims: [none, none, atlas.streets[0].middle()])
   expect shows(pump_lane, :ida_sitting) and shows(pump_lane, :bag_on_knees)
   expect shows(pump_lane, :bell_on_dresser)
   pump_lane.close()
 
-  pass = open_moonset([none, none, none, Place.pass.at()])
+  pass = open_at(8, aims: [none, none, none, Place.pass.at()])
   expect shows(pass, :ida_sitting) and shows(pass, :bag_behind_door)
   expect not shows(pass, :bag_on_knees)
 }
 
 test "the jar is drawn in its sock, and the mushrooms in a pan" with test_tabs {
-  butt = open_moonset([point(118, 16)])
+  butt = open_at(8, aims: [point(118, 16)])
   expect shows(butt, :jar_in_sock)
   butt.close()
 
-  knoll = open_moonset([none, none, Place.knoll.at()])
+  knoll = open_at(8, aims: [none, none, Place.knoll.at()])
   expect shows(knoll, :mushrooms) and shows(knoll, :pan)
 }
 
@@ -71,7 +69,7 @@ test "at each of the Tolleys' endings, the picture shows just what the words say
 
     family = world.moonrise.after(aims_of(night), world.roads).lives[..tolleys.size]
     words = family.map(words_of).join(" ")
-    tab = open_moonset(aims_of(night))
+    tab = open_at(8, aims: aims_of(night))
     expect Sight.all.filter(it => shows(tab, it))
       == Sight.all.filter(it => words.contains(it.words))
     tab.close()

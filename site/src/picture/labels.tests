@@ -3,17 +3,18 @@ import ../country/people { world }
 import ../country/places { Place, chapel }
 import ../rules/ground { point }
 import ../testing/aims { night_at }
+import ../testing/page { open_at }
 import ../testing/wishers { wishers }
 import ./helpers {
   camera_of, changed, color_of, colors_in, edge_toward, has_ring, is_place_ink, is_rose,
-  open_picture, ring_radius, windows,
+  ring_radius, roomy_windows,
 }
 
 with test_tabs
 
 test "Joss shows inside his ring at the chapel gate, over Martha and clear of the chapel's name" {
   set_time_limit(2m)
-  tab = open_picture(2, [point(-58, 92)], [:bell], each(windows))
+  tab = open_at(2, aims: [point(-58, 92)], held: [:bell], window: each(roomy_windows))
   (camera, gate) = (camera_of(tab, 2), Place.chapel_gate.at())
   (x, y) = (camera.left_of(gate), camera.top_of(gate))
   expect tab.color_at(css("#sky"), x, y) == changed and has_ring(tab, camera, gate)
@@ -25,7 +26,7 @@ test "Joss shows inside his ring at the chapel gate, over Martha and clear of th
 
 test "at midnight, Joss's name isn't printed across the fell's" {
   set_time_limit(2m)
-  tab = open_picture(3, [], [:bell, :jar, :ticket], each(windows))
+  tab = open_at(3, held: [:bell, :jar, :ticket], window: each(roomy_windows))
   (camera, fell) = (camera_of(tab, 3), Place.fell.at())
   (x, y) = (camera.left_of(fell), camera.top_of(fell))
   name = colors_in(tab, x, y - ring_radius(camera) - 10.0, 24, 10)
@@ -35,8 +36,8 @@ test "at midnight, Joss's name isn't printed across the fell's" {
 
 test "Ida's and Martha's names are beside their pointers, and out from under the dial" {
   set_time_limit(2m)
-  (hour, window) = (each(6, 7), each(windows))
-  tab = open_picture(hour, [], [:ticket, :watch], window)
+  (hour, window) = (each(6, 7), each(roomy_windows))
+  tab = open_at(hour, held: [:ticket, :watch], window: window)
   (camera, dial) = (camera_of(tab, hour), tab.bounding_box(css(".dial")))
   for place in [Place.carriage, :harle_farm] {
     // This is a strip across the name, wherever it has gone, and it misses the arrow.
@@ -53,7 +54,7 @@ test "Ida's and Martha's names are beside their pointers, and out from under the
 
 test "in a window where the names can't keep off the people, the people are drawn over them" {
   set_time_limit(2m)
-  tab = open_picture(4, [], [], (260, 330))
+  tab = open_at(4, window: (260, 330))
   camera = camera_of(tab, 4)
   lives = night_at(4).lives
   out = lives.filter(it => not world.roads.steps[it.now.place].is_indoors)

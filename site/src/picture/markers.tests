@@ -1,19 +1,19 @@
 import test_tabs { BrowserTab, css, wait }
 import ../country/people { world }
 import ../country/places { Place }
-import ../helpers { text_of }
 import ../rules/ground { Point, point }
 import ../rules/hours { Height, Hour, height_at }
 import ../rules/night { Night }
 import ../testing/aims { aim_named, night_at }
-import ./helpers as pixels { camera_of, edge_toward, has_pointer, has_ring, open_picture, windows }
+import ../testing/page { open_at, text_of }
+import ./helpers as pixels { camera_of, edge_toward, has_pointer, has_ring, roomy_windows }
 import ./scene { scene_of }
 
 const gate_at_nine: List<Point?> = [point(-58, 92)]
 
 test "Joss has a pointer once he has gone to the bridge, for as long as the bell is held"
     with test_tabs {
-  tab = open_picture(1, gate_at_nine, [:bell], each(windows))
+  tab = open_at(1, aims: gate_at_nine, held: [:bell], window: each(roomy_windows))
   (camera, bridge) = (camera_of(tab, 1), Place.bridge.at())
   expect has_pointer(tab, camera, bridge) and not has_ring(tab, camera, bridge)
 
@@ -24,7 +24,7 @@ test "Joss has a pointer once he has gone to the bridge, for as long as the bell
 
 test "with only the jar held, Kit is ringed at the water butt, and nobody has a pointer"
     with test_tabs {
-  tab = open_picture(1, gate_at_nine, [:jar], each(windows))
+  tab = open_at(1, aims: gate_at_nine, held: [:jar], window: each(roomy_windows))
   (camera, bridge, butt) = (camera_of(tab, 1), Place.bridge.at(), Place.water_butt.at())
   expect has_ring(tab, camera, butt)
   expect not has_pointer(tab, camera, butt) and not has_pointer(tab, camera, bridge)
@@ -32,9 +32,9 @@ test "with only the jar held, Kit is ringed at the water butt, and nobody has a 
 
 test "Ida and Martha are ringed at two, pointed at from three, and gone at moonset" with test_tabs {
   set_time_limit(2m)
-  window = each(windows)
+  window = each(roomy_windows)
   for hour in 5..=8 {
-    tab = open_picture(hour, [], [:ticket, :watch], window)
+    tab = open_at(hour, held: [:ticket, :watch], window: window)
     camera = camera_of(tab, hour)
     places = if hour == 5 {
       [Place.platform, :harle_farm_gate]
@@ -76,7 +76,7 @@ test "from ten to four, whoever is held has a ring or else a pointer, and nobody
   set_time_limit(3m)
   window = each((1500, 500), (390, 800))
   held = each([Detail.bell, :ticket, :watch], [Detail.jar, :ribbon, :fiddle])
-  tab = open_picture(1, [], held, window)
+  tab = open_at(1, held: held, window: window)
   var night = night_at(1)
 
   // With reduced motion, the people are at the end of their walk while the hour goes by.
@@ -96,7 +96,7 @@ test "from ten to four, whoever is held has a ring or else a pointer, and nobody
 }
 
 test "light that is put on a pointer doesn't reach the person that it points at" with test_tabs {
-  tab = open_picture(1, gate_at_nine, [:bell], (1280, 800))
+  tab = open_at(1, aims: gate_at_nine, held: [:bell])
   (x, y) = edge_toward(camera_of(tab, 1), Place.bridge.at(), 10.0)
   tab.point_at(css("#sky"), x, y)
   tab.pointer_down()
@@ -109,7 +109,7 @@ test "light that is put on a pointer doesn't reach the person that it points at"
 
 test "Joss has his pointer from the moment that ten strikes, while the moon is still low"
     with test_tabs {
-  tab = open_picture(0, [], [:bell], (1280, 800))
+  tab = open_at(0, held: [:bell])
   tab.set_frame_rate(4)
   for choice in ["the gate", "Rise to ten o’clock"] { tab.click(choice) }
   wait(4300ms)

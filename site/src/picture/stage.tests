@@ -2,10 +2,13 @@ import json
 import test_tabs { BrowserTab, TestColor, css, wait }
 import ../country/people { world }
 import ../country/spots { spots_at }
-import ../helpers { open_bookmark, open_night, pass_hour, pixel_of, shine, text_of }
 import ../rules/bookmark { Bookmark }
+import ../rules/ground { point }
+import ../rules/held { Detail }
 import ../rules/hours { Height }
 import ../testing/aims { night_at }
+import ../testing/page { open_at, open_night, pass_hour, shine, text_of }
+import ./helpers { pixel_of }
 
 with test_tabs
 
@@ -120,31 +123,28 @@ fn color_in_kitchen(tab: BrowserTab, x: Int, y: Int) -> (Int, Int, Int) {
 test "the kitchen at moonset shows who and what came home" {
   wool = (243, 238, 226)
   dress = (63, 125, 107)
-  dark = open_bookmark(`{"aims":[null,null,null,null,null,null,null,null]}`)
+  dark = open_at(8)
   expect color_in_kitchen(dark, -117, 106) == wool and color_in_kitchen(dark, -55, -10) != wool
   expect color_in_kitchen(dark, 26, -20) != dress
   dark.close()
 
   // Joss is shown the hoofprints, and Ida her mended strap.
-  lit = open_bookmark(
-    `{"aims":[{"x":-58,"y":92},null,{"x":2700,"y":480},null,null,null,null,null]}`
-  )
+  lit = open_at(8, aims: [point(-58, 92), none, point(2700, 480)])
   expect color_in_kitchen(lit, -117, 106) != wool and color_in_kitchen(lit, -55, -10) == wool
   expect color_in_kitchen(lit, 26, -20) == dress
 }
 
 test "the Tolleys' window goes dark when they have all gone out" {
-  expect color_at_eleven(open_bookmark(`{"aims":[null,null]}`), -18, -30).0 > 200
+  expect color_at_eleven(open_at(2), -18, -30).0 > 200
 
   // Three o'clock is seen from the same height as eleven.
-  expect color_at_eleven(open_bookmark(`{"aims":[null,null,null,null,null,null]}`), -18, -30).0
-    < 120
+  expect color_at_eleven(open_at(6), -18, -30).0 < 120
 }
 
 test "a path is picked out in rose only if it belongs to a held detail" {
   // Nan's way to the orchard passes the foot of the lane.
-  for (detail, is_hers) in [("ribbon", true), ("ticket", false)] {
-    tab = open_bookmark(`{"aims":[null,null],"held":{"details":["` + detail + `"]}}`)
+  for (detail, is_hers) in [(Detail.ribbon, true), (Detail.ticket, false)] {
+    tab = open_at(2, held: [detail])
     expect is_rose(color_at_eleven(tab, -14, 560)) == is_hers
     tab.close()
   }
@@ -159,12 +159,6 @@ fn color_from(tab: BrowserTab, height: Height, x: Int, y: Int, left: F64 = 0.0) 
   scale = min(box.width, box.height) / F64(2 * height.sight)
   across = box.width / 2.0 + F64(x - height.middle_x) * scale
   tab.color_at(css("#sky"), across - left, box.height / 2.0 + F64(y - height.middle_y) * scale)
-}
-
-// Opens a night whose clouds have been shut for this many hours.
-fn open_at(hour: Int, held: Str = "") -> BrowserTab {
-  aims = List.filled(hour, "null").join(",")
-  open_bookmark(`{"aims":[` + aims + `],"held":{"details":[` + held + `]}}`)
 }
 
 test "from every height above the kitchen, the light is drawn as wide as it falls" {
@@ -194,8 +188,8 @@ test "the kitchen has its roof on until the moon has set" {
 
 test "from the top of the night, only whoever is held is ringed" {
   // At one o'clock, Joss is at the tarn.
-  for (held, is_his) in [(`"bell"`, true), (`"ribbon"`, false)] {
-    tab = open_at(4, held: held)
+  for (detail, is_his) in [(Detail.bell, true), (Detail.ribbon, false)] {
+    tab = open_at(4, held: [detail])
     line = List.filled_by(6, i => color_from(tab, :country, 620, -2720, left: F64(6 + i)))
     expect line.any(it => is_rose((it.r, it.g, it.b))) == is_his
     tab.close()
@@ -260,7 +254,7 @@ test "in a window of any shape, no footstep is drawn that the light can't be put
 }
 
 test "the keyboard can light Joss's way home at three o'clock, as a mouse can" {
-  tab = open_at(6, held: `"bell"`)
+  tab = open_at(6, held: [:bell])
   for spot in spots_at(:streets) {
     tab.click(spot.name)
     expect not text_of(tab, ".forecast").contains("Joss")

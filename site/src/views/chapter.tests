@@ -1,9 +1,9 @@
 import test_tabs { css }
 import ../country/people { world }
-import ../helpers { open_after, open_bookmark, open_night, pass_hour, shine, text_of }
 import ../rules/ground { Point }
 import ../rules/held { Detail }
 import ../testing/aims { aim_named, aims_at }
+import ../testing/page { open_at, open_night, pass_hour, shine, text_of }
 import ../testing/sentences { new_plans_in, numbers_in }
 import ../testing/wishers { wishers }
 
@@ -53,7 +53,7 @@ test "moonset says what the last light did, after the opening and before the end
     ("nowhere", "I kept the clouds shut, and nobody changed their plans."),
   )
 
-  tab = open_bookmark(`{"aims":[null,null,null,null,null,null,null]}`)
+  tab = open_at(7)
   shine(tab, [place])
   expect text_of(tab, "h2") == "Five o’clock" and text_of(tab, ".outcome") == sentence
   expect tab.count(css(".opening + .outcome + .ending")) == 1
@@ -152,7 +152,7 @@ test "the next page says what those who were turned now mean to do" {
     ),
   )
 
-  tab = open_after(aims_at(earlier)[..hour], held: held)
+  tab = open_at(hour, aims: aims_at(earlier), held: held)
   shine(tab, [place])
   expect text_of(tab, ".outcome").ends_with(ending)
   expect tab.count(css(".outcome + .ending")) == if hour == 7 { 1 } else { 0 }
@@ -193,11 +193,11 @@ test "with no light all night, each hour says who is wishing, and what for only 
 
 test "those whom the light has turned are no longer wishing" {
   set_time_limit(2m)
-  midnight = open_after(aims_at([(2, "Mill Street")])[..3])
+  midnight = open_at(3, aims: aims_at([(2, "Mill Street")]))
   expect text_of(midnight, ".wishes")
     .ends_with(" thirty-two are wishing for my light. Nineteen are wishing for the dark.")
   midnight.close()
 
-  three = open_after(aims_at([(4, "Withydale")])[..6])
+  three = open_at(6, aims: aims_at([(4, "Withydale")]))
   expect text_of(three, ".wishes").ends_with(" Nobody who lives here is wishing now.")
 }

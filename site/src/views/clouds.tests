@@ -1,7 +1,7 @@
 import test_tabs { css, wait }
-import ../helpers { open_after, open_night, pass_hour, pixel_of, shine, text_of }
-import ../picture/helpers as pixels { camera_of, open_picture }
+import ../picture/helpers as pixels { camera_of, pixel_of }
 import ../rules/ground { point }
+import ../testing/page { open_at, open_night, pass_hour, shine, text_of, usual_windows }
 
 with test_tabs
 
@@ -70,7 +70,7 @@ test "the forecast says whose wishes the light will reach, and the next page wha
     (7, "the Sallows’", "reach five people’s paths.", ", but nobody changed their plans."),
   )
 
-  tab = open_after(List.filled(hour, none))
+  tab = open_at(hour)
   tab.click(place)
   expect text_of(tab, ".forecast").ends_with(forecast)
   pass_hour(tab)
@@ -79,12 +79,10 @@ test "the forecast says whose wishes the light will reach, and the next page wha
   expect text_of(tab, ".outcome").ends_with(outcome)
 }
 
-const windows = [(1280, 800), (1920, 1080), (390, 800), (360, 640), (844, 390)]
-
 test "the key is in view with the picture, however far the words are scrolled, and covers nothing" {
   set_time_limit(3m)
-  (hour, (width, height)) = (each(0, 4, 8), each(windows))
-  tab = open_picture(hour, [], [], (width, height))
+  (hour, (width, height)) = (each(0, 4, 8), each(usual_windows))
+  tab = open_at(hour, window: (width, height))
   expect tab.texts(css(".key li"))
     == ["wishing for light", "wishing for the dark", "anyone else out", "has changed plans", "held"]
 
@@ -102,7 +100,7 @@ test "the key is in view with the picture, however far the words are scrolled, a
 
 test "the picture stays where it is under about the longest forecast that there can be" {
   set_time_limit(2m)
-  tab = open_picture(4, [], [:watch, :bell, :matchbox], each(windows))
+  tab = open_at(4, held: [:watch, :bell, :matchbox], window: each(usual_windows))
   (camera, aim) = (camera_of(tab, 4), point(2200, -1240))
   before = tab.bounding_box(css("#sky"))
   tab.point_at(css("#sky"), camera.left_of(aim), camera.top_of(aim))

@@ -1,5 +1,5 @@
 import test_tabs { css }
-import ../helpers { open_night, pass_hour, shine, text_of }
+import ../testing/page { open_night, pass_hour, shine, text_of }
 
 with test_tabs
 

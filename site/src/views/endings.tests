@@ -1,6 +1,6 @@
 import test_tabs { BrowserTab, css }
-import ../helpers { open_after, open_bookmark, open_night, pass_hour, shine, text_of }
 import ../testing/aims { aims_at }
+import ../testing/page { open_at, open_night, pass_hour, shine, text_of }
 import ../testing/sentences { share_in }
 
 with test_tabs
@@ -46,11 +46,7 @@ test "the morning ties each change of heart to the choice that caused it" {
 }
 
 test "someone who turned twice has each choice followed by its own reason" {
-  // The light is on the gate at nine, and on Withydale at one.
-  tab = open_bookmark(
-    `{"aims":[{"x":-58,"y":92},null,null,null,{"x":1150,"y":300},null,null,null]}`
-  )
-
+  tab = open_at(8, aims: aims_at([(0, "the gate"), (4, "Withydale")]))
   [first, first_why, second, second_why, scene] =
     tab.texts(css(".bell p")) else panic("Joss has two causes and a scene")
   expect first
@@ -73,7 +69,7 @@ fn in_withydale(tab: BrowserTab) -> List<(Int, Int)> { shares(tab, ".luck p:last
 
 test "after a dark night, the endings are followed by the wishes, and Ida says nothing" {
   set_time_limit(2m)
-  tab = open_after(aims_at(each(List<(Int, Str)>(), [(7, "the Sallows’")].list())))
+  tab = open_at(8, aims: aims_at(each(List<(Int, Str)>(), [(7, "the Sallows’")].list())))
   expect tab.count(css(".ending + .luck")) == 1 and tab.count(css(".luck + .farewell")) == 1
   expect in_country(tab) == [(0, 29), (0, 27), (0, 21), (25, 25), (26, 26)]
   expect in_withydale(tab) == [(0, 7), (0, 10), (0, 2), (4, 4), (3, 3)]
@@ -87,7 +83,7 @@ test "after a dark night, the endings are followed by the wishes, and Ida says n
 
 test "light on Mill Street at eleven leaves two of Withydale's errands at exactly half" {
   set_time_limit(2m)
-  tab = open_after([none, none])
+  tab = open_at(2)
   shine(tab, ["Mill Street", "nowhere", "nowhere", "nowhere", "nowhere", "nowhere"])
   expect in_country(tab) == [(3, 29), (2, 27), (1, 21), (23, 25), (25, 26)]
   expect in_withydale(tab) == [(3, 7), (2, 10), (1, 2), (2, 4), (2, 3)]
@@ -102,16 +98,16 @@ test "light on Mill Street at eleven leaves two of Withydale's errands at exactl
 
 test "the country's luck isn't Withydale's" {
   set_time_limit(2m)
-  withydale = open_after(aims_at([(4, "Withydale")]))
+  withydale = open_at(8, aims: aims_at([(4, "Withydale")]))
   expect in_country(withydale)[4] == (14, 26) and in_withydale(withydale)[4] == (0, 3)
   withydale.close()
 
-  coldwater = open_after(aims_at([(3, "Coldwater")]))
+  coldwater = open_at(8, aims: aims_at([(3, "Coldwater")]))
   expect in_country(coldwater)[2..4] == [(5, 21), (22, 25)]
   expect in_withydale(coldwater) == [(0, 7), (0, 10), (0, 2), (4, 4), (3, 3)]
 }
 
 test "three small lights can bring Withydale luck in every errand" {
-  tab = open_after(aims_at([(2, "the hay meadow"), (5, "the fell"), (6, "Chapel Row")]))
+  tab = open_at(8, aims: aims_at([(2, "the hay meadow"), (5, "the fell"), (6, "Chapel Row")]))
   expect in_withydale(tab) == [(7, 7), (7, 10), (2, 2), (4, 4), (2, 3)]
 }

@@ -1,20 +1,14 @@
 import json
 import test_tabs { BrowserTab, css }
-import ../helpers { pass_hour, text_of }
-import ../picture/helpers as pixels { open_picture }
 import ../rules/bookmark { Bookmark }
 import ../rules/hours { Height }
+import ../testing/page { is_in_view, open_at, pass_hour, saved_at, text_of }
 
 with test_tabs
 
 const laptop = (1366, 768)
 
 fn top_of_words(tab: BrowserTab) -> F64 { tab.bounding_box(css("#hour")).y }
-
-fn is_in_view(tab: BrowserTab, target: Str) -> Bool {
-  box = tab.bounding_box(target)
-  0.0 <= box.y and box.y + box.height <= F64(laptop.1)
-}
 
 // Presses a key, and gives how far down that scrolls the words.
 fn scroll_of(tab: BrowserTab, key: Str) -> F64 {
@@ -26,22 +20,22 @@ fn scroll_of(tab: BrowserTab, key: Str) -> F64 {
 test "the keys scroll a new night before anything has been touched" {
   set_time_limit(2m)
   key = each("pagedown", "space", "down", "end")
-  tab = open_picture(0, [], [], laptop)
-  expect not is_in_view(tab, "Rise to ten o’clock")
+  tab = open_at(0, window: laptop)
+  expect not is_in_view(tab, "Rise to ten o’clock", laptop)
   expect scroll_of(tab, key) > 0.0
-  if key == "end" { expect is_in_view(tab, "Rise to ten o’clock") }
-  expect scroll_of(tab, "home") < 0.0 and is_in_view(tab, css("h1"))
+  if key == "end" { expect is_in_view(tab, "Rise to ten o’clock", laptop) }
+  expect scroll_of(tab, "home") < 0.0 and is_in_view(tab, css("h1"), laptop)
 }
 
 test "after a reload at moonset, Page Down goes through every ending, and the night is kept" {
   set_time_limit(2m)
-  tab = open_picture(8, [], [:matchbox], laptop)
+  tab = open_at(8, held: [:matchbox], window: laptop)
   saved = tab.stored(:local, "bookmark")
   var pages = 0
-  while not is_in_view(tab, "Rise again") {
+  while not is_in_view(tab, "Rise again", laptop) {
     // A page overlaps the one before by at least a line, so no line is missed.
     expect 300.0 < scroll_of(tab, "pagedown") <= F64(laptop.1) - 30.0
-      or is_in_view(tab, "Rise again")
+      or is_in_view(tab, "Rise again", laptop)
     pages += 1
   }
 
@@ -51,7 +45,7 @@ test "after a reload at moonset, Page Down goes through every ending, and the ni
 }
 
 test "at moonset, Tab stops at the words before it goes on to Rise again" {
-  tab = open_picture(8, [], [], laptop)
+  tab = open_at(8, window: laptop)
   tab.press("tab")
   expect tab.is_focused(css("#sky"))
   expect scroll_of(tab, "tab") == 0.0 and tab.is_focused(css(".leaf"))
@@ -60,7 +54,7 @@ test "at moonset, Tab stops at the words before it goes on to Rise again" {
 }
 
 test "after a click on the picture, Page Down scrolls the words and the down arrow moves the light" {
-  tab = open_picture(2, [], [], laptop)
+  tab = open_at(2, window: laptop)
   tab.click(css("#sky"))
   forecast = text_of(tab, ".forecast")
   expect scroll_of(tab, "pagedown") > 0.0 and text_of(tab, ".forecast") == forecast
@@ -97,7 +91,7 @@ fn take_step(tab: BrowserTab, step: LastStep) {
     :passed_the_hour => pass_hour(tab)
     :passed_it_in_another_tab => {
       tab.click("the pump")
-      tab.store(:local, "bookmark", `{"aims":[null,null]}`)
+      tab.store(:local, "bookmark", saved_at(2))
     }
     :canceled_starting_over => for button in ["Start over", "Cancel"] { tab.click(button) }
   }
@@ -106,7 +100,7 @@ fn take_step(tab: BrowserTab, step: LastStep) {
 test "whatever the reader did last, and in each layout, the usual keys scroll the words both ways" {
   set_time_limit(5m)
   (step, window) = (each(LastStep.all), each(laptop, (360, 640), (455, 256)))
-  tab = open_picture(1, [], [], window)
+  tab = open_at(1, window: window)
   take_step(tab, step)
   forecast = text_of(tab, ".forecast")
 
@@ -126,13 +120,13 @@ test "whatever the reader did last, and in each layout, the usual keys scroll th
 }
 
 test "at moonset there is no light to move, so on the picture the arrows scroll the words" {
-  tab = open_picture(8, [], [], laptop)
+  tab = open_at(8, window: laptop)
   tab.click(css("#sky"))
   expect scroll_of(tab, "down") > 0.0 and scroll_of(tab, "up") < 0.0
 }
 
 test "Space presses a button that has the focus, and scrolls nothing" {
-  tab = open_picture(0, [], [], laptop)
+  tab = open_at(0, window: laptop)
   tab.focus("a jam jar")
   expect scroll_of(tab, "space") == 0.0
   expect text_of(tab, ".details [aria-pressed=true]") == "a jam jar"
@@ -141,7 +135,7 @@ test "Space presses a button that has the focus, and scrolls nothing" {
 test "the register and the question about starting over keep their own keys" {
   set_time_limit(2m)
   (hour, button) = each((2, "Start over"), (8, "Look beneath the numbers"))
-  tab = open_picture(hour, [], [], laptop)
+  tab = open_at(hour, window: laptop)
   tab.click(button)
   for key in ["pageup", "up", "home", "pagedown", "down", "end"] {
     expect scroll_of(tab, key) == 0.0

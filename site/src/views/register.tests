@@ -1,6 +1,6 @@
 import test_tabs { css }
-import ../helpers { open_after, open_bookmark, open_night, pass_hour, shine, text_of }
 import ../testing/aims { aims_at }
+import ../testing/page { open_at, open_night, pass_hour, shine, text_of }
 
 with test_tabs
 
@@ -27,7 +27,7 @@ test "after moonset, the register repeats what the moon said, and shows who it w
 
 test "the register opens each of the nine hours" {
   set_time_limit(2m)
-  tab = open_bookmark(`{"aims":[null,null,null,null,null,null,null,null]}`)
+  tab = open_at(8)
   tab.click("Look beneath the numbers")
   tab.click(css("[role=treeitem]", showing: "Joss Tolley"))
   searching = "looking for something"
@@ -48,7 +48,7 @@ test "the register opens each of the nine hours" {
 }
 
 test "the register can be walked by keyboard, and goes quietly if another tab begins a new night" {
-  tab = open_bookmark(`{"aims":[null,null,null,null,null,null,null,null]}`)
+  tab = open_at(8)
   tab.click("Look beneath the numbers")
   for _ in 0..2 { tab.click(css("[role=treeitem]", showing: "Joss Tolley")) }
   for key in ["down", "space", "left", "left", "enter", "end", "right", "*", "home", "enter"] {
@@ -62,7 +62,7 @@ test "the register can be walked by keyboard, and goes quietly if another tab be
 
 test "a stranger's wish follows the register's hour" {
   set_time_limit(2m)
-  tab = open_after(aims_at([(2, "Mill Street")]))
+  tab = open_at(8, aims: aims_at([(2, "Mill Street")]))
   tab.click("Look beneath the numbers")
   tab.click(css("[role=treeitem]", showing: "The Dunnocks"))
   tab.press("right")
