@@ -1,10 +1,11 @@
 import test_tabs { BrowserTab, css, wait }
 import ./country/people { world }
-import ./picture/helpers { pixel_of }
+import ./rules/ground { point }
 import ./rules/held { Detail }
 import ./rules/night { Night }
 import ./testing/aims { aim_named }
 import ./testing/page { open_night, pass_hour, text_of }
+import ./testing/pixels { picture_at }
 import ./testing/sentences { expect_true_of, members_of, numbers_in }
 
 with test_tabs
@@ -78,8 +79,7 @@ test "on a phone the picture is above the words, and a touch aims the light" {
   expect not tab.overflows_horizontally(css("html"))
     and not tab.overflows_horizontally(css(".leaf"))
   expect not tab.bounding_box(css("#sky")).overlaps(tab.bounding_box(css(".leaf")))
-  (x, y) = pixel_of(tab, -58, 92)
-  tab.finger_down(css("#sky"), x, y)
+  picture_at(tab, 0).finger_down(point(-58, 92))
   tab.cancel_touch()
   tab.point_at(css("#sky"), 5.0, 5.0)
   expect text_of(tab, ".forecast").contains("on the gate")

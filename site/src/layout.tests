@@ -1,13 +1,13 @@
 // How the style sheet shares out a window.
 import test_tabs { BoundingBox, BrowserTab, css, wait }
 import ./country/spots { spots_at }
-import ./picture/helpers as pixels { camera_of, has_ring }
 import ./rules/ground { point }
 import ./testing/page { is_in_view, open_at, open_night, shine, text_of }
+import ./testing/pixels { picture_at }
 
 with test_tabs
 
-fn picture_of(tab: BrowserTab) -> BoundingBox { tab.bounding_box(css("#sky")) }
+fn canvas_of(tab: BrowserTab) -> BoundingBox { tab.bounding_box(css("#sky")) }
 
 fn scrolls_sideways(tab: BrowserTab) -> Bool {
   tab.overflows_horizontally(css("html, .leaf, .forecast, .key, dialog"))
@@ -21,19 +21,18 @@ test "a window that is zoomed far in has a picture to touch, and a forecast and 
   tab.click("a sheep’s bell")
   shine(tab, ["nowhere", "nowhere"])
   wait(4s)
-  (before, camera) = (picture_of(tab), camera_of(tab, 2))
+  (before, picture) = (canvas_of(tab), picture_at(tab, 2))
   expect before.width >= 160.0 and before.height >= 160.0 and is_in_view(tab, css("#sky"), window)
 
   // Joss is at the fold.
-  expect has_ring(tab, camera, point(180, -1080))
-  mere = point(700, 1800)
-  tab.finger_down(css("#sky"), camera.left_of(mere), camera.top_of(mere))
+  expect picture.has_ring(point(180, -1080))
+  picture.finger_down(point(700, 1800))
   tab.finger_up()
   expect text_of(tab, ".forecast").starts_with("My light will fall on the mere")
 
   tab.click("Pump Lane")
   tab.scroll_by(css("#onward"), 0.0, -5000.0)
-  expect picture_of(tab) == before
+  expect canvas_of(tab) == before
   expect text_of(tab, ".forecast")
     == "My light will fall on Pump Lane, and reach ten people’s paths. Six wish for light, and two for the dark."
   expect is_in_view(tab, css(".forecast, .key li"), window) and not scrolls_sideways(tab)
@@ -43,11 +42,11 @@ test "on a small phone held sideways, no place moves the picture or hides its ca
   set_time_limit(2m)
   window = each((568, 320), (640, 360))
   tab = open_at(2, held: [:bell, :jar, :ticket], window: window)
-  before = picture_of(tab)
+  before = canvas_of(tab)
   expect spots_at(:streets).size == 10
   for spot in spots_at(:streets) {
     tab.click(spot.name)
-    expect text_of(tab, ".forecast").contains(spot.name) and picture_of(tab) == before
+    expect text_of(tab, ".forecast").contains(spot.name) and canvas_of(tab) == before
     expect is_in_view(tab, css("#sky, .forecast, .key li"), window)
   }
 }
@@ -61,7 +60,7 @@ fn windows_as_wide_as(width: Int) -> List<(Int, Int)> {
 }
 
 fn expect_roomy(tab: BrowserTab, window: (Int, Int)) {
-  picture = picture_of(tab)
+  picture = canvas_of(tab)
   expect picture.width >= 160.0 and picture.height >= 160.0
   expect not scrolls_sideways(tab)
 
@@ -87,20 +86,19 @@ test "in any window from 320 by 240, all can be read, and a light leaves the pic
   for window in windows_as_wide_as(width) {
     tab.resize(window.0, window.1)
     expect_roomy(tab, window)
-    in_the_dark.push(picture_of(tab))
+    in_the_dark.push(canvas_of(tab))
   }
 
   // This light has about the longest forecast that there can be.
   tab.resize(1280, 800)
-  (camera, aim) = (camera_of(tab, 4), point(2200, -1240))
-  tab.point_at(css("#sky"), camera.left_of(aim), camera.top_of(aim))
+  picture_at(tab, 4).point_at(point(2200, -1240))
   tab.pointer_down()
   tab.pointer_up()
   expect text_of(tab, ".forecast").contains("Martha’s, Joss’s and Wilf’s among them. Twenty-")
   for i, window in windows_as_wide_as(width) {
     tab.resize(window.0, window.1)
     expect_roomy(tab, window)
-    expect picture_of(tab) == in_the_dark[i]
+    expect canvas_of(tab) == in_the_dark[i]
   }
 }
 

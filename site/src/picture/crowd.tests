@@ -1,9 +1,9 @@
-import test_tabs { BrowserTab, TestColor, css, wait }
+import test_tabs { TestColor, css, wait }
 import ../country/people { world }
 import ../testing/aims { night_at }
 import ../testing/page { open_at }
+import ../testing/pixels { Picture, for_dark, for_light, mark_color, picture_at }
 import ../testing/wishers { wishers }
-import ./helpers as pixels { camera_of, for_dark, for_light }
 import ./scene { scene_of }
 
 with test_tabs
@@ -21,13 +21,13 @@ fn share_of(color: TestColor, pixel: TestColor) -> F64 {
 
 // A mark is only a few pixels wide, so this goes by whether its color gathers in five
 // directions from its middle, or in four, or in none.
-fn outline_at(tab: BrowserTab, color: TestColor, x: F64, y: F64) -> Outline {
+fn outline_at(picture: Picture, color: TestColor, x: F64, y: F64) -> Outline {
   var rays = List<(F64, F64)>()
   for down in -6..=6 {
     for across in -6..=6 {
       (left, top) = (x.floor() + 0.5 + F64(across), y.floor() + 0.5 + F64(down))
       (east, south) = (left - x, top - y)
-      share = share_of(color, tab.color_at(css("#sky"), left, top))
+      share = share_of(color, picture.color_at(left, top))
       rays.push((south.atan2(east), share * (east * east + south * south)))
     }
   }
@@ -45,11 +45,12 @@ test "a wish for light is a green star, one for the dark a violet square, and an
   set_time_limit(3m)
   (hour, window) = each((2, (1280, 800)), (2, (390, 800)), (4, (1280, 800)))
   tab = open_at(hour, window: window)
-  camera = camera_of(tab, hour)
+  picture = picture_at(tab, hour)
+  camera = Camera(F64(hour), picture.width, picture.height)
   night = night_at(hour)
   marks = scene_of(night, none, world.roads).walkers.filter_map(walker => {
     (x, y) = try middle_of(camera, walker, 0.0)
-    (x, y, pixels.color_of(walker.id, hour, wishers([])))
+    (x, y, mark_color(walker.id, hour, wishers([])))
   })
 
   for (color, shape) in [
@@ -59,25 +60,24 @@ test "a wish for light is a green star, one for the dark a violet square, and an
   ] {
     (x, y, _) = marks.first_where(((x, y, it)) => {
       it == color
-        and (x - camera.width / 2.0).hypot(y - camera.height / 2.0) < 0.9 * camera.sight()
+        and (x - picture.width / 2.0).hypot(y - picture.height / 2.0) < 0.9 * picture.sight()
         and marks.count(other => (other.0 - x).hypot(other.1 - y) < 14.0) == 1
     }) else panic("somebody of each kind stands alone")
 
-    expect tab.color_at(css("#sky"), x, y) == color and outline_at(tab, color, x, y) == shape
+    expect picture.color_at(x, y) == color and outline_at(picture, color, x, y) == shape
   }
 }
 
 test "at ten, the wishes of those who are about to set out stand side by side at their doors" {
   set_time_limit(2m)
   tab = open_at(1, window: each((1280, 800), (390, 800)))
-  camera = camera_of(tab, 1)
+  picture = picture_at(tab, 1)
   doors: List<List<TestColor>> = [[], [for_light, for_light], [], [], [], [for_dark]]
   for house, colors in doors {
-    door = world.roads.at(atlas.houses[house].inside)
+    (x, y) = picture.pixel_of(world.roads.at(atlas.houses[house].inside))
     var row = List<TestColor>()
     for across in 0..40 {
-      color =
-        tab.color_at(css("#sky"), camera.left_of(door) + F64(across), camera.top_of(door) + 2.0)
+      color = picture.color_at(x + F64(across), y + 2.0)
       if color != row.last() { row.push(color) }
     }
 
@@ -88,17 +88,16 @@ test "at ten, the wishes of those who are about to set out stand side by side at
 test "someone who is near enough to be a figure has their wish over their head" {
   set_time_limit(2m)
   tab = open_at(1)
-  camera = camera_of(tab, 1)
+  picture = picture_at(tab, 1)
   tab.set_frame_rate(20)
   wait(2s)
   tab.click(css("#onward"))
 
   // One of the Garlands comes down the garden path, so a line along it meets a square and a figure.
-  house = atlas.houses[5].at
-  (x, y) = (camera.left_of(house), camera.top_of(house))
+  (x, y) = picture.pixel_of(atlas.houses[5].at)
   expect List.filled(8, 50ms).any(frame => {
     wait(frame)
-    column = List.filled_by(70, down => tab.color_at(css("#sky"), x, y - 40.0 + F64(down)))
+    column = List.filled_by(70, down => picture.color_at(x, y - 40.0 + F64(down)))
     tops = List.filled_by(69, i => column[i] != for_dark and column[i + 1] == for_dark)
     tops.count(it => it) >= 2 and column.count(it => it == for_dark) > 25
   })

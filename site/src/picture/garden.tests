@@ -1,9 +1,9 @@
-import test_tabs { BrowserTab, css, wait }
+import test_tabs { BrowserTab, wait }
 import ../country/people { world }
 import ../testing/aims { aims_at }
 import ../testing/branches { branches_of }
 import ../testing/page { open_at }
-import ./helpers { camera_of }
+import ../testing/pixels { picture_at, rgb }
 
 // The color at one spot of each thing.
 table Thing | x: Int | y: Int | color: (Int, Int, Int) {
@@ -15,12 +15,8 @@ table Thing | x: Int | y: Int | color: (Int, Int, Int) {
 }
 
 fn things_in(tab: BrowserTab) -> List<Thing> {
-  camera = camera_of(tab, 8)
-  Thing.all.filter(it => {
-    spot = point(it.x, it.y)
-    color = tab.color_at(css("#sky"), camera.left_of(spot), camera.top_of(spot))
-    (color.r, color.g, color.b) == it.color
-  })
+  picture = picture_at(tab, 8)
+  Thing.all.filter(it => rgb(picture.color_of(point(it.x, it.y))) == it.color)
 }
 
 const luckiest: List<(Int, Str)> = [(2, "the hay meadow"), (5, "the fell"), (6, "Chapel Row")]
@@ -54,12 +50,9 @@ test "all five can be seen at once, on a phone too, and they go when the moon ri
 test "the five keep to the garden, clear of the house, the names and the lane" with test_tabs {
   set_time_limit(2m)
   tab = open_at(8, aims: aims_at(luckiest))
-  camera = camera_of(tab, 8)
+  picture = picture_at(tab, 8)
   for y in [16, 88] {
-    for x in -156..=156 by 2 {
-      spot = point(x, y)
-      expect tab.color_at(css("#sky"), camera.left_of(spot), camera.top_of(spot)).a < 240
-    }
+    for x in -156..=156 by 2 { expect picture.color_of(point(x, y)).a < 240 }
   }
 
   for errand in Errand.all { expect 16 < place_of(errand).y < 88 }

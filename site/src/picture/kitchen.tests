@@ -1,4 +1,4 @@
-import test_tabs { BrowserTab, css }
+import test_tabs { BrowserTab }
 import ../country/atlas { atlas }
 import ../country/people { world }
 import ../country/places { Place }
@@ -7,7 +7,7 @@ import ../rules/life { Life }
 import ../testing/aims { aims_of }
 import ../testing/branches { nights_of }
 import ../testing/page { open_at }
-import ./helpers { camera_of }
+import ../testing/pixels { picture_at, rgb }
 
 // What a reader may look for at moonset, with the words for it, and the color at one spot of it.
 table Sight       | words: Str                  | x: Int | y: Int | color: (Int, Int, Int) {
@@ -27,9 +27,7 @@ table Sight       | words: Str                  | x: Int | y: Int | color: (Int,
 }
 
 fn shows(tab: BrowserTab, sight: Sight) -> Bool {
-  (camera, spot) = (camera_of(tab, 8), point(sight.x, sight.y))
-  color = tab.color_at(css("#sky"), camera.left_of(spot), camera.top_of(spot))
-  (color.r, color.g, color.b) == sight.color
+  rgb(picture_at(tab, 8).color_of(point(sight.x, sight.y))) == sight.color
 }
 
 test "Ida is drawn sitting, with her bag on her knees or behind the door" with test_tabs {

@@ -6,7 +6,7 @@ import ../rules/hours { Height, Hour, height_at }
 import ../rules/night { Night }
 import ../testing/aims { aim_named, night_at }
 import ../testing/page { open_at, text_of }
-import ./helpers as pixels { camera_of, edge_toward, has_pointer, has_ring, roomy_windows }
+import ../testing/pixels { Picture, picture_at, roomy_windows }
 import ./scene { scene_of }
 
 const gate_at_nine: List<Point?> = [point(-58, 92)]
@@ -14,20 +14,20 @@ const gate_at_nine: List<Point?> = [point(-58, 92)]
 test "Joss has a pointer once he has gone to the bridge, for as long as the bell is held"
     with test_tabs {
   tab = open_at(1, aims: gate_at_nine, held: [:bell], window: each(roomy_windows))
-  (camera, bridge) = (camera_of(tab, 1), Place.bridge.at())
-  expect has_pointer(tab, camera, bridge) and not has_ring(tab, camera, bridge)
+  (picture, bridge) = (picture_at(tab, 1), Place.bridge.at())
+  expect picture.has_pointer(bridge) and not picture.has_ring(bridge)
 
   tab.click("a sheep’s bell")
   wait(2s)
-  expect not has_pointer(tab, camera, bridge)
+  expect not picture.has_pointer(bridge)
 }
 
 test "with only the jar held, Kit is ringed at the water butt, and nobody has a pointer"
     with test_tabs {
   tab = open_at(1, aims: gate_at_nine, held: [:jar], window: each(roomy_windows))
-  (camera, bridge, butt) = (camera_of(tab, 1), Place.bridge.at(), Place.water_butt.at())
-  expect has_ring(tab, camera, butt)
-  expect not has_pointer(tab, camera, butt) and not has_pointer(tab, camera, bridge)
+  (picture, bridge, butt) = (picture_at(tab, 1), Place.bridge.at(), Place.water_butt.at())
+  expect picture.has_ring(butt)
+  expect not picture.has_pointer(butt) and not picture.has_pointer(bridge)
 }
 
 test "Ida and Martha are ringed at two, pointed at from three, and gone at moonset" with test_tabs {
@@ -35,7 +35,7 @@ test "Ida and Martha are ringed at two, pointed at from three, and gone at moons
   window = each(roomy_windows)
   for hour in 5..=8 {
     tab = open_at(hour, held: [:ticket, :watch], window: window)
-    camera = camera_of(tab, hour)
+    picture = picture_at(tab, hour)
     places = if hour == 5 {
       [Place.platform, :harle_farm_gate]
     } else {
@@ -43,8 +43,8 @@ test "Ida and Martha are ringed at two, pointed at from three, and gone at moons
     }
 
     for place in places {
-      expect has_ring(tab, camera, place.at()) == (hour == 5)
-      expect has_pointer(tab, camera, place.at()) == (hour is 6 | 7)
+      expect picture.has_ring(place.at()) == (hour == 5)
+      expect picture.has_pointer(place.at()) == (hour is 6 | 7)
     }
 
     tab.close()
@@ -58,16 +58,16 @@ fn is_in_sight(spot: Point, height: Height) -> Bool {
 
 // Checks the picture of an hour against where the seven are in `night`.
 fn expect_marked(tab: BrowserTab, hour: Hour, night: Night, held: [Detail]) {
-  camera = camera_of(tab, hour)
+  picture = picture_at(tab, hour)
   places = Detail.all.map(it => world.roads.at(night.lives[it.owner].now.place))
   for detail in Detail.all {
     (at, is_held) = (places[detail.owner], held.has(detail))
     is_seen = is_in_sight(at, height_at(hour))
     is_in_company =
-      not is_held and held.any(it => F64(places[it.owner].distance(at)) * camera.scale < 4.0)
+      not is_held and held.any(it => F64(places[it.owner].distance(at)) * picture.scale < 4.0)
     if is_in_company { continue }
-    expect has_ring(tab, camera, at) == (is_held and is_seen)
-    if not is_seen { expect has_pointer(tab, camera, at) == is_held }
+    expect picture.has_ring(at) == (is_held and is_seen)
+    if not is_seen { expect picture.has_pointer(at) == is_held }
   }
 }
 
@@ -97,7 +97,7 @@ test "from ten to four, whoever is held has a ring or else a pointer, and nobody
 
 test "light that is put on a pointer doesn't reach the person that it points at" with test_tabs {
   tab = open_at(1, aims: gate_at_nine, held: [:bell])
-  (x, y) = edge_toward(camera_of(tab, 1), Place.bridge.at(), 10.0)
+  (x, y) = picture_at(tab, 1).edge_toward(Place.bridge.at(), 10.0)
   tab.point_at(css("#sky"), x, y)
   tab.pointer_down()
   tab.pointer_up()
@@ -116,7 +116,7 @@ test "Joss has his pointer from the moment that ten strikes, while the moon is s
 
   // The middle of the picture is still near the kitchen's, which is 40 units to the north.
   expect text_of(tab, "h2") == "Ten o’clock"
-  expect has_pointer(tab, Camera { ..camera_of(tab, 1), y: -39.5 }, Place.bridge.at())
+  expect Picture { ..picture_at(tab, 1), y: -39.5 }.has_pointer(Place.bridge.at())
 }
 
 test "at any moment of a walk or a climb, a pointer is at the edge and on the line to its person" (

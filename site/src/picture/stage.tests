@@ -1,5 +1,5 @@
 import json
-import test_tabs { BrowserTab, TestColor, css, wait }
+import test_tabs { TestColor, css, wait }
 import ../country/people { world }
 import ../country/spots { spots_at }
 import ../rules/bookmark { Bookmark }
@@ -8,7 +8,7 @@ import ../rules/held { Detail }
 import ../rules/hours { Height }
 import ../testing/aims { night_at }
 import ../testing/page { open_at, open_night, pass_hour, shine, text_of }
-import ./helpers { pixel_of }
+import ../testing/pixels { changed, picture_at, rgb, unchanged }
 
 with test_tabs
 
@@ -23,69 +23,44 @@ test "the picture draws back from the house as the moon rises" {
 
 test "the light is dragged over the picture, and clears the dark only where it is" {
   tab = open_night()
-  (gate_x, gate_y) = pixel_of(tab, -58, 92)
-  (butt_x, butt_y) = pixel_of(tab, 118, 16)
-  tab.point_at(css("#sky"), gate_x, gate_y)
+  (picture, gate, butt) = (picture_at(tab, 0), point(-58, 92), point(118, 16))
+  picture.point_at(gate)
   tab.pointer_down()
   expect text_of(tab, ".forecast").contains("on the gate")
-  tab.point_at(css("#sky"), butt_x, butt_y)
+  picture.point_at(butt)
   tab.pointer_up()
-  tab.point_at(css("#sky"), gate_x, gate_y)
+  picture.point_at(gate)
   wait(3s)
   expect text_of(tab, ".forecast").contains("on the water butt")
-  expect tab.color_at(css("#sky"), butt_x + 25.0, butt_y).a < 110
-  expect tab.color_at(css("#sky"), gate_x + 25.0, gate_y).a > 150
+  expect picture.color_of(butt.moved(11, 0)).a < 110 and picture.color_of(gate.moved(11, 0)).a > 150
 
   // The light's radius is 26, so the ground is dark again 30 units from its middle.
-  (near_x, near_y) = pixel_of(tab, 118, 16 + 21)
-  (far_x, far_y) = pixel_of(tab, 118, 16 + 30)
-  expect tab.color_at(css("#sky"), near_x, near_y).a < 110
-  expect tab.color_at(css("#sky"), far_x, far_y).a > 150
+  expect picture.color_of(butt.moved(0, 21)).a < 110 and picture.color_of(butt.moved(0, 30)).a > 150
 }
 
 test "the footsteps in the light are drawn white, and those outside it aren't" {
   tab = open_night()
-  (x, y) = pixel_of(tab, 108, 24)
+  (picture, step) = (picture_at(tab, 0), point(108, 24))
   wait(3s)
-  expect tab.color_at(css("#sky"), x, y).b < 200
+  expect picture.color_of(step).b < 200
   tab.click("the water butt")
   wait(3s)
-  expect tab.color_at(css("#sky"), x, y) == TestColor { r: 255, g: 255, b: 255, a: 255 }
+  expect picture.color_of(step) == TestColor { r: 255, g: 255, b: 255, a: 255 }
   tab.click("the gate")
   wait(3s)
-  expect tab.color_at(css("#sky"), x, y).b < 200
+  expect picture.color_of(step).b < 200
 }
 
 test "the Tolleys can be seen in their kitchen only while the moon is low" {
   tab = open_night()
-  (x, y) = pixel_of(tab, 26, -20)
+  (picture, ida) = (picture_at(tab, 0), point(26, -20))
   wait(2s)
 
   // This is the green of Ida's dress.
-  expect tab.color_at(css("#sky"), x, y) == TestColor { r: 63, g: 125, b: 107, a: 255 }
+  expect picture.color_of(ida) == TestColor { r: 63, g: 125, b: 107, a: 255 }
   pass_hour(tab)
   wait(4s)
-  expect tab.color_at(css("#sky"), x, y).a < 255
-}
-
-// Where a point on the ground is drawn at eleven o'clock, when 4,600 units fit the picture.
-fn pixel_at_eleven(tab: BrowserTab, x: Int, y: Int) -> (F64, F64) {
-  box = tab.bounding_box(css("#sky"))
-  scale = min(box.width, box.height) / 4600.0
-  (box.width / 2.0 + F64(x - 850) * scale, box.height / 2.0 + F64(y + 50) * scale)
-}
-
-fn color_at_eleven(tab: BrowserTab, x: Int, y: Int) -> (Int, Int, Int) {
-  (left, top) = pixel_at_eleven(tab, x, y)
-  color = tab.color_at(css("#sky"), left, top)
-  (color.r, color.g, color.b)
-}
-
-// Whether any pixel on a line to the left of this point is the rose of a held detail's ring.
-fn is_ringed(tab: BrowserTab, x: Int, y: Int) -> Bool {
-  List
-    .filled_by(20, i => color_at_eleven(tab, x - 50 - 4 * i, y))
-    .any(((r, g, b)) => r > 190 and g + 8 < b < r)
+  expect picture.color_of(ida).a < 255
 }
 
 test "people are drawn where they are, blue if they have turned, and ringed only if held" {
@@ -96,11 +71,12 @@ test "people are drawn where they are, blue if they have turned, and ringed only
   wait(4s)
 
   // Joss is at the fold, as he meant to be. Kit caught the moon, and has taken it to the oak.
-  expect color_at_eleven(tab, 180, -1080) == (255, 217, 143) and not is_ringed(tab, 180, -1080)
-  expect color_at_eleven(tab, 1090, 400) == (143, 227, 255) and is_ringed(tab, 1090, 400)
+  (picture, fold, oak) = (picture_at(tab, 2), point(180, -1080), point(1090, 400))
+  expect picture.color_of(fold) == unchanged and not picture.has_ring(fold)
+  expect picture.color_of(oak) == changed and picture.has_ring(oak)
 
   // In the dark, he would have been at the foot of the knoll.
-  expect color_at_eleven(tab, -820, 330) != (255, 217, 143)
+  expect rgb(picture.color_of(point(-820, 330))) != rgb(unchanged)
 }
 
 test "with reduced motion the picture holds still, and arrives at once" {
@@ -108,58 +84,46 @@ test "with reduced motion the picture holds still, and arrives at once" {
   tab.set_reduced_motion(true)
   shine(tab, ["nowhere", "nowhere"])
   wait(1s)
-  expect color_at_eleven(tab, 180, -1080) == (255, 217, 143)
-  clouds = List.filled_by(5, i => color_at_eleven(tab, 400 * i, -2000))
+  picture = picture_at(tab, 2)
+  expect picture.color_of(point(180, -1080)) == unchanged
+  clouds = List.filled_by(5, i => picture.color_of(point(400 * i, -2000)))
   wait(15s)
-  expect List.filled_by(5, i => color_at_eleven(tab, 400 * i, -2000)) == clouds
-}
-
-fn color_in_kitchen(tab: BrowserTab, x: Int, y: Int) -> (Int, Int, Int) {
-  (left, top) = pixel_of(tab, x, y)
-  color = tab.color_at(css("#sky"), left, top)
-  (color.r, color.g, color.b)
+  expect List.filled_by(5, i => picture.color_of(point(400 * i, -2000))) == clouds
 }
 
 test "the kitchen at moonset shows who and what came home" {
   wool = (243, 238, 226)
   dress = (63, 125, 107)
-  dark = open_at(8)
-  expect color_in_kitchen(dark, -117, 106) == wool and color_in_kitchen(dark, -55, -10) != wool
-  expect color_in_kitchen(dark, 26, -20) != dress
-  dark.close()
+  (lane, floor, chair) = (point(-117, 106), point(-55, -10), point(26, -20))
+  dark = picture_at(open_at(8), 8)
+  expect rgb(dark.color_of(lane)) == wool and rgb(dark.color_of(floor)) != wool
+  expect rgb(dark.color_of(chair)) != dress
+  dark.tab.close()
 
   // Joss is shown the hoofprints, and Ida her mended strap.
-  lit = open_at(8, aims: [point(-58, 92), none, point(2700, 480)])
-  expect color_in_kitchen(lit, -117, 106) != wool and color_in_kitchen(lit, -55, -10) == wool
-  expect color_in_kitchen(lit, 26, -20) == dress
+  lit = picture_at(open_at(8, aims: [point(-58, 92), none, point(2700, 480)]), 8)
+  expect rgb(lit.color_of(lane)) != wool and rgb(lit.color_of(floor)) == wool
+  expect rgb(lit.color_of(chair)) == dress
 }
 
 test "the Tolleys' window goes dark when they have all gone out" {
-  expect color_at_eleven(open_at(2), -18, -30).0 > 200
-
-  // Three o'clock is seen from the same height as eleven.
-  expect color_at_eleven(open_at(6), -18, -30).0 < 120
+  window = point(-18, -30)
+  expect picture_at(open_at(2), 2).color_of(window).r > 200
+  expect picture_at(open_at(6), 6).color_of(window).r < 120
 }
 
 test "a path is picked out in rose only if it belongs to a held detail" {
   // Nan's way to the orchard passes the foot of the lane.
   for (detail, is_hers) in [(Detail.ribbon, true), (Detail.ticket, false)] {
     tab = open_at(2, held: [detail])
-    expect is_rose(color_at_eleven(tab, -14, 560)) == is_hers
+    expect is_held_path(picture_at(tab, 2).color_of(point(-14, 560))) == is_hers
     tab.close()
   }
 }
 
-// Footsteps are gold and the ground is blue, so neither has both more red and more blue than green.
-fn is_rose(color: (Int, Int, Int)) -> Bool { color.0 > color.1 + 30 and color.2 > color.1 }
-
-// The color that is `left` pixels to the left of a point on the ground, from any height.
-fn color_from(tab: BrowserTab, height: Height, x: Int, y: Int, left: F64 = 0.0) -> TestColor {
-  box = tab.bounding_box(css("#sky"))
-  scale = min(box.width, box.height) / F64(2 * height.sight)
-  across = box.width / 2.0 + F64(x - height.middle_x) * scale
-  tab.color_at(css("#sky"), across - left, box.height / 2.0 + F64(y - height.middle_y) * scale)
-}
+// A held person's path is a wash of rose, far fainter than a ring. Footsteps are gold and the
+// ground is blue, so neither has both more red and more blue than green.
+fn is_held_path(color: TestColor) -> Bool { color.r > color.g + 30 and color.b > color.g }
 
 test "from every height above the kitchen, the light is drawn as wide as it falls" {
   set_time_limit(2m)
@@ -169,19 +133,20 @@ test "from every height above the kitchen, the light is drawn as wide as it fall
     (3, "the pass", 4000, 620, 1400),
     (4, "Owlcombe", -3900, -3700, 2800),
   ] {
-    (tab, height) = (open_at(hour), Height.all[hour])
+    tab = open_at(hour)
     tab.click(place)
     wait(3s)
-    expect color_from(tab, height, x + radius * 80 / 100, y).a < 110
-    expect color_from(tab, height, x + radius * 115 / 100, y).a > 150
+    picture = picture_at(tab, hour)
+    expect picture.color_of(point(x + radius * 80 / 100, y)).a < 110
+    expect picture.color_of(point(x + radius * 115 / 100, y)).a > 150
     tab.close()
   }
 }
 
 test "the kitchen has its roof on until the moon has set" {
-  for (hour, height) in [(1, Height.households), (7, :households), (8, :people)] {
+  for hour in [1, 7, 8] {
     tab = open_at(hour)
-    expect (color_from(tab, height, 26, -12).a == 255) == (hour == 8)
+    expect (picture_at(tab, hour).color_of(point(26, -12)).a == 255) == (hour == 8)
     tab.close()
   }
 }
@@ -190,8 +155,7 @@ test "from the top of the night, only whoever is held is ringed" {
   // At one o'clock, Joss is at the tarn.
   for (detail, is_his) in [(Detail.bell, true), (Detail.ribbon, false)] {
     tab = open_at(4, held: [detail])
-    line = List.filled_by(6, i => color_from(tab, :country, 620, -2720, left: F64(6 + i)))
-    expect line.any(it => is_rose((it.r, it.g, it.b))) == is_his
+    expect picture_at(tab, 4).has_ring(point(620, -2720)) == is_his
     tab.close()
   }
 }
@@ -205,7 +169,7 @@ test "while the hour goes by, whoever is lit is seen to take their new way" {
 
   // Joss has gone to the thorn tree, and not to the fell.
   expect text_of(tab, "h2") == "Eleven o’clock"
-  expect color_at_eleven(tab, -620, -1850) == (143, 227, 255)
+  expect picture_at(tab, 2).color_of(point(-620, -1850)) == changed
 }
 
 // Footsteps are gold, and nothing else out of doors has much red in it.
@@ -219,33 +183,28 @@ test "a wide window doesn't show a part of Joss's path that a touch can't light"
   // This is where he goes up the back lane, to the east of the garden.
   path = world.moonrise.lives[0].path(0, world.roads)
   step = path.first_where(it => it.at.x > 186 and it.at.y < 40) else panic("he passes the house")
-  (x, y) = pixel_of(tab, step.at.x, step.at.y)
-  is_drawn = is_footstep(tab.color_at(css("#sky"), x, y))
-  tab.point_at(css("#sky"), x, y)
+  picture = picture_at(tab, 0)
+  is_drawn = is_footstep(picture.color_of(step.at))
+  picture.point_at(step.at)
   tab.pointer_down()
   expect is_drawn == text_of(tab, ".forecast").ends_with("one person’s path.")
 }
 
 test "in a window of any shape, no footstep is drawn that the light can't be put on" {
   set_time_limit(3m)
-  (width, height) = each((1500, 500), (900, 1400))
+  window = each((1500, 500), (900, 1400))
   var out_of_reach = 0
   for hour in 0..=4 {
-    tab = open_at(hour)
-    tab.resize(width, height)
-    wait(2s)
+    tab = open_at(hour, window: window)
     night = night_at(hour)
-    box = tab.bounding_box(css("#sky"))
-    camera = Camera(F64(hour), box.width, box.height)
+    picture = picture_at(tab, hour)
     steps = scene_of(night, none, world.roads).footsteps.filter(step => {
-      camera.shows(step.at, 0) and not step.is_lit_by(night.height().light_on(step.at))
+      (x, y) = picture.pixel_of(step.at)
+      picture.has_pixel(x, y) and not step.is_lit_by(night.height().light_on(step.at))
     })
 
     out_of_reach += steps.size
-    for i in 0..steps.size by 7 {
-      at = steps[i].at
-      expect not is_footstep(tab.color_at(css("#sky"), camera.left_of(at), camera.top_of(at)))
-    }
+    for i in 0..steps.size by 7 { expect not is_footstep(picture.color_of(steps[i].at)) }
 
     tab.close()
   }

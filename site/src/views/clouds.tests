@@ -1,7 +1,7 @@
 import test_tabs { css, wait }
-import ../picture/helpers as pixels { camera_of, pixel_of }
 import ../rules/ground { point }
 import ../testing/page { open_at, open_night, pass_hour, shine, text_of, usual_windows }
+import ../testing/pixels { changed, picture_at }
 
 with test_tabs
 
@@ -37,8 +37,7 @@ test "nothing can be changed, or pressed again, while the hour goes by" {
   tab.double_click(css("#onward"))
   expect tab.is_disabled("the gate") and tab.is_disabled("The hour goes by…")
   expect tab.is_disabled("a jam jar")
-  (x, y) = pixel_of(tab, -58, 92)
-  tab.point_at(css("#sky"), x, y)
+  picture_at(tab, 0).point_at(point(-58, 92))
   tab.pointer_down()
   tab.pointer_up()
   wait(20s)
@@ -101,9 +100,8 @@ test "the key is in view with the picture, however far the words are scrolled, a
 test "the picture stays where it is under about the longest forecast that there can be" {
   set_time_limit(2m)
   tab = open_at(4, held: [:watch, :bell, :matchbox], window: each(usual_windows))
-  (camera, aim) = (camera_of(tab, 4), point(2200, -1240))
   before = tab.bounding_box(css("#sky"))
-  tab.point_at(css("#sky"), camera.left_of(aim), camera.top_of(aim))
+  picture_at(tab, 4).point_at(point(2200, -1240))
   tab.pointer_down()
   expect text_of(tab, ".forecast").contains("Martha’s, Joss’s and Wilf’s among them. Twenty-")
   expect tab.bounding_box(css("#sky")) == before
