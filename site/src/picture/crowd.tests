@@ -1,7 +1,8 @@
 import test_tabs { TestColor, css, wait }
 import ../country/people { world }
+import ../rules/ground { point }
 import ../testing/aims { night_at }
-import ../testing/page { open_at }
+import ../testing/page { open_at, open_night, text_of }
 import ../testing/pixels { Picture, for_dark, for_light, mark_color, picture_at }
 import ../testing/wishers { wishers }
 import ./scene { scene_of }
@@ -101,4 +102,35 @@ test "someone who is near enough to be a figure has their wish over their head" 
     tops = List.filled_by(69, i => column[i] != for_dark and column[i + 1] == for_dark)
     tops.count(it => it) >= 2 and column.count(it => it == for_dark) > 25
   })
+}
+
+test "the footsteps in the light are drawn white, and those outside it aren't" {
+  tab = open_night()
+  (picture, step) = (picture_at(tab, 0), point(108, 24))
+  wait(3s)
+  expect picture.color_of(step).b < 200
+  tab.click("the water butt")
+  wait(3s)
+  expect picture.color_of(step) == TestColor { r: 255, g: 255, b: 255, a: 255 }
+  tab.click("the gate")
+  wait(3s)
+  expect picture.color_of(step).b < 200
+}
+
+test "the Tolleys' window goes dark when they have all gone out" {
+  window = point(-18, -30)
+  expect picture_at(open_at(2), 2).color_of(window).r > 200
+  expect picture_at(open_at(6), 6).color_of(window).r < 120
+}
+
+test "while the hour goes by, whoever is lit is seen to take their new way" {
+  tab = open_at(2)
+  tab.set_reduced_motion(true)
+  tab.click("the fell")
+  tab.click(css("#onward"))
+  wait(3s)
+
+  // Joss has gone to the thorn tree, and not to the fell.
+  expect text_of(tab, "h2") == "Eleven o’clock"
+  expect picture_at(tab, 2).color_of(point(-620, -1850)) == pixels.changed
 }

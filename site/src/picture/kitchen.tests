@@ -1,12 +1,13 @@
-import test_tabs { BrowserTab }
+import test_tabs { BrowserTab, TestColor, wait }
 import ../country/atlas { atlas }
 import ../country/people { world }
 import ../country/places { Place }
+import ../rules/ground { point }
 import ../rules/held { Detail }
 import ../rules/life { Life }
 import ../testing/aims { aims_of }
 import ../testing/branches { nights_of }
-import ../testing/page { open_at }
+import ../testing/page { open_at, open_night, pass_hour }
 import ../testing/pixels { picture_at, rgb }
 
 // What a reader may look for at moonset, with the words for it, and the color at one spot of it.
@@ -86,4 +87,39 @@ test "no ending speaks of a thing or a seat that isn't looked for in the picture
         or absences.any(it => it.contains(thing.trim()) and words.contains(it))
     }
   }
+}
+
+test "the Tolleys can be seen in their kitchen only while the moon is low" with test_tabs {
+  tab = open_night()
+  (picture, ida) = (picture_at(tab, 0), point(26, -20))
+  wait(2s)
+
+  // This is the green of Ida's dress.
+  expect picture.color_of(ida) == TestColor { r: 63, g: 125, b: 107, a: 255 }
+  pass_hour(tab)
+  wait(4s)
+  expect picture.color_of(ida).a < 255
+}
+
+test "the kitchen has its roof on until the moon has set" with test_tabs {
+  for hour in [1, 7, 8] {
+    tab = open_at(hour)
+    expect (picture_at(tab, hour).color_of(point(26, -12)).a == 255) == (hour == 8)
+    tab.close()
+  }
+}
+
+test "the kitchen at moonset shows who and what came home" with test_tabs {
+  wool = (243, 238, 226)
+  dress = (63, 125, 107)
+  (lane, floor, chair) = (point(-117, 106), point(-55, -10), point(26, -20))
+  dark = picture_at(open_at(8), 8)
+  expect rgb(dark.color_of(lane)) == wool and rgb(dark.color_of(floor)) != wool
+  expect rgb(dark.color_of(chair)) != dress
+  dark.tab.close()
+
+  // Joss is shown the hoofprints, and Ida her mended strap.
+  lit = picture_at(open_at(8, aims: [point(-58, 92), none, point(2700, 480)]), 8)
+  expect rgb(lit.color_of(lane)) != wool and rgb(lit.color_of(floor)) == wool
+  expect rgb(lit.color_of(chair)) == dress
 }

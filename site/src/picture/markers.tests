@@ -1,12 +1,12 @@
-import test_tabs { BrowserTab, css, wait }
+import test_tabs { BrowserTab, TestColor, css, wait }
 import ../country/people { world }
 import ../country/places { Place }
 import ../rules/ground { Point, point }
 import ../rules/hours { Height, Hour, height_at }
 import ../rules/night { Night }
 import ../testing/aims { aim_named, night_at }
-import ../testing/page { open_at, text_of }
-import ../testing/pixels { Picture, picture_at, roomy_windows }
+import ../testing/page { open_at, open_night, shine, text_of }
+import ../testing/pixels { Picture, changed, picture_at, rgb, roomy_windows, unchanged }
 import ./scene { scene_of }
 
 const gate_at_nine: List<Point?> = [point(-58, 92)]
@@ -117,6 +117,45 @@ test "Joss has his pointer from the moment that ten strikes, while the moon is s
   // The middle of the picture is still near the kitchen's, which is 40 units to the north.
   expect text_of(tab, "h2") == "Ten o’clock"
   expect Picture { ..picture_at(tab, 1), y: -39.5 }.has_pointer(Place.bridge.at())
+}
+
+test "people are drawn where they are, blue if they have turned, and ringed only if held"
+    with test_tabs {
+  set_time_limit(2m)
+  tab = open_night()
+  tab.click("a jam jar")
+  shine(tab, ["the water butt", "nowhere"])
+  wait(4s)
+
+  // Joss is at the fold, as he meant to be. Kit caught the moon, and has taken it to the oak.
+  (picture, fold, oak) = (picture_at(tab, 2), point(180, -1080), point(1090, 400))
+  expect picture.color_of(fold) == unchanged and not picture.has_ring(fold)
+  expect picture.color_of(oak) == changed and picture.has_ring(oak)
+
+  // In the dark, he would have been at the foot of the knoll.
+  expect rgb(picture.color_of(point(-820, 330))) != rgb(unchanged)
+}
+
+test "from the top of the night, only whoever is held is ringed" with test_tabs {
+  // At one o'clock, Joss is at the tarn.
+  for (detail, is_his) in [(Detail.bell, true), (Detail.ribbon, false)] {
+    tab = open_at(4, held: [detail])
+    expect picture_at(tab, 4).has_ring(point(620, -2720)) == is_his
+    tab.close()
+  }
+}
+
+// A held person's path is a wash of rose, far fainter than a ring. Footsteps are gold and the
+// ground is blue, so neither has both more red and more blue than green.
+fn is_held_path(color: TestColor) -> Bool { color.r > color.g + 30 and color.b > color.g }
+
+test "a path is picked out in rose only if it belongs to a held detail" with test_tabs {
+  // Nan's way to the orchard passes the foot of the lane.
+  for (detail, is_hers) in [(Detail.ribbon, true), (Detail.ticket, false)] {
+    tab = open_at(2, held: [detail])
+    expect is_held_path(picture_at(tab, 2).color_of(point(-14, 560))) == is_hers
+    tab.close()
+  }
 }
 
 test "at any moment of a walk or a climb, a pointer is at the edge and on the line to its person" (
