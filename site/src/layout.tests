@@ -2,7 +2,7 @@
 import test_tabs { BoundingBox, BrowserTab, css, wait }
 import ./country/spots { spots_at }
 import ./rules/ground { point }
-import ./testing/page { is_in_view, open_at, open_night, shine, text_of }
+import ./testing/page { is_in_view, open_at, open_night, shine, text_of, usual_windows }
 import ./testing/pixels { picture_at }
 
 with test_tabs
@@ -67,6 +67,10 @@ fn expect_roomy(tab: BrowserTab, window: (Int, Int)) {
   // Nothing lies over anything else, and the dial is on the picture.
   parts = tab.bounding_boxes(css("#sky, .forecast, .key, .leaf"))
   for i, part in parts { expect not parts[..i].any(other => part.overlaps(other)) }
+  for item in tab.bounding_boxes(css(".key li")) {
+    expect parts.count(part => part.overlaps(item)) == 1
+  }
+
   dial = tab.bounding_box(css(".dial"))
   expect parts.filter(part => part.overlaps(dial)) == [picture]
 
@@ -78,12 +82,10 @@ fn expect_roomy(tab: BrowserTab, window: (Int, Int)) {
   }
 }
 
-test "in any window from 320 by 240, all can be read, and a light leaves the picture as it is" {
-  set_time_limit(5m)
-  width = each(320, 360, 426, 480, 511, 512, 568, 639, 640, 720, 832, 833, 1100, 2560)
+fn expect_roomy_under_any_light(windows: [(Int, Int)]) {
   tab = open_at(4, held: [:watch, :bell, :matchbox])
   var in_the_dark = List<BoundingBox>()
-  for window in windows_as_wide_as(width) {
+  for window in windows {
     tab.resize(window.0, window.1)
     expect_roomy(tab, window)
     in_the_dark.push(canvas_of(tab))
@@ -91,14 +93,37 @@ test "in any window from 320 by 240, all can be read, and a light leaves the pic
 
   // This light has about the longest forecast that there can be.
   tab.resize(1280, 800)
+  before = canvas_of(tab)
   picture_at(tab, 4).point_at(point(2200, -1240))
   tab.pointer_down()
-  tab.pointer_up()
   expect text_of(tab, ".forecast").contains("Martha’s, Joss’s and Wilf’s among them. Twenty-")
-  for i, window in windows_as_wide_as(width) {
+  expect canvas_of(tab) == before
+  tab.pointer_up()
+  for i, window in windows {
     tab.resize(window.0, window.1)
     expect_roomy(tab, window)
     expect canvas_of(tab) == in_the_dark[i]
+  }
+}
+
+test "in any window from 320 by 240, all can be read, and a light leaves the picture as it is" {
+  set_time_limit(5m)
+  width = each(320, 360, 426, 480, 511, 512, 568, 639, 640, 720, 832, 833, 1100, 2560)
+  expect_roomy_under_any_light(windows_as_wide_as(width))
+}
+
+test "in the five usual windows too, a light leaves the picture as it is" {
+  set_time_limit(2m)
+  expect_roomy_under_any_light(usual_windows)
+}
+
+test "the key stays in view and covers nothing, however far the words are scrolled" {
+  set_time_limit(3m)
+  (hour, window) = (each(0, 4, 8), each(usual_windows))
+  tab = open_at(hour, window: window)
+  for scroll in [0.0, 5000.0] {
+    tab.scroll_by(css(".leaf"), 0.0, scroll)
+    expect_roomy(tab, window)
   }
 }
 

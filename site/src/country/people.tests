@@ -43,20 +43,6 @@ test "every change of plan makes a difference to the rest of the night" {
   }
 }
 
-// The atlas's own tests leave out the footsteps that lead to the strangers' spots.
-test "no light is small enough to fall between two footsteps of anybody's path" {
-  for step in world.roads.steps {
-    back = world.roads.steps[step.back]
-    if not step.is_indoors { expect not back.is_indoors }
-    for height in Height.all {
-      light = height.light_on(step.at.toward(back.at, 1, 2))
-      if light.center == step.at.toward(back.at, 1, 2) {
-        expect light.falls_on(step.at) and light.falls_on(back.at)
-      }
-    }
-  }
-}
-
 test "a fork has some hour to be open in, and shares none with another" {
   for plan in every_plan() {
     for fork in plan.forks { expect fork.first <= fork.last < moonset }

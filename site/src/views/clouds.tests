@@ -1,6 +1,6 @@
 import test_tabs { css, wait }
 import ../rules/ground { point }
-import ../testing/page { open_at, open_night, pass_hour, shine, text_of, usual_windows }
+import ../testing/page { open_at, open_night, pass_hour, shine, text_of }
 import ../testing/pixels { changed, picture_at }
 
 with test_tabs
@@ -78,31 +78,7 @@ test "the forecast says whose wishes the light will reach, and the next page wha
   expect text_of(tab, ".outcome").ends_with(outcome)
 }
 
-test "the key is in view with the picture, however far the words are scrolled, and covers nothing" {
-  set_time_limit(3m)
-  (hour, (width, height)) = (each(0, 4, 8), each(usual_windows))
-  tab = open_at(hour, window: (width, height))
-  expect tab.texts(css(".key li"))
+test "the key names the picture's five marks, from moonrise to moonset" {
+  expect open_at(each(0, 4, 8)).texts(css(".key li"))
     == ["wishing for light", "wishing for the dark", "anyone else out", "has changed plans", "held"]
-
-  for scroll in [0.0, 5000.0] {
-    tab.scroll_by(css(".leaf"), 0.0, scroll)
-    for item in tab.bounding_boxes(css(".key li")) {
-      expect 0.0 <= item.x and item.x + item.width <= F64(width)
-      expect 0.0 <= item.y and item.y + item.height <= F64(height)
-      for other in ["#sky", ".forecast", ".leaf"] {
-        expect not item.overlaps(tab.bounding_box(css(other)))
-      }
-    }
-  }
-}
-
-test "the picture stays where it is under about the longest forecast that there can be" {
-  set_time_limit(2m)
-  tab = open_at(4, held: [:watch, :bell, :matchbox], window: each(usual_windows))
-  before = tab.bounding_box(css("#sky"))
-  picture_at(tab, 4).point_at(point(2200, -1240))
-  tab.pointer_down()
-  expect text_of(tab, ".forecast").contains("Martha’s, Joss’s and Wilf’s among them. Twenty-")
-  expect tab.bounding_box(css("#sky")) == before
 }
