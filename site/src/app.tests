@@ -59,6 +59,18 @@ test "in every hour of a well-lit night, the page is true and keeps to what is h
   expect tab.is_visible("Look beneath the numbers")
 }
 
+test "the example in README.md plays as it's shown" {
+  tab = open_night()
+  for choice in ["a sheep’s bell", "the gate"] { tab.click(choice) }
+  expect text_of(tab, ".forecast")
+    == "My light will fall on the gate, and reach one person’s path: Joss’s."
+  tab.click("Rise to ten o’clock")
+  wait(5s)
+  expect text_of(tab, "h2") == "Ten o’clock"
+  expect text_of(tab, ".outcome")
+    == "I let my light fall on the gate. It reached one person’s path, and one changed their plans. Now one means to follow the hoofprints, as far as the chapel gate."
+}
+
 test "starting over asks first, and stops an hour that is going by" {
   tab = open_night()
   pass_hour(tab)
@@ -71,6 +83,23 @@ test "starting over asks first, and stops an hour that is going by" {
   tab.click("Go back to moonrise")
   wait(6s)
   expect text_of(tab, "h2") == "Nine o’clock" and tab.is_enabled("Rise to ten o’clock")
+}
+
+test "Escape keeps the night and its details, and starting over gives the kitchen's back" {
+  set_time_limit(2m)
+  tab = open_night()
+  for thing in ["a sheep’s bell", "a jam jar", "a railway ticket"] { tab.click(thing) }
+  for _ in 0..3 { pass_hour(tab) }
+  tab.click("Start over")
+  tab.press("escape")
+  expect text_of(tab, "h2") == "Midnight"
+  expect text_of(tab, ".glimpse h4") == "A sheep’s bell | A jam jar | A railway ticket"
+
+  tab.click("Start over")
+  tab.click("Go back to moonrise")
+  expect text_of(tab, "h2") == "Nine o’clock" and text_of(tab, ".room") == "I have room for three."
+  expect text_of(tab, ".details button")
+    == "a sheep’s bell | a jam jar | a railway ticket | a black ribbon"
 }
 
 test "on a phone the picture is above the words, and a touch aims the light" {

@@ -93,6 +93,12 @@ test "a bookmark that was tampered with can't break the rules" {
     == "I let my light fall east of the water butt. It reached nobody’s path."
 }
 
+test "a bookmark that was cut short opens at nine, with nothing held" {
+  tab = open_saved(`{"aims":[null,nu`)
+  expect text_of(tab, "h2") == "Nine o’clock" and tab.count(css(".glimpse")) == 0
+  expect text_of(tab, ".room") == "I have room for three."
+}
+
 test "a bookmark that has only its aims opens, with nothing held" {
   tab = open_saved(`{"aims":[{"x":-58,"y":92},null]}`)
   expect text_of(tab, "h2") == "Eleven o’clock" and tab.count(css(".glimpse")) == 0

@@ -1,13 +1,14 @@
-// How a mouse and the arrow keys aim the light.
+// How a mouse, a finger and the arrow keys aim the light.
 import json
 import test_tabs { TestColor, css, wait }
 import ../country/people { world }
+import ../country/places { Valley }
 import ../country/spots { spots_at }
 import ../rules/bookmark { Bookmark }
 import ../rules/ground { point }
 import ../rules/hours { Height }
 import ../testing/aims { night_at }
-import ../testing/page { open_at, open_night, text_of }
+import ../testing/page { open_at, open_night, pass_hour, text_of }
 import ../testing/pixels { picture_at }
 import ./scene { scene_of }
 
@@ -95,4 +96,26 @@ test "at every height, the arrow keys move the light every way, and can't step o
   moved = saved.aims[hour] else panic("the clouds were parted")
   expect 0 < sign * (moved.x - start.at.x) <= height.light_radius
   expect 0 < sign * (moved.y - start.at.y) <= height.light_radius
+}
+
+test "a right click and Ctrl with an arrow leave the clouds shut, and the arrow alone parts them" {
+  tab = open_at(2)
+  tab.right_click(css("#sky"))
+  expect text_of(tab, ".forecast").starts_with("The clouds are shut.")
+  tab.press_in(css("#sky"), "ctrl+left")
+  expect text_of(tab, ".forecast").starts_with("The clouds are shut.")
+  tab.press_in(css("#sky"), "left")
+  expect text_of(tab, ".forecast")
+    == "My light will fall east of Pump Lane, and reach twelve people’s paths. Seven wish for light, and two for the dark."
+}
+
+test "at midnight Far Ember can be lit, but isn't named" {
+  tab = open_at(3)
+  picture_at(tab, 3).finger_down(Valley.ember.green())
+  tab.finger_up()
+  expect text_of(tab, ".forecast")
+    == "My light will fall east of High Harle, and reach three people’s paths. Three wish for light, and none for the dark."
+  expect not tab.screen().contains("Far Ember")
+  pass_hour(tab)
+  expect tab.is_visible("Far Ember")
 }

@@ -78,6 +78,29 @@ test "the forecast says whose wishes the light will reach, and the next page wha
   expect text_of(tab, ".outcome").ends_with(outcome)
 }
 
+test "light on the sea reaches nobody, so the next page has no wishes or new plans to tell of" {
+  tab = open_at(4)
+  tab.click("the sea")
+  expect text_of(tab, ".forecast") == "My light will fall on the sea, and reach nobody’s path."
+  pass_hour(tab)
+  expect text_of(tab, "h2") == "Two o’clock"
+  expect text_of(tab, ".outcome") == "I let my light fall on the sea. It reached nobody’s path."
+}
+
+test "the hint explains the dotted lines until eleven, and not after" {
+  set_time_limit(2m)
+  hour = each(0..8)
+  hint = text_of(open_at(hour), ".chooser .hint")
+  expect hint.contains("The dotted lines are where people mean to walk") == (hour <= 2)
+  expect hint.ends_with(
+    if hour <= 2 {
+      "Not everybody wants to be seen."
+    } else {
+      "On the picture, the arrow keys move my light."
+    }
+  )
+}
+
 test "the key names the picture's five marks, from moonrise to moonset" {
   expect open_at(each(0, 4, 8)).texts(css(".key li"))
     == ["wishing for light", "wishing for the dark", "anyone else out", "has changed plans", "held"]

@@ -18,6 +18,21 @@ test "with the clouds shut all night, everybody does what they meant to" {
   expect text_of(tab, ".lost").contains("a matchbox, a fiddle and a midwife’s watch")
 }
 
+test "the neighbours who were held come after the Tolleys, and the register opens at midnight" {
+  set_time_limit(2m)
+  tab = open_at(1)
+  for thing in ["a matchbox", "a fiddle"] { tab.click(thing) }
+  for _ in 1..8 { pass_hour(tab) }
+  expect text_of(tab, ".forecast") == "I have no more light to give."
+  expect text_of(tab, ".ending h3").lower_ascii() == "joss | nan | ida | kit | wilf | ezra"
+  expect text_of(tab, ".lost").starts_with("I once saw a midwife’s watch going out into the lane.")
+
+  tab.click("Look beneath the numbers")
+  expect text_of(tab, ".register label span") == "Midnight"
+  expect text_of(tab, ".entry")
+    == "The country is home to three hundred and sixty-eight people. One hundred and eighty-eight are asleep and one hundred and eighty are awake."
+}
+
 test "the morning ties each change of heart to the choice that caused it" {
   set_time_limit(2m)
   tab = open_night()
