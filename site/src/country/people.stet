@@ -1,5 +1,5 @@
 // Everybody in the country, as they are at moonrise.
-import random { Rng }
+import random
 import ../rules/errand { Errand }
 import ../rules/held { Detail }
 import ../rules/life { Life, Person }
@@ -9,6 +9,7 @@ import ../rules/roads { Roads }
 import ../tales/tales
 import ./atlas { House, atlas }
 import ./errands
+import ./homes
 
 // The first eight belong to Pump Lane and the two houses that the tales visit. Each of them takes
 // a plain s in the plural.
@@ -45,7 +46,8 @@ fn populate() -> World {
   }
 
   for house in atlas.houses {
-    if house.address.house is 0 | 6 | 7 { continue }
+    // The tales say just who lives in these three, so no stranger moves in.
+    if [homes.tolleys, homes.larkins, homes.winters].has(house.address.house) { continue }
     for name in rng.sample(first_names, 2 + rng.below(3)) {
       (plan, errand) = errands.stranger(house, edit roads, edit rng)
       add(edit lives, name, house, plan, errand: errand)
@@ -53,7 +55,12 @@ fn populate() -> World {
   }
 
   // The tales speak of these four, so they have to be in the counts.
-  for (name, house) in [("Hester", 6), ("Maud", 6), ("Lucy", 7), ("Owen", 7)] {
+  for (name, house) in [
+    ("Hester", homes.larkins),
+    ("Maud", homes.larkins),
+    ("Lucy", homes.winters),
+    ("Owen", homes.winters),
+  ] {
     add(edit lives, name, atlas.houses[house], errands.sit_up(atlas.houses[house]))
   }
 

@@ -19,8 +19,8 @@ test "the Tolleys are alone in their kitchen, and no house has fewer than two pe
 }
 
 test "the houses that the tales visit have the people that they speak of" {
-  expect atlas.houses[6].inside == atlas.step(:her_kitchen)
-  expect atlas.houses[7].inside == atlas.step(:harle_farm)
+  expect atlas.houses[homes.larkins].inside == atlas.step(:her_kitchen)
+  expect atlas.houses[homes.winters].inside == atlas.step(:harle_farm)
 }
 
 test "whoever is said to be out of doors is, and whoever is said to be indoors is" {

@@ -2,6 +2,7 @@
 import browser
 import math { pi }
 import ../country/atlas { atlas }
+import ../country/homes
 import ../country/places { Place, Valley }
 import ../rules/ground { point }
 import ./brush { Pen, at, box, disc, line, oval, shape, stroke }
@@ -29,7 +30,7 @@ pub fn paint(pen: Pen, camera: Camera) {
 
 // Where a house's two windows are, from its middle. The house with the kitchen is wider.
 pub fn windows_of(house: Int) -> List<F64> {
-  if house == 0 { [-24.0, 40.0] } else { [-54.0, 30.0] }
+  if house == homes.tolleys { [-24.0, 40.0] } else { [-54.0, 30.0] }
 }
 
 fn windows(pen: Pen, house: Int) {
@@ -59,7 +60,7 @@ fn home(pen: Pen) {
 
   line(pen, "#aebfd6", 2.5, [-76, -146, 76, -146, 114, -80])
   box(pen, timber, -85, -54, 26, 56)
-  windows(pen, 0)
+  windows(pen, homes.tolleys)
   garden(pen)
 }
 

@@ -1,5 +1,6 @@
 // People, when they're near enough to have a shape. Each is painted about their feet.
 import browser
+import ../rules/family { Tolley }
 import ../rules/ground { point }
 import ../rules/plan { Token }
 import ./brush { Pen, at, box, disc, line, oval, shape }
@@ -14,29 +15,28 @@ pub fn anyone(pen: Pen, color: Str, stride: F64) {
   disc(pen, color, 0, -36, 5.4)
 }
 
-// The four Tolleys, by their ids. They face to the right, and stand unless the tokens say
-// otherwise.
-pub fn tolley(pen: Pen, id: Int, stride: F64, tokens: [Token]) {
-  match id {
-    0 => joss(pen, stride)
-    1 if tokens.has(:kit_at_table) => kit_at_table(pen)
-    1 => kit(pen, stride, tokens.has(:jar_over_egg_cups))
-    2 if tokens.has(:ida_in_chair) => ida_in_chair(pen)
-    2 => ida(pen, stride)
-    else => nan(pen, stride, tokens.has(:jar_held_up))
+// The Tolleys face to the right, and stand unless the tokens say otherwise.
+pub fn tolley(pen: Pen, who: Tolley, stride: F64, tokens: [Token]) {
+  match who {
+    :joss => joss(pen, stride)
+    :kit if tokens.has(:kit_at_table) => kit_at_table(pen)
+    :kit => kit(pen, stride, tokens.has(:jar_over_egg_cups))
+    :ida if tokens.has(:ida_in_chair) => ida_in_chair(pen)
+    :ida => ida(pen, stride)
+    :nan => nan(pen, stride, tokens.has(:jar_held_up))
   }
 }
 
 // What each of them has in hand at moonrise.
-pub fn detail(pen: Pen, id: Int) {
-  match id {
-    0 => shape(pen, "#e2b955", [7.4, -21, 8.6, -28, 11.4, -28, 12.6, -21])
-    1 => {
+pub fn detail(pen: Pen, who: Tolley) {
+  match who {
+    :joss => shape(pen, "#e2b955", [7.4, -21, 8.6, -28, 11.4, -28, 12.6, -21])
+    :kit => {
       box(pen, "rgb(190 225 245 / 0.9)", 7.5, -22, 5.5, 7.5)
       box(pen, "#d7b14e", 7.3, -23.2, 5.9, 1.4)
     }
-    2 => shape(pen, "#fff3c4", [6, -24.6, 11, -23, 10.2, -20.4, 5.2, -22])
-    else => line(pen, "#17141f", 1.1, [9.5, -19, 11, -15, 9.4, -12, 11, -9])
+    :ida => shape(pen, "#fff3c4", [6, -24.6, 11, -23, 10.2, -20.4, 5.2, -22])
+    :nan => line(pen, "#17141f", 1.1, [9.5, -19, 11, -15, 9.4, -12, 11, -9])
   }
 }
 

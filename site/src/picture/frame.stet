@@ -1,5 +1,6 @@
 // One frame of all that lies over the land, from the clouds up.
 import browser
+import ../rules/family { Tolley }
 import ../rules/ground { Light }
 import ../rules/held { Detail }
 import ../rules/hours { Hour, height_at, moonset }
@@ -11,7 +12,7 @@ import ./garden
 import ./kitchen
 import ./labels
 import ./markers
-import ./names { Patch, family }
+import ./names { Patch }
 import ./scene { Scene }
 import ./sky
 
@@ -68,7 +69,7 @@ fn paint_people(pen: Pen, camera: Camera, frame: Frame, closeness: F64) {
   for is_held in [false, true] {
     for walker in frame.scene.walkers {
       if frame.held.any(detail => detail.owner == walker.id) != is_held { continue }
-      pen.global_alpha = if walker.id < family.size { 1.0 - closeness } else { 1.0 }
+      pen.global_alpha = if walker.is_tolley { 1.0 - closeness } else { 1.0 }
       crowd.paint_walker(pen, camera, walker, frame.motion.progress)
     }
   }
@@ -82,14 +83,15 @@ fn paint_kitchen(pen: Pen, camera: Camera, frame: Frame) {
   progress = frame.motion.progress
   kitchen.paint_room(pen, frame.hour, frame.motion.seconds, frame.scene.tokens)
   for errand in frame.scene.at_the_door { garden.paint_thing(pen, errand) }
-  for walker in frame.scene.walkers[..family.size] {
+  for tolley in Tolley.all {
+    walker = frame.scene.walkers[tolley.id()]
     at = walker.position(progress)
     if walker.turn is not none { crowd.paint_ripple(pen, camera, at, progress) }
     pen.save()
     pen.translate(at.x, at.y)
     if at.faces_west { pen.scale(-1, 1) }
-    figures.tolley(pen, walker.id, crowd.stride_of(at, progress), frame.scene.tokens)
-    if frame.hour == 0 { figures.detail(pen, walker.id) }
+    figures.tolley(pen, tolley, crowd.stride_of(at, progress), frame.scene.tokens)
+    if frame.hour == 0 { figures.detail(pen, tolley) }
     pen.restore()
   }
 

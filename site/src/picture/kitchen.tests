@@ -2,8 +2,8 @@ import test_tabs { BrowserTab, TestColor, wait }
 import ../country/atlas { atlas }
 import ../country/people { world }
 import ../country/places { Place }
+import ../rules/family { Tolley }
 import ../rules/ground { point }
-import ../rules/held { Detail }
 import ../rules/life { Life }
 import ../testing/aims { aims_of }
 import ../testing/branches { nights_of }
@@ -57,17 +57,15 @@ fn words_of(life: Life) -> Text {
   (earlier + [life.now]).map(stop => stop.closely).join(" ").replace("\n", " ")
 }
 
-const tolleys: List<Detail> = [:bell, :jar, :ticket, :ribbon]
-
 test "at each of the Tolleys' endings, the picture shows just what the words say" with test_tabs {
   set_time_limit(2m)
   var seen = Set<Text>()
-  for night in nights_of(each(tolleys)) {
+  for night in nights_of(each(Tolley.all).detail) {
     if seen.has(night.lives[0].now.closely) { continue }
     seen.add(night.lives[0].now.closely)
 
-    family = world.moonrise.after(aims_of(night), world.roads).lives[..tolleys.size]
-    words = family.map(words_of).join(" ")
+    tolleys = world.moonrise.after(aims_of(night), world.roads).lives[..Tolley.all.size]
+    words = tolleys.map(words_of).join(" ")
     tab = open_at(8, aims: aims_of(night))
     expect Sight.all.filter(it => shows(tab, it))
       == Sight.all.filter(it => words.contains(it.words))
@@ -79,7 +77,7 @@ test "at each of the Tolleys' endings, the picture shows just what the words say
 test "no ending speaks of a thing or a seat that isn't looked for in the picture" {
   things = [" bell", " jar", " bag", " note ", " mushroom", " chair", " stool", " sit", " sat "]
   absences = ["no bell", "chair is empty"]
-  for night in nights_of(each(tolleys)) {
+  for night in nights_of(each(Tolley.all).detail) {
     words = words_of(night.lives[0])
     sights = Sight.all.filter(it => words.contains(it.words))
     for thing in things.filter(it => words.contains(it)) {

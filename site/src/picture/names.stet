@@ -3,6 +3,7 @@
 import math { tau }
 import ../country/people { first_name }
 import ../country/spots { spots_at }
+import ../rules/family { Tolley }
 import ../rules/ground { Point }
 import ../rules/hours { height_at }
 import ./camera { Camera, ease, mix }
@@ -17,9 +18,6 @@ pub data Patch { x: F64, y: F64, width: F64, height: F64 }
 pub data Name { text: Text, patch: Patch }
 
 pub data Layout { markers: List<Marker>, held: List<Name>, family: List<Name>, places: List<Name> }
-
-// The Tolleys are the first people, in the order of these names.
-pub const family = ["Joss", "Kit", "Ida", "Nan"]
 
 const clearance = 1.0
 const dot_radius = 4.0
@@ -71,10 +69,10 @@ fn sheet_of_held(camera: Camera, frame: Frame, progress: F64, width_of: fn(Str) 
 
 fn family_names(camera: Camera, frame: Frame, width_of: fn(Str) -> F64) -> List<Name> {
   var sheet = Sheet { camera, dial: frame.dial, markers: [] }
-  for id, text in family {
-    feet = frame.scene.walkers[id].route[0].at.moved(0, 15)
+  for tolley in Tolley.all {
+    feet = frame.scene.walkers[tolley.id()].route[0].at.moved(0, 15)
     if camera.shows(feet, 0) {
-      sheet.add(name_below(camera, text, feet, 0.0, width_of), _ => 0.0)
+      sheet.add(name_below(camera, tolley.first_name, feet, 0.0, width_of), _ => 0.0)
     }
   }
 

@@ -1,6 +1,7 @@
 // What there is to draw of the people in one hour, worked out from their lives.
 import ../rules/doing { Doing }
 import ../rules/errand { Errand, Wish }
+import ../rules/family
 import ../rules/life { Life }
 import ../rules/luck
 import ../rules/night { Night }
@@ -11,7 +12,7 @@ import ./camera { ease, mix }
 
 pub data Walker {
   id: Int,
-  doing: Doing,
+  is_tolley: Bool,
   has_turned: Bool,
   // What they are wishing for as the hour strikes. The picture isn't told their errand.
   wish: Wish?,
@@ -45,7 +46,7 @@ pub fn scene_of(night: Night, coming: Night?, roads: Roads) -> Scene {
     if is_up_at_home(life.now.doing) { lit_houses.add(life.person.home.house) }
     walker = Walker {
       id,
-      doing: life.now.doing,
+      is_tolley: family.has_person(id),
       has_turned: life.turns.size > 0,
       wish: if is_wishing(life, night.hour()) { wish_of(life) } else { none },
       wishers_ahead: if path[0].is_indoors {

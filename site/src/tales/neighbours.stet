@@ -1,11 +1,7 @@
 // Three neighbours who are setting out at ten o'clock, each with something that the moon may hold.
+import ../country/homes { dunnocks, okes, sallows }
 import ../rules/plan { Fork, Plan }
 import ./tale { at_home, stop }
-
-// Their houses in Pump Lane.
-pub const dunnocks = 1
-pub const sallows = 2
-pub const okes = 3
 
 pub fn wilf() -> Plan {
   Plan {

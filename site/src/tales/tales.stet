@@ -1,4 +1,6 @@
 // The people who carry the details, in the order of their ids.
+import ../country/homes
+import ../rules/family { Tolley }
 import ../rules/plan { Plan }
 import ./ida
 import ./joss
@@ -9,13 +11,24 @@ import ./neighbours
 pub data Tale { first_name: Text, house: Int, plan: Plan }
 
 pub fn all() -> List<Tale> {
-  [
-    Tale { first_name: "Joss", house: 0, plan: joss.plan() },
-    Tale { first_name: "Kit", house: 0, plan: kit.plan() },
-    Tale { first_name: "Ida", house: 0, plan: ida.plan() },
-    Tale { first_name: "Nan", house: 0, plan: nan.plan() },
-    Tale { first_name: "Wilf", house: neighbours.dunnocks, plan: neighbours.wilf() },
-    Tale { first_name: "Ezra", house: neighbours.sallows, plan: neighbours.ezra() },
-    Tale { first_name: "Martha", house: neighbours.okes, plan: neighbours.martha() },
+  tolleys = Tolley.all.map(it => Tale {
+    first_name: it.first_name,
+    house: homes.tolleys,
+    plan: plan_of(it),
+  })
+
+  tolleys + [
+    Tale { first_name: "Wilf", house: homes.dunnocks, plan: neighbours.wilf() },
+    Tale { first_name: "Ezra", house: homes.sallows, plan: neighbours.ezra() },
+    Tale { first_name: "Martha", house: homes.okes, plan: neighbours.martha() },
   ]
+}
+
+fn plan_of(tolley: Tolley) -> Plan {
+  match tolley {
+    :joss => joss.plan()
+    :kit => kit.plan()
+    :ida => ida.plan()
+    :nan => nan.plan()
+  }
 }

@@ -1,6 +1,6 @@
 // What came of the wishes, as it's told at moonset.
 import ../rules/errand { Errand }
-import ../rules/held { Detail }
+import ../rules/family { Tolley }
 import ../rules/luck { Luck, Share, luck_of }
 import ../rules/night { Night }
 import ./english { number, number_or_none }
@@ -10,7 +10,7 @@ import ./english { number, number_or_none }
 pub data Passage { key errand: Errand, title: Text, country: Text, home: Text }
 
 pub fn passages(night: Night) -> List<Passage> {
-  is_ida_home = night.lives[Detail.ticket.owner].plan.tokens.has(:ida_in_chair)
+  is_ida_home = night.lives[Tolley.ida.id()].plan.tokens.has(:ida_in_chair)
   luck_of(night).map(luck => passage(luck, is_ida_home))
 }
 

@@ -67,7 +67,7 @@ test "if Ida has gone she is in none of the lines, and nobody else from the tale
 test "Ida speaks just when her ending has her in her chair" {
   for night in nights_of(:ticket) {
     whole = world.moonrise.after(aims_of(night), world.roads)
-    is_home = whole.lives[Detail.ticket.owner].now.closely.starts_with("Ida is in her chair")
+    is_home = whole.lives[Tolley.ida.id()].now.closely.starts_with("Ida is in her chair")
     expect passages(whole).any(it => it.home.contains("Ida")) == is_home
   }
 }

@@ -1,6 +1,7 @@
 // What the moon learns at moonset, when she is close again.
 import ../country/people { first_name }
 import ../country/spots { whereabouts }
+import ../rules/family { Tolley }
 import ../rules/ground { Light }
 import ../rules/held { Detail, Held }
 import ../rules/hours { Hour, height_at }
@@ -17,7 +18,7 @@ pub data Cause { hour: Hour, light: Light, turned: Int, why: Text }
 pub data Ending { key detail: Detail, causes: List<Cause>, kept: Text?, scene: Text }
 
 // The Tolleys, in the order in which their endings are told.
-const family: List<Detail> = [:bell, :ribbon, :ticket, :jar]
+const in_order: List<Tolley> = [:joss, :nan, :ida, :kit]
 
 spec fn is_cause_of(cause: Cause, turn: Turn, night: Night) -> Bool {
   cause.hour == turn.hour
@@ -28,7 +29,7 @@ spec fn is_cause_of(cause: Cause, turn: Turn, night: Night) -> Bool {
 
 // The kitchen is close, so all four are seen. The neighbours are seen only if they were held.
 pub fn endings(night: Night, held: Held) -> List<Ending> {
-  claim every it in result { family.has(it.detail) or held.has(it.detail) }
+  claim every it in result { family.has_detail(it.detail) or held.has(it.detail) }
   claim every it in result { it.scene == night.lives[it.detail.owner].now.closely }
 
   // There is one for each Tolley and each held detail, and none until the moon has come down.
@@ -60,8 +61,8 @@ pub fn endings(night: Night, held: Held) -> List<Ending> {
   }
 
   if not night.is_over() { return [] }
-  neighbours = held.details.filter(detail => not family.has(detail))
-  (family + neighbours).map(detail => ending(night, detail))
+  neighbours = held.details.filter(detail => not family.has_detail(detail))
+  (in_order.map(it => it.detail) + neighbours).map(detail => ending(night, detail))
 }
 
 fn ending(night: Night, detail: Detail) -> Ending {
@@ -95,7 +96,8 @@ pub fn choice(cause: Cause, name: Str) -> Text {
 
 // The neighbours' details that weren't held.
 pub fn lost(held: Held) -> Text? {
-  things = Detail.all.filter(it => not family.has(it) and not held.has(it)).map(it => "{it.thing}")
+  things =
+    Detail.all.filter(it => not family.has_detail(it) and not held.has(it)).map(it => "{it.thing}")
   if things.is_empty() { return none }
   "I once saw {listed(things)} going out into the lane. I didn’t hold on, so that’s all I know."
 }

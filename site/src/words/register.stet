@@ -1,6 +1,7 @@
 // The lives beneath the summaries, for a reader who wants to check the moon's sums afterward.
 import extra/viewers/trees { Item }
 import ../country/atlas { atlas }
+import ../country/homes
 import ../rules/hours { Height, Hour }
 import ../rules/life { Life }
 import ../rules/night { Night }
@@ -19,11 +20,11 @@ fn id_of(group: Group) -> Text {
 }
 
 fn parts_of(group: Group) -> List<Group> {
-  homes = atlas.houses
+  addresses = atlas.houses
     .map(house => house.address)
     .filter(home => group.has(home))
     .sorted_by(home => (home.valley, home.street))
-  parts: List<Group> = homes.filter_map(home => match group {
+  parts: List<Group> = addresses.filter_map(home => match group {
     :everyone => Group.valley(home.valley)
     :valley(_) => Group.street(home.street)
     :street(_) => Group.house(home.house)
@@ -40,7 +41,7 @@ pub fn outline(night: Night, group: Group = :everyone) -> Item {
     id: id_of(group),
     label: summaries.name_of(group),
     detail: "{members.size} people",
-    starts_open: group.has(atlas.houses[0].address),
+    starts_open: group.has(atlas.houses[homes.tolleys].address),
     children: if group is :house(_) {
       members.map(life => Item {
         id: "person {life.person.id}",
