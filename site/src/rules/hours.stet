@@ -37,6 +37,9 @@ claim every height: Height { 0 < 3 * height.light_radius < height.sight }
 
 pub fn Height.middle(self) -> Point { point(@middle_x, @middle_y) }
 
+// From midnight to two the moon is too high to hear what anybody went out for.
+pub fn Height.can_hear_errands(self) -> Bool { self is not :valleys | :country }
+
 // The light that falls if the clouds part over `aim`, or as near to it as the moon can see.
 pub fn Height.light_on(self, aim: Point) -> Light {
   claim result.radius == @light_radius

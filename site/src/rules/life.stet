@@ -51,6 +51,18 @@ pub spec fn is_reached(life: Life, hour: Int, light: Light?, roads: Roads) -> Bo
     and life.path(hour, roads).any(step => not step.is_indoors and beam.covers(step.at))
 }
 
+pub fn Life.is_reached_by(self, hour: Int, light: Light?, roads: Roads) -> Bool {
+  claim result == is_reached(self, hour, light, roads)
+
+  @first_lit_step(hour, light, roads) is not none
+}
+
+// Where the light would meet them on this hour's path.
+fn Life.first_lit_step(self, hour: Int, light: Light?, roads: Roads) -> Step? {
+  beam = try light
+  @path(hour, roads).first_where(step => step.is_lit_by(beam))
+}
+
 // Whether they spent the hour just as they had meant to, and still mean the same.
 pub spec fn keeps_plan(before: Life, after: Life, hour: Int) -> Bool {
   identical(after, Life { ..before, now: before.next_stop(hour) })
@@ -82,8 +94,7 @@ pub fn Life.after(self, hour: Int, light: Light?, roads: Roads) -> Life {
 
   claim identical(result.person, @person)
 
-  if light is some(beam)
-      and @path(hour, roads).first_where(step => step.is_lit_by(beam)) is some(step)
+  if @first_lit_step(hour, light, roads) is some(step)
       and @plan.forks.first_where(fork => fork.is_open(hour)) is some(fork) {
     return Life {
       person: @person,

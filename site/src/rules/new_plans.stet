@@ -15,7 +15,7 @@ fn has_just_turned(life: Life, night: Night) -> Bool { life.turn_in(night.hour()
 fn can_make_out(life: Life, night: Night, held: Held) -> Bool {
   night.is_over()
     or held.details.any(detail => detail.owner == life.person.id)
-    or (life.person.errand is not none and night.height() is not :valleys | :country)
+    or (life.person.errand is not none and night.height().can_hear_errands())
 }
 
 spec fn is_turned(life: Life, night: Night) -> Bool {

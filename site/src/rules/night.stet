@@ -63,20 +63,12 @@ pub fn Night.light_on(self, aim: Point?) -> Light? {
   aim.map(spot => @height().light_on(spot))
 }
 
-// Whether the light would reach one person's path this hour.
-pub fn Night.reaches(self, id: Int, light: Light?, roads: Roads) -> Bool {
-  require 0 <= id < @lives.size
-  claim result == is_reached(@lives[id], @hour(), light, roads)
-
-  light is some(beam) and @lives[id].path(@hour(), roads).any(step => step.is_lit_by(beam))
-}
-
 // How many people's paths this hour the light would reach.
 pub fn Night.count_reached(self, light: Light?, roads: Roads) -> Int {
   claim result == @lives.count(life => is_reached(life, @hour(), light, roads))
 
-  beam = light else return 0
-  @lives.count(life => life.path(@hour(), roads).any(step => step.is_lit_by(beam)))
+  if light is none { return 0 }
+  @lives.count(life => life.is_reached_by(@hour(), light, roads))
 }
 
 // Lets an hour go by. Once the moon has set, nothing more happens.

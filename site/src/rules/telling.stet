@@ -1,5 +1,6 @@
-// All that the moon may say of what people are doing while she is above the kitchen: a summary of
-// each group in sight, a count of their wishes, and a glimpse of each detail that she holds.
+// What the moon sees and hears as an hour strikes: a summary of each group in sight, a count of
+// their wishes, and a glimpse of each detail that she holds. What she may say of the plans that her
+// last light changed is in new_plans.stet.
 import ./errand { Errand }
 import ./ground { Light }
 import ./held { Detail, Held }
@@ -110,7 +111,7 @@ fn hear(night: Night) -> Heard {
   }
 
   wishes = tally(night.lives, life => can_hear(life, night))
-  if night.height() is :valleys | :country { return Heard { wishes, errands: [] } }
+  if not night.height().can_hear_errands() { return Heard { wishes, errands: [] } }
   errands = Errand.all.map(errand => asking(night, errand))
   Heard { wishes, errands: errands.filter(it => it.people > 0) }
 }
@@ -181,5 +182,5 @@ pub fn held_in_light(night: Night, held: Held, light: Light?, roads: Roads) -> L
       == (held.has(detail) and is_reached(night.lives[detail.owner], night.hour(), light, roads))
   }
 
-  held.details.filter(detail => night.reaches(detail.owner, light, roads))
+  held.details.filter(detail => night.lives[detail.owner].is_reached_by(night.hour(), light, roads))
 }

@@ -103,10 +103,8 @@ pub fn wishing_in_light(night: Night, light: Light?, roads: Roads) -> Tally {
   claim counts_wishes_reached(result, night, light, roads)
 
   hour = night.hour()
-  beam = light else return Tally { light: 0, dark: 0 }
-  tally(night.lives, life => {
-    is_wishing(life, hour) and life.path(hour, roads).any(step => step.is_lit_by(beam))
-  })
+  if light is none { return Tally { light: 0, dark: 0 } }
+  tally(night.lives, life => is_wishing(life, hour) and life.is_reached_by(hour, light, roads))
 }
 
 // The wishes that an earlier hour's light settled. It granted those for light, and spoiled the
