@@ -1,12 +1,13 @@
 // The last page.
 import ../country/people { first_name }
 import ../reading
+import ../rules/endings { Ending, endings_of }
 import ../words/luck { Passage }
-import ../words/morning { Ending }
+import ../words/morning
 import ./details { DetailIcon }
 
 pub view Endings() {
-  for ending in morning.endings(reading.night, reading.held) { <Tale ending={ending}/> }
+  for ending in endings_of(reading.night, reading.held) { <Tale ending={ending}/> }
   for passage in luck.passages(reading.night) { <Luck passage={passage}/> }
   <section class="farewell">
     if morning.lost(reading.held) is some(lost) { <p class="lost">{lost}</p> }
@@ -22,7 +23,7 @@ view Tale(ending: Ending) {
       <p class="cause">{morning.choice(cause, first_name(ending.detail))}</p>
       <p class="why">{cause.why}</p>
     }
-    if ending.kept is some(kept) { <p class="cause">{kept}</p> }
+    if morning.kept_plan(ending) is some(kept) { <p class="cause">{kept}</p> }
     <p class="scene">{ending.scene}</p>
   </section>
 }

@@ -1,4 +1,5 @@
 import ../country/people { world }
+import ../rules/endings { endings_of }
 import ../rules/ground { point }
 import ../testing/aims { aim_near_home, night_at }
 import ./light { outcome }
@@ -38,7 +39,7 @@ test "held neighbours are told of by their own names, and none of them is lost" 
   var held = Held()
   for detail in [Detail.watch, :matchbox, :fiddle] { held.toggle(detail, 1) }
   night = night_at(8)
-  expect endings(night, held)[4..].filter_map(it => it.kept) == [
+  expect endings_of(night, held)[4..].filter_map(it => kept_plan(it)) == [
     "Nothing that I did changed Martha’s plan, which was to feel her way to a birth at High Harle.",
     "Nothing that I did changed Wilf’s plan, which was to walk past a certain gate.",
     "Nothing that I did changed Ezra’s plan, which was to put his fiddle in the mere.",
