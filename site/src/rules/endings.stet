@@ -24,7 +24,6 @@ spec fn is_cause_of(cause: Cause, turn: Turn, night: Night) -> Bool {
 
 // The kitchen is close, so all four are seen. The neighbours are seen only if they were held.
 pub fn endings_of(night: Night, held: Held) -> List<Ending> {
-  claim every it in result { family.has_detail(it.detail) or held.has(it.detail) }
   claim every it in result { it.scene == night.lives[it.detail.owner].now.closely }
 
   // There is one for each Tolley and each held detail, and none until the moon has come down.

@@ -2,6 +2,7 @@
 import json { Json }
 import ./hours { Hour }
 
+// hours.stet says why the claims write this as 3.
 pub const most_held = 3
 
 // After ten o'clock the moon is too high to take hold of anything, or to put it down.

@@ -2,6 +2,9 @@
 import ./ground { Light, Point, point }
 
 // Hour 0 is moonrise, at nine in the evening, and hour 8 is moonset, at five in the morning.
+//
+// Where a claim or a spec function writes 8 for `moonset`, or 3 for `most_held`, that's on purpose.
+// It has the story's own number, so a slip in either constant breaks a proof.
 pub const moonset = 8
 pub type Hour = Int where 0 <= it <= moonset
 

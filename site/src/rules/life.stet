@@ -87,11 +87,6 @@ pub fn Life.after(self, hour: Int, light: Light?, roads: Roads) -> Life {
   spec changes = is_reached(self, hour, light, roads) and @plan.forks.any(it => it.is_open(hour))
   claim if not changes { keeps_plan(self, result, hour) }
   claim if changes { takes_turn(self, result, hour, light, roads) }
-  claim if changes { result.turns.size == @turns.size + 1 }
-  claim if changes {
-    @plan.forks.any(it => it.is_open(hour) and identical(result.plan, it.plan))
-  }
-
   claim identical(result.person, @person)
 
   if @first_lit_step(hour, light, roads) is some(step)

@@ -127,6 +127,9 @@ pub fn Night.pass_hour(edit self, aim: Point?, roads: Roads) {
   beam = @light_on(aim)
   shining = Shining { light: beam, reached: @count_reached(beam, roads) }
   @lives = @lives.map(life => life.after(@hour(), beam, roads))
+
+  // A Night claims that no hour turned more people than it reached. These two steps keep that true.
+  // Whoever turned in this hour was reached, and no earlier hour has gained or lost a turn.
   prove every i, life in old @lives {
     if @lives[i].turns.any(turn => turn.hour == hour) { is_reached(life, hour, light, roads) }
   }
@@ -138,6 +141,9 @@ pub fn Night.pass_hour(edit self, aim: Point?, roads: Roads) {
     }
   }
 
+  // These three save a long search for the proof that the light settles the wishes that were
+  // forecast. It settles just those of the people who were wishing and were reached, so the counts
+  // agree, for light and for the dark.
   prove every i, life in old @lives {
     (@lives[i].turns.first()?.hour == hour and @lives[i].person.errand is not none)
       == (is_wishing(life, hour) and is_reached(life, hour, light, roads))

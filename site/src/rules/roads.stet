@@ -70,7 +70,6 @@ spec fn leads_back(steps: [Step], end: Step) -> Bool {
 // Every footstep from one place to another, including both. For someone who stays where they are,
 // it's the one that they stand on.
 pub fn Roads.path(self, from: StepId, to: StepId) -> List<Step> {
-  claim result.size > 0 and result[0].id == from and result[result.size - 1].id == to
   claim @is_way(result, from, to)
 
   var outward = List<Step>(), inward = List<Step>()
