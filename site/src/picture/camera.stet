@@ -14,6 +14,8 @@ pub fn ease(t: F64) -> F64 {
 pub fn mix(from: F64, to: F64, t: F64) -> F64 { from + (to - from) * t }
 
 // An altitude counts heights from 0, so 1.5 is half way from the households to the streets.
+pub fn altitude_of(height: Height) -> F64 { F64(Int(height)) }
+
 pub fn Camera.new(altitude: F64, width: F64, height: F64) -> Camera {
   below = altitude.floor().to_int_clamped(0, Height.all.size - 2)
   (low, high) = (Height.all[below], Height.all[below + 1])
@@ -47,7 +49,7 @@ pub fn Camera.shows(self, spot: Point, size: Int) -> Bool {
 }
 
 test "all that the moon can see fits the shorter side of the canvas" (height: Height) {
-  camera = Camera(F64(Int(height)), 1000.0, 600.0)
+  camera = Camera(altitude_of(height), 1000.0, 600.0)
   expect camera.ground_at(500.0, 300.0) == height.middle()
   expect camera.ground_at(800.0, 0.0) == height.middle().moved(height.sight, -height.sight)
   expect camera.left_of(height.middle().moved(-height.sight, 0)).round() == 200.0

@@ -5,6 +5,7 @@ import ../testing/aims { night_at }
 import ../testing/page { open_at, open_night, text_of }
 import ../testing/pixels { Picture, for_dark, for_light, mark_color, picture_at }
 import ../testing/wishers { wishers }
+import ./camera { altitude_of }
 import ./scene { scene_of }
 
 with test_tabs
@@ -47,8 +48,8 @@ test "a wish for light is a green star, one for the dark a violet square, and an
   (hour, window) = each((2, (1280, 800)), (2, (390, 800)), (4, (1280, 800)))
   tab = open_at(hour, window: window)
   picture = picture_at(tab, hour)
-  camera = Camera(F64(hour), picture.width, picture.height)
   night = night_at(hour)
+  camera = Camera(altitude_of(night.height()), picture.width, picture.height)
   marks = scene_of(night, none, world.roads).walkers.filter_map(walker => {
     (x, y) = try middle_of(camera, walker, 0.0)
     (x, y, mark_color(walker.id, hour, wishers([])))

@@ -4,7 +4,7 @@ import math { pi, tau }
 import ../rules/ground { point }
 import ../rules/hours { Hour }
 import ../rules/plan { Token }
-import ./brush { Pen, at, box, disc, glow, line, oval, shape, stroke }
+import ./brush { Pen, at, box, disc, glow, line, oval, shape }
 import ./figures
 
 const oak = "#7d4f32"

@@ -5,7 +5,7 @@ import ../country/atlas { atlas }
 import ../country/places { Valley }
 import ../country/scenery { Mound, scenery }
 import ../rules/ground { Point }
-import ./brush { Pen, add_circle, add_line, box, oval, stroke }
+import ./brush { Pen, add_circle, add_line, box, stroke }
 import ./buildings
 import ./camera { Camera }
 

@@ -7,11 +7,10 @@ import ../rules/hours { Hour }
 import ./brush { Pen, line, stroke }
 import ./camera { Camera }
 import ./crowd
-import ./labels
-import ./names { Layout }
+import ./name_painting
 import ./scene { Position, Scene }
 
-const rose = "#ffa9b8"
+pub const rose = "#ffa9b8"
 const pointer_radius = 10.0
 
 // A pointer's bearing is the angle from the middle of the picture to the person.
@@ -64,12 +63,7 @@ pub fn paint_paths(pen: Pen, camera: Camera, scene: Scene, held: [Detail]) {
 }
 
 // The pen is in pixels.
-pub fn paint(pen: Pen, camera: Camera, layout: Layout) {
-  for it in layout.markers { paint_sign(pen, it) }
-  labels.write(pen, camera, layout.held, rose)
-}
-
-fn paint_sign(pen: Pen, marker: Marker) {
+pub fn paint_sign(pen: Pen, marker: Marker) {
   pen.save()
   pen.translate(marker.x, marker.y)
   match marker.sign {
@@ -82,7 +76,7 @@ fn paint_sign(pen: Pen, marker: Marker) {
       pen.rotate(bearing)
       pen.line_cap = :round
       pen.line_join = :round
-      for (color, width) in [(labels.outline, 5.5), (rose, 2.8)] {
+      for (color, width) in [(name_painting.outline, 5.5), (rose, 2.8)] {
         line(pen, color, width, [-7, 0, 7, 0])
         line(pen, color, width, [1.5, -5, 7, 0, 1.5, 5])
       }

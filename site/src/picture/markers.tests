@@ -7,6 +7,7 @@ import ../rules/night { Night }
 import ../testing/aims { aim_named, night_at }
 import ../testing/page { open_at, open_night, shine, text_of }
 import ../testing/pixels { Picture, changed, picture_at, rgb, roomy_windows, unchanged }
+import ./camera { altitude_of }
 import ./scene { scene_of }
 
 const gate_at_nine: List<Point?> = [point(-58, 92)]
@@ -174,7 +175,7 @@ test "at any moment of a walk or a climb, a pointer is at the edge and on the li
     night = later
     if hour == 0 { continue }
 
-    (from, to) = (F64(Int(height_at(hour - 1))), F64(Int(height_at(hour))))
+    (from, to) = (altitude_of(height_at(hour - 1)), altitude_of(height_at(hour)))
     camera = Camera(from + (to - from) * F64(climbed) / 255.0, width, height)
     at = scene.walkers[detail.owner].position(progress)
     [it] = markers_of(camera, hour, scene, [detail], progress) else panic("one is held")

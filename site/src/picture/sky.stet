@@ -2,7 +2,7 @@
 import browser
 import math { tau }
 import random
-import ./brush { Pen, box, disc, glow, shape, stroke }
+import ./brush { Pen, glow, stroke }
 import ./camera { Camera, ease, mix }
 
 // The gap as it's drawn, in pixels. `openness` goes from 0 to 1.

@@ -6,10 +6,11 @@ import ../country/people { world }
 import ../reading
 import ../words/voice
 import ./brush { Pen }
-import ./camera { Camera }
+import ./camera { Camera, altitude_of }
 import ./frame { Frame, Motion }
 import ./land
-import ./names { Patch }
+import ./overlay
+import ./patch { Patch }
 import ./scene { scene_of }
 import ./sky
 
@@ -21,7 +22,7 @@ const resting_gap = 50ms
 // The walkers arrive a little before the hour is up.
 const seconds_to_walk = 0.9 * F64(reading.hour_length.ms()) / 1000.0
 
-var motion = Motion { altitude: F64(Int(reading.night.height())) }
+var motion = Motion { altitude: altitude_of(reading.night.height()) }
 var is_dragging = false
 
 // What the land was painted for, unless the browser has wiped it since.
@@ -33,7 +34,7 @@ fn is_still() -> Bool { Window.matches_media("(prefers-reduced-motion: reduce)")
 
 // Whether nothing is moving but the clouds and the smoke.
 fn is_resting() -> Bool {
-  @motion.altitude == F64(Int(reading.night.height()))
+  @motion.altitude == altitude_of(reading.night.height())
     and @motion.openness == (if reading.light is none { 0.0 } else { 1.0 })
     and reading.coming is none
     and not @is_dragging
@@ -48,7 +49,7 @@ fn approach(value: F64, goal: F64, most: F64) -> F64 {
 }
 
 fn advance(seconds: F64) {
-  goal = F64(Int(reading.night.height()))
+  goal = altitude_of(reading.night.height())
   climb = seconds / seconds_to_climb * max(1.0, (goal - @motion.altitude).abs())
   is_open = reading.light is not none
   is_passing = reading.coming is not none
@@ -81,9 +82,9 @@ fn fresh_pen(canvas: HTMLCanvasElement, camera: Camera) -> Pen? {
   pen
 }
 
-fn paint_sky(canvas: HTMLCanvasElement, camera: Camera, clouds: CanvasPattern) {
+fn paint_overlay(canvas: HTMLCanvasElement, camera: Camera, clouds: CanvasPattern) {
   pen = fresh_pen(canvas, camera) else return
-  frame.paint(pen, camera, clouds, Frame {
+  overlay.paint(pen, camera, clouds, Frame {
     hour: reading.night.hour(),
     scene: @scene,
     held: reading.held.details,
@@ -118,7 +119,7 @@ fn animate(sky_canvas: HTMLCanvasElement) {
       @land_painted = fit
     }
 
-    paint_sky(sky_canvas, camera, clouds)
+    paint_overlay(sky_canvas, camera, clouds)
     if is_resting() { await sleep(resting_gap) }
     now = await Window.next_frame()
     advance((now - last_frame) / 1000.0)
@@ -144,6 +145,8 @@ fn nudge(event: KeyEvent) {
   })
 
   event.prevent_default()
+
+  // Otherwise the same key would go on to `leaf.scroll_by_key`, and scroll the words as well.
   event.stop_propagation()
 }
 

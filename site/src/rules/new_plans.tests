@@ -1,5 +1,5 @@
 import ./errand { Errand }
-import ./ground { Point, point }
+import ./ground { point }
 import ./held { Detail }
 import ./life { Address, Person }
 import ./plan { Fork, Plan, Stop }

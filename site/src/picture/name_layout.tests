@@ -50,9 +50,9 @@ fn expect_legible(
   spread: F64,
 ) {
   height = height_at(hour)
-  camera = Camera(F64(Int(height)), screen.width, screen.height)
-  motion = Motion { altitude: F64(Int(height)), progress }
-  size = labels.letter_size(camera)
+  camera = Camera(altitude_of(height), screen.width, screen.height)
+  motion = Motion { altitude: altitude_of(height), progress }
+  size = name_painting.letter_size(camera)
   layout = lay_out(
     camera,
     Frame { hour, scene, held, light: none, motion, dial: screen.dial() },

@@ -6,16 +6,12 @@ import ../country/spots { spots_at }
 import ../rules/family { Tolley }
 import ../rules/ground { Point }
 import ../rules/hours { height_at }
-import ./camera { Camera, ease, mix }
+import ./camera { Camera, altitude_of, ease, mix }
 import ./crowd
 import ./frame { Frame }
-import ./labels
 import ./markers { Marker }
-
-// `x` and `y` are its middle.
-pub data Patch { x: F64, y: F64, width: F64, height: F64 }
-
-pub data Name { text: Text, patch: Patch }
+import ./name_painting { Name }
+import ./patch { Patch }
 
 pub data Layout { markers: List<Marker>, held: List<Name>, family: List<Name>, places: List<Name> }
 
@@ -83,7 +79,7 @@ fn family_names(camera: Camera, frame: Frame, width_of: fn(Str) -> F64) -> List<
 // one to the other. Otherwise they would jump about as people went by, or as the moon climbed.
 fn gliding_place_names(camera: Camera, frame: Frame, width_of: fn(Str) -> F64) -> List<Name> {
   height = height_at(frame.hour)
-  still = Camera(F64(Int(height)), camera.width, camera.height)
+  still = Camera(altitude_of(height), camera.width, camera.height)
   walked = ease(frame.motion.progress)
   var placed = place_names(still, frame, 0.0, width_of)
   after = if walked == 0.0 { copy placed } else { place_names(still, frame, 1.0, width_of) }
@@ -125,11 +121,11 @@ fn place_names(
   sheet.names[sheet.markers.size..].list()
 }
 
-fn line_height(camera: Camera) -> F64 { labels.letter_size(camera) + 3.0 }
+fn line_height(camera: Camera) -> F64 { name_painting.letter_size(camera) + 3.0 }
 
 // A name whose letters stand `drop` pixels below a spot.
 fn name_below(camera: Camera, text: Str, spot: Point, drop: F64, width_of: fn(Str) -> F64) -> Name {
-  y = camera.top_of(spot) + drop - labels.baseline_of(camera)
+  y = camera.top_of(spot) + drop - name_painting.baseline_of(camera)
   Name {
     text,
     patch: Patch { x: camera.left_of(spot), y, width: width_of(text), height: line_height(camera) },
@@ -170,22 +166,7 @@ fn Sheet.add(edit self, usual: Name, drawback: fn(Patch) -> F64) {
 fn Sheet.count_clashes(self, patch: Patch) -> Int {
   across = (patch.x - @camera.width / 2.0).abs() + patch.width / 2.0
   down = (patch.y - @camera.height / 2.0).abs() + patch.height / 2.0
-  [max(across, down) > @camera.sight(), patch.touches(@dial)].count(it => it)
+  [max(across, down) > @camera.sight(), patch.touches(@dial, clearance)].count(it => it)
     + @markers.count(it => patch.gap_to(it.x, it.y) < it.radius + clearance)
-    + @names.count(it => patch.touches(it.patch))
-}
-
-fn Patch.touches(self, other: Patch) -> Bool {
-  (@x - other.x).abs() < (@width + other.width) / 2.0 + clearance
-    and (@y - other.y).abs() < (@height + other.height) / 2.0 + clearance
-}
-
-fn Patch.is_within(self, margin: F64, x: F64, y: F64) -> Bool {
-  (y - @y).abs() < @height / 2.0 + margin and (x - @x).abs() < @width / 2.0 + margin
-}
-
-fn Patch.gap_to(self, x: F64, y: F64) -> F64 {
-  (across, down) =
-    (max((x - @x).abs() - @width / 2.0, 0.0), max((y - @y).abs() - @height / 2.0, 0.0))
-  (across * across + down * down).sqrt()
+    + @names.count(it => patch.touches(it.patch, clearance))
 }

@@ -1,9 +1,12 @@
-// Words on the picture. They're painted in pixels, so they stay the same size at any height.
+// Measures names and paints them, where name_layout.stet has put them. They're painted in pixels,
+// so they stay the same size at any height.
 import browser
 import ../rules/hours { Height }
 import ./brush { Pen }
-import ./camera { Camera }
-import ./names { Name }
+import ./camera { Camera, altitude_of }
+import ./patch { Patch }
+
+pub data Name { text: Text, patch: Patch }
 
 const serif = `"Iowan Old Style", "Palatino Linotype", Palatino, Georgia, "Liberation Serif", serif`
 pub const outline = "rgb(9 13 36 / 0.75)"
@@ -39,7 +42,7 @@ pub fn write(pen: Pen, camera: Camera, written: [Name], color: Str) {
 // The names of places come up as the moon arrives at a height.
 pub fn paint_places(pen: Pen, camera: Camera, written: [Name], height: Height, altitude: F64) {
   pen.save()
-  pen.global_alpha = (1.0 - 5.0 * (altitude - F64(Int(height))).abs()).clamp(0.0, 1.0)
+  pen.global_alpha = (1.0 - 5.0 * (altitude - altitude_of(height)).abs()).clamp(0.0, 1.0)
   write(pen, camera, written, "#d5def5")
   pen.restore()
 }
