@@ -166,6 +166,14 @@ dialog { background: #121936; color: var(--ink) }
 .dial .sea { fill: #d9d8cc }
 
 .key {
+  /* These have to be the picture's colours, and src/picture/colors.tests checks that they are. So
+     --held is the ring's own rose, which is a shade deeper than the --rose of the words. */
+  --for-light: #c8ff5e;
+  --for-dark: #b78cff;
+  --unchanged: #ffd98f;
+  --changed: #8fe3ff;
+  --held: #ffa9b8;
+
   display: flex;
   flex-wrap: wrap;
   justify-content: center;
@@ -183,14 +191,14 @@ dialog { background: #121936; color: var(--ink) }
 .key .for-light::before {
   scale: 1.6;
   border-radius: 0;
-  background: #c8ff5e;
+  background: var(--for-light);
   clip-path: polygon(50% 0, 63% 32%, 98% 35%, 71% 57%, 79% 90%, 50% 73%, 21% 90%, 29% 57%, 2% 35%, 37% 32%);
 }
 
-.key .for-dark::before { border-radius: 0; background: #b78cff }
-.key .unchanged::before { background: #ffd98f }
-.key .changed::before { background: #8fe3ff }
-.key .held::before { outline: 1.5px solid #ffa9b8 }
+.key .for-dark::before { border-radius: 0; background: var(--for-dark) }
+.key .unchanged::before { background: var(--unchanged) }
+.key .changed::before { background: var(--changed) }
+.key .held::before { outline: 1.5px solid var(--held) }
 
 @media (forced-colors: active) {
   /* The picture is dark in any theme, so its outline stays pale. The rest follow the theme. */

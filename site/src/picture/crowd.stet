@@ -7,16 +7,15 @@ import ../rules/ground { Light }
 import ./brush { Pen, add_circle, box, disc, glow, stroke }
 import ./buildings
 import ./camera { Camera }
+import ./colors
 import ./figures
 import ./scene { Position, Scene, Walker, pause_begins }
 
-const unchanged = "#ffd98f"
-const changed = "#8fe3ff"
 const outline = "#10142e"
 
 table color_of(wish: Wish) -> Str {
-  :light => "#c8ff5e"
-  :dark  => "#b78cff"
+  :light => colors.for_light
+  :dark  => colors.for_dark
 }
 
 // Below this scale a person is only a dot.
@@ -71,7 +70,7 @@ pub fn paint_walker(pen: Pen, camera: Camera, walker: Walker, progress: F64) {
 
   color = match wishing {
     some(wish) => color_of(wish)
-    none => if walker.has_turned_by(progress) { changed } else { unchanged }
+    none => if walker.has_turned_by(progress) { colors.changed } else { colors.unchanged }
   }
 
   if walker.turn is not none { paint_ripple(pen, camera, at, progress) }

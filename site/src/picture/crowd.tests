@@ -3,7 +3,9 @@ import ../country/people { world }
 import ../rules/ground { point }
 import ../testing/aims { night_at }
 import ../testing/page { open_at, open_night, text_of }
-import ../testing/pixels { Picture, for_dark, for_light, mark_color, picture_at }
+import ../testing/pixels {
+  Picture, changed, for_dark, for_light, mark_color, picture_at, unchanged,
+}
 import ../testing/wishers { wishers }
 import ./camera { altitude_of }
 import ./scene { scene_of }
@@ -58,7 +60,7 @@ test "a wish for light is a green star, one for the dark a violet square, and an
   for (color, shape) in [
     (for_light, Outline.star),
     (for_dark, Outline.square),
-    (pixels.unchanged, Outline.round),
+    (unchanged, Outline.round),
   ] {
     (x, y, _) = marks.first_where(((x, y, it)) => {
       it == color
@@ -133,5 +135,5 @@ test "while the hour goes by, whoever is lit is seen to take their new way" {
 
   // Joss has gone to the thorn tree, and not to the fell.
   expect text_of(tab, "h2") == "Eleven o’clock"
-  expect picture_at(tab, 2).color_of(point(-620, -1850)) == pixels.changed
+  expect picture_at(tab, 2).color_of(point(-620, -1850)) == changed
 }

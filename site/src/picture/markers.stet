@@ -6,11 +6,11 @@ import ../rules/held { Detail }
 import ../rules/hours { Hour }
 import ./brush { Pen, line, stroke }
 import ./camera { Camera }
+import ./colors
 import ./crowd
 import ./name_painting
 import ./scene { Position, Scene }
 
-pub const rose = "#ffa9b8"
 const pointer_radius = 10.0
 
 // A pointer's bearing is the angle from the middle of the picture to the person.
@@ -70,13 +70,13 @@ pub fn paint_sign(pen: Pen, marker: Marker) {
     :ring => {
       pen.begin_path()
       pen.arc(0, 0, marker.radius, 0, tau)
-      stroke(pen, rose, 1.5)
+      stroke(pen, colors.held, 1.5)
     }
     :pointer(bearing) => {
       pen.rotate(bearing)
       pen.line_cap = :round
       pen.line_join = :round
-      for (color, width) in [(name_painting.outline, 5.5), (rose, 2.8)] {
+      for (color, width) in [(name_painting.outline, 5.5), (colors.held, 2.8)] {
         line(pen, color, width, [-7, 0, 7, 0])
         line(pen, color, width, [1.5, -5, 7, 0, 1.5, 5])
       }

@@ -4,6 +4,7 @@ import ../rules/family { Tolley }
 import ../rules/hours { height_at, moonset }
 import ./brush { Pen }
 import ./camera { Camera, ease }
+import ./colors
 import ./crowd
 import ./figures
 import ./frame { Frame, Motion }
@@ -43,7 +44,7 @@ pub fn paint(pen: Pen, camera: Camera, clouds: CanvasPattern, frame: Frame) {
 
   sky.paint_edges(pen, camera)
   for marker in layout.markers { markers.paint_sign(pen, marker) }
-  name_painting.write(pen, camera, layout.held, markers.rose)
+  name_painting.write(pen, camera, layout.held, colors.held)
 }
 
 // Whoever is held is painted last, over anyone who shares their spot.
