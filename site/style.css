@@ -16,8 +16,12 @@
 
 body { background: var(--night) }
 
-/* The picture is on the left, and the words scroll beside it. */
+/* This is the spread: the picture is on the left, and the words scroll beside it. The other three
+   layouts are at the end, and share these two grids. */
 .book {
+  --words-under: auto minmax(0, 1fr) / minmax(0, 1fr);
+  --captions-beside: 1fr auto / max(160px, min(45vw, 100dvh)) minmax(0, 1fr);
+
   display: grid;
   grid-template-columns: minmax(0, 1fr) clamp(min(24rem, 50vw), 40vw, 38rem);
   height: 100dvh;
@@ -222,38 +226,63 @@ dialog { background: #121936; color: var(--ink) }
   }
 }
 
-/* On a narrow screen the picture stays at the top, and the words scroll under it. */
-@media (max-width: 52rem) and (orientation: portrait), (width < 32rem) {
-  .book { grid-template: auto minmax(0, 1fr) / minmax(0, 1fr) }
-
-  /* Here a forecast can't change the stage's height, so the words have the room that it doesn't use. */
-  .stage { height: calc(min(100vw + 3rem, 50dvh) - 3.1rem - 1px) }
-  .forecast::after { display: none }
-  .leaf { padding-top: 1.2rem; font-size: 1.08rem }
-  h1 { margin-bottom: 1.2rem; font-size: 1.7rem }
-  h1.small { position: absolute; clip-path: inset(50%) }
-  .dial { top: 0.3rem; right: 0.3rem }
-  .picture { border-bottom: 1px solid var(--rule) }
-}
-
-@media (max-width: 52rem) {
+/* A small window has smaller letters, whatever its layout. 52rem takes in a tablet held upright. */
+@media (width <= 52rem) {
   .forecast { min-height: 3.1rem; padding: 0 0.5rem; font-size: 0.88rem; line-height: 1.1 }
   .register .entry { min-height: 7.3em }
+
+  @media (orientation: portrait), (width < 32rem) {
+    .leaf { font-size: 1.08rem }
+    h1 { margin-bottom: 1.2rem; font-size: 1.7rem }
+    h1.small { position: absolute; clip-path: inset(50%) }
+    .picture { border-bottom: 1px solid var(--rule) }
+  }
 }
 
-/* If the window is short as well, the forecast and the key go beside the picture. */
-@media (width < 32rem) and (height < 432px), (width < 40rem) and (height < 20rem), (height < 17rem) {
-  .picture { grid-template: 1fr auto / max(160px, min(45vw, 100dvh)) minmax(0, 1fr) }
-  .stage { grid-row: 1 / 3; height: auto }
-  .dial { grid-area: 1 / 1 / 3 / 2; top: 0.3rem; right: 0.3rem; width: 3.5rem }
-  .forecast::after { display: block }
-}
+/* A window has one of four layouts. All the rules above give the spread. Each query below gives one
+   of the others in full, and no window matches two of them. The captions are the forecast and key.
 
-/* If that leaves no room for the words, the whole page scrolls, and they come after the picture. */
-@media (width < 40rem) and (height < 20rem), (height < 17rem) {
+   layout     captions            words                  window
+   scrolling  beside the picture  after it, on the page  too low for any of the others
+   strip      beside the picture  under it               narrow and short
+   stacked    under the picture   under it               narrow, or small and upright
+   spread     under the picture   beside it              any other
+
+   32rem  Any narrower, and a spread's words would be under 16rem wide.
+   20rem  Any lower, and a strip has too few lines of words under it. A spread under 40rem wide has the
+          same limit, since its captions wrap too much to fit in 17rem.
+   17rem  This is what a wider spread needs: the picture's 160px, and about 100px of captions.
+   432px  Half of this, less the forecast, leaves a stacked picture just over its 160px. It's in
+          pixels because that limit is. */
+
+/* Scrolling. */
+@media (height < 17rem), (width < 40rem) and (height < 20rem) {
   .book { display: block; height: auto }
-  .stage { min-height: max(160px, min(45vw, 100dvh - 3rem)) }
+  .picture { grid-template: var(--captions-beside) }
+  .stage { grid-row: 1 / 3; min-height: max(160px, min(45vw, 100dvh - 3rem)) }
+  .dial { grid-area: 1 / 1 / 3 / 2; top: 0.3rem; right: 0.3rem; width: 3.5rem }
   .leaf { padding-top: 0.6rem }
+}
+
+/* Strip. */
+@media (width < 32rem) and (20rem <= height < 432px) {
+  .book { grid-template: var(--words-under) }
+  .picture { grid-template: var(--captions-beside) }
+  .stage { grid-row: 1 / 3 }
+  .dial { grid-area: 1 / 1 / 3 / 2; top: 0.3rem; right: 0.3rem; width: 3.5rem }
+  .leaf { padding-top: 1.2rem }
+}
+
+/* Stacked. With enlarged letters 20rem can be more than 432px, so it has to reach both. */
+@media (width < 32rem) and (height >= 432px) and (height >= 20rem),
+  (32rem <= width <= 52rem) and (orientation: portrait) {
+  .book { grid-template: var(--words-under) }
+  .stage { height: calc(min(100vw + 3rem, 50dvh) - 3.1rem - 1px) }
+  .dial { top: 0.3rem; right: 0.3rem }
+  .leaf { padding-top: 1.2rem }
+
+  /* Here a forecast can't change the stage's height, so the words have the room that it doesn't use. */
+  .forecast::after { display: none }
 }
 
 @media (prefers-reduced-motion: reduce) {
