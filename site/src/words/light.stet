@@ -37,7 +37,10 @@ pub fn forecast(
 }
 
 // The page keeps room for this. Each of its parts is as long as that part can be, though no light
-// has them all.
+// has them all. No place has a longer name than the hay meadow, and this spot is just "south of"
+// it. "Thirty-seven" and "twenty-three" are as long as any number before seventy-three, and the
+// widest light reaches only about fifty paths. Martha has the longest name, and the other two are
+// as long as any of the rest.
 pub const longest_forecast = forecast(
   Light { center: Valley.withydale.meadow().moved(100, 200), radius: 0 },
   :streets,
