@@ -6,7 +6,7 @@ import ../rules/hours { Height, Hour, height_at }
 import ../rules/night { Night }
 import ../testing/aims { aim_named, night_at }
 import ../testing/page { open_at, open_night, shine, text_of }
-import ../testing/pixels { Picture, changed, picture_at, rgb, roomy_windows, unchanged }
+import ../testing/pixels { Picture, changed, picture_at, pixel_windows, rgb, unchanged }
 import ./camera { altitude_of }
 import ./scene { scene_of }
 
@@ -14,7 +14,7 @@ const gate_at_nine: List<Point?> = [point(-58, 92)]
 
 test "Joss has a pointer once he has gone to the bridge, for as long as the bell is held"
     with test_tabs {
-  tab = open_at(1, aims: gate_at_nine, held: [:bell], window: each(roomy_windows))
+  tab = open_at(1, aims: gate_at_nine, held: [:bell], window: each(pixel_windows))
   (picture, bridge) = (picture_at(tab, 1), Place.bridge.at())
   expect picture.has_pointer(bridge) and not picture.has_ring(bridge)
 
@@ -25,7 +25,7 @@ test "Joss has a pointer once he has gone to the bridge, for as long as the bell
 
 test "with only the jar held, Kit is ringed at the water butt, and nobody has a pointer"
     with test_tabs {
-  tab = open_at(1, aims: gate_at_nine, held: [:jar], window: each(roomy_windows))
+  tab = open_at(1, aims: gate_at_nine, held: [:jar], window: each(pixel_windows))
   (picture, bridge, butt) = (picture_at(tab, 1), Place.bridge.at(), Place.water_butt.at())
   expect picture.has_ring(butt)
   expect not picture.has_pointer(butt) and not picture.has_pointer(bridge)
@@ -33,7 +33,7 @@ test "with only the jar held, Kit is ringed at the water butt, and nobody has a 
 
 test "Ida and Martha are ringed at two, pointed at from three, and gone at moonset" with test_tabs {
   set_time_limit(2m)
-  window = each(roomy_windows)
+  window = each(pixel_windows)
   for hour in 5..=8 {
     tab = open_at(hour, held: [:ticket, :watch], window: window)
     picture = picture_at(tab, hour)

@@ -4,7 +4,7 @@ import ../country/places { Place, chapel }
 import ../rules/ground { point }
 import ../testing/aims { night_at }
 import ../testing/page { open_at }
-import ../testing/pixels { changed, is_rose, mark_color, picture_at, roomy_windows }
+import ../testing/pixels { changed, is_rose, mark_color, picture_at, pixel_windows }
 import ../testing/wishers { wishers }
 
 with test_tabs
@@ -16,7 +16,7 @@ fn is_place_ink(color: TestColor) -> Bool {
 
 test "Joss shows inside his ring at the chapel gate, over Martha and clear of the chapel's name" {
   set_time_limit(2m)
-  tab = open_at(2, aims: [point(-58, 92)], held: [:bell], window: each(roomy_windows))
+  tab = open_at(2, aims: [point(-58, 92)], held: [:bell], window: each(pixel_windows))
   (picture, gate) = (picture_at(tab, 2), Place.chapel_gate.at())
   (x, y) = picture.pixel_of(gate)
   expect picture.color_at(x, y) == changed and picture.has_ring(gate)
@@ -28,7 +28,7 @@ test "Joss shows inside his ring at the chapel gate, over Martha and clear of th
 
 test "at midnight, Joss's name isn't printed across the fell's" {
   set_time_limit(2m)
-  tab = open_at(3, held: [:bell, :jar, :ticket], window: each(roomy_windows))
+  tab = open_at(3, held: [:bell, :jar, :ticket], window: each(pixel_windows))
   (picture, fell) = (picture_at(tab, 3), Place.fell.at())
   (x, y) = picture.pixel_of(fell)
   name = picture.colors_in(x, y - picture.ring_radius() - 10.0, 24, 10)
@@ -38,7 +38,7 @@ test "at midnight, Joss's name isn't printed across the fell's" {
 
 test "Ida's and Martha's names are beside their pointers, and out from under the dial" {
   set_time_limit(2m)
-  (hour, window) = (each(6, 7), each(roomy_windows))
+  (hour, window) = (each(6, 7), each(pixel_windows))
   tab = open_at(hour, held: [:ticket, :watch], window: window)
   (picture, dial) = (picture_at(tab, hour), tab.bounding_box(css(".dial")))
   for place in [Place.carriage, :harle_farm] {

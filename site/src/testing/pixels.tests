@@ -7,8 +7,8 @@ import ../rules/hours { Hour }
 import ./page { usual_windows }
 import ./wishers { Wisher }
 
-// The first three of the usual windows, in which a name has room to keep to its usual place.
-pub const roomy_windows = usual_windows[..3].list()
+// The usual windows in which rings and names are read back: a laptop, a monitor and a phone.
+pub const pixel_windows = usual_windows[..3].list()
 
 // The ground at the middle of the picture, and how many units fit across its shorter side.
 table ground_shown(hour: Hour) -> (F64, F64, F64) {
